@@ -1,0 +1,89 @@
+// Points, spans and rectangles on the plan. x grows eastward and y southward.
+//
+// Lengths are whole micrometers, which hold both millimeters and eighths of an inch exactly, and
+// areas are whole square micrometers. So nothing is rounded until it's shown.
+
+pub const millimeter = 1000
+pub const meter = 1000 * millimeter
+pub const inch = 25_400
+pub const foot = 12 * inch
+
+// How far the sheet reaches from its middle. Any area on it fits in an Int.
+pub const reach = 500 * meter
+
+pub type Coordinate = Int where -reach <= it <= reach
+pub type Length = Int where 1 <= it <= 2 * reach
+
+pub type Axis = east_west | north_south
+
+pub data Point { x: Int, y: Int }
+
+// Makes a point from its coordinates along an axis and across it.
+pub fn Point.on(axis: Axis, along: Int, across: Int) -> Point {
+  if axis is :east_west { Point { x: along, y: across } } else { Point { x: across, y: along } }
+}
+
+pub fn Point.along(self, axis: Axis) -> Int {
+  if axis is :east_west { @x } else { @y }
+}
+
+pub fn Point.across(self, axis: Axis) -> Int {
+  if axis is :east_west { @y } else { @x }
+}
+
+// A stretch of one axis, including both of its ends.
+pub data Span { low: Int, high: Int }
+
+pub fn Span.between(a: Int, b: Int) -> Span { Span { low: min(a, b), high: max(a, b) } }
+
+pub fn Span.around(middle: Int, length: Int) -> Span {
+  low = middle - length / 2
+  Span { low, high: low + length }
+}
+
+pub fn Span.length(self) -> Int { @high - @low }
+pub fn Span.middle(self) -> Int { @low + @length() / 2 }
+pub fn Span.has(self, at: Int) -> Bool { @low <= at <= @high }
+pub fn Span.covers(self, other: Span) -> Bool { @low <= other.low and other.high <= @high }
+pub fn Span.touches(self, other: Span) -> Bool { @low <= other.high and other.low <= @high }
+pub fn Span.overlaps(self, other: Span) -> Bool { @low < other.high and other.low < @high }
+pub fn Span.is_on_sheet(self) -> Bool { -reach <= @low and @high <= reach }
+
+pub fn Span.shared_length(self, other: Span) -> Int {
+  max(min(@high, other.high) - max(@low, other.low), 0)
+}
+
+// Returns the smallest span that covers both.
+pub fn Span.hull(self, other: Span) -> Span {
+  Span { low: min(@low, other.low), high: max(@high, other.high) }
+}
+
+pub data Rect { x: Span, y: Span }
+
+pub fn Rect.on(axis: Axis, along: Span, across: Span) -> Rect {
+  if axis is :east_west { Rect { x: along, y: across } } else { Rect { x: across, y: along } }
+}
+
+pub fn Rect.along(self, axis: Axis) -> Span {
+  if axis is :east_west { @x } else { @y }
+}
+
+pub fn Rect.area(self) -> Int { @x.length() * @y.length() }
+pub fn Rect.middle(self) -> Point { Point { x: @x.middle(), y: @y.middle() } }
+pub fn Rect.has(self, point: Point) -> Bool { @x.has(point.x) and @y.has(point.y) }
+pub fn Rect.touches(self, other: Rect) -> Bool { @x.touches(other.x) and @y.touches(other.y) }
+pub fn Rect.overlaps(self, other: Rect) -> Bool { @x.overlaps(other.x) and @y.overlaps(other.y) }
+pub fn Rect.hull(self, other: Rect) -> Rect { Rect { x: @x.hull(other.x), y: @y.hull(other.y) } }
+
+pub fn Rect.shared_area(self, other: Rect) -> Int {
+  @x.shared_length(other.x) * @y.shared_length(other.y)
+}
+
+test "spans that meet at an end touch, but don't overlap" {
+  left = Span.between(5, 0)
+  right = Span.between(5, 9)
+  expect left.touches(right) and not left.overlaps(right) and left.shared_length(right) == 0
+  expect left.hull(right) == Span { low: 0, high: 9 }
+}
+
+expect Span.around(10, 5) == Span { low: 8, high: 13 }

@@ -1,0 +1,66 @@
+// One straight wall, with its doors and windows.
+import ./geometry { Axis, Coordinate, Length, Rect, Span }
+import ./refusal { Refusal }
+
+pub type OpeningKind = door | window
+
+// `start` is a coordinate on the wall's axis, and not a distance from the wall's end, so an opening
+// stays where it is when its wall is stretched, split or merged.
+pub data Opening { kind: OpeningKind, start: Coordinate, width: Length, height: Length }
+
+pub fn Opening.span(self) -> Span { Span { low: @start, high: @start + @width } }
+
+// The wall's center line runs over `span` along `axis`, and is at `center` across it.
+pub type Wall {
+  pub readonly axis: Axis,
+  pub readonly center: Coordinate,
+  pub readonly span: Span,
+  pub thickness: Length,
+  pub readonly openings: List<Opening> = [],
+}
+  claim @span.low < @span.high and @span.is_on_sheet()
+  // No door or window hangs beyond its wall.
+  claim every opening in @openings {
+    @span.low <= opening.start and opening.start + opening.width <= @span.high
+  }
+
+pub fn Wall.new(axis: Axis, center: Int, span: Span, thickness: Length) -> Wall {
+  if span.low >= span.high { fail Refusal.no_length }
+  if not span.is_on_sheet() { fail Refusal.off_sheet }
+  Wall { axis, center: Coordinate.of(center) else fail Refusal.off_sheet, span, thickness }
+}
+
+// From one face of the wall to the other.
+pub fn Wall.faces(self) -> Span { Span.around(@center, @thickness) }
+
+// The wall cut square at both ends, without the corners that it fills where it meets others.
+pub fn Wall.rect(self) -> Rect { Rect.on(@axis, @span, @faces()) }
+
+// Moves the wall's ends.
+pub fn Wall.stretch(edit self, span: Span) {
+  claim succeeds
+    == (span.low < span.high
+      and span.is_on_sheet()
+      and (old @openings).all(opening => span.covers(opening.span())))
+  claim @span == if succeeds { span } else { old @span }
+  claim @axis == old @axis and @center == old @center and @thickness == old @thickness
+  claim @openings == old @openings
+
+  if not @openings.all(opening => span.covers(opening.span())) { fail Refusal.opening_hangs }
+  if span.low >= span.high { fail Refusal.no_length }
+  if not span.is_on_sheet() { fail Refusal.off_sheet }
+  @span = span
+}
+
+// Moves the wall sideways, with its openings.
+pub fn Wall.shift(edit self, distance: Int) {
+  @center = Coordinate.of(@center + distance) else fail Refusal.off_sheet
+}
+
+pub fn Wall.add_opening(edit self, opening: Opening) {
+  if not @span.covers(opening.span()) { fail Refusal.opening_hangs }
+  if @openings.any(other => other.span().overlaps(opening.span())) { fail Refusal.openings_overlap }
+  @openings.push(opening)
+}
+
+pub fn Wall.remove_opening(edit self, index: Size) -> Opening { @openings.remove(index) }

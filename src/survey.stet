@@ -1,0 +1,91 @@
+// Measures the rooms, the walls and the whole building.
+import ./geometry { Point, Rect }
+import ./grid { Grid, Ground }
+
+// The shape of one room's floor, as rectangles that don't overlap. A rectangular room has just one.
+pub data Floor { tiles: List<Rect> = [], perimeter: Int = 0 }
+
+pub fn Floor.has(self, point: Point) -> Bool { @tiles.any(tile => tile.has(point)) }
+pub fn Floor.area_in(self, rect: Rect) -> Int { @tiles.sum(tile => tile.shared_area(rect)) }
+
+pub fn Floor.largest_tile(self) -> Rect {
+  @tiles.max_by(tile => tile.area()) else panic("a room has some floor")
+}
+
+// `footprint` is all the ground that can't be reached from outside without crossing a wall.
+pub type Areas {
+  pub readonly rooms: List<Int>,
+  pub readonly walls: Int,
+  pub readonly footprint: Int,
+}
+  claim @rooms.sum() + @walls == @footprint
+
+// A room has the same position in `floors` and in `areas.rooms`.
+pub type Survey { pub readonly floors: List<Floor>, pub readonly areas: Areas }
+
+// `solids` is the ground that each wall stands on. Where they overlap, it's counted once.
+pub fn Survey.new(solids: [Rect]) -> Survey {
+  cells = Grid(solids)
+  Survey { floors: trace_floors(cells), areas: measure(cells) }
+}
+
+pub fn Survey.room_at(self, point: Point) -> Size? { @floors.find_where(floor => floor.has(point)) }
+
+// The footprint is measured from the outside, and not by adding up its parts, so the claim on Areas
+// says that no ground is missed or counted twice.
+fn measure(cells: Grid) -> Areas {
+  width = cells.xs[cells.columns()] - cells.xs[0]
+  depth = cells.ys[cells.rows()] - cells.ys[0]
+  var rooms = List.filled(cells.room_count, 0), walls = 0, outside = 0
+  for row in 0..cells.rows() {
+    invariant rooms.sum() + walls + outside == width * (cells.ys[row] - cells.ys[0])
+
+    row_depth = cells.ys[row + 1] - cells.ys[row]
+    spec above = rooms.sum() + walls + outside
+    for column in 0..cells.columns() {
+      invariant rooms.sum() + walls + outside
+        == above + (cells.xs[column] - cells.xs[0]) * row_depth
+
+      area = (cells.xs[column + 1] - cells.xs[column]) * row_depth
+      match cells.ground(column, row) {
+        :outside => outside += area
+        :wall => walls += area
+        :room(room) => rooms[room] += area
+      }
+    }
+  }
+
+  Areas { rooms, walls, footprint: width * depth - outside }
+}
+
+fn trace_floors(cells: Grid) -> List<Floor> {
+  var floors = List.filled(cells.room_count, Floor {})
+  for row in 0..cells.rows() {
+    var strip_start = 0
+    for column in 0..cells.columns() {
+      :room(room) = cells.ground(column, row) else continue
+      edit floor = floors[room]
+      cell = cells.rect(column, row)
+      for step in [-1, 1] {
+        if cells.ground(column + step, row) is :wall { floor.perimeter += cell.y.length() }
+        if cells.ground(column, row + step) is :wall { floor.perimeter += cell.x.length() }
+      }
+
+      if cells.ground(column - 1, row) is :wall { strip_start = column }
+      if cells.ground(column + 1, row) is :wall {
+        floor.add_strip(cell.hull(cells.rect(strip_start, row)))
+      }
+    }
+  }
+
+  floors
+}
+
+// Adds a strip that runs from wall to wall, as part of the tile above it if they line up.
+fn Floor.add_strip(edit self, strip: Rect) {
+  if @tiles.find_last_where(tile => tile.x == strip.x and tile.y.high == strip.y.low) is some(at) {
+    @tiles[at].y.high = strip.y.high
+  } else {
+    @tiles.push(strip)
+  }
+}

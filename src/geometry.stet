@@ -68,6 +68,10 @@ pub fn Rect.along(self, axis: Axis) -> Span {
   if axis is :east_west { @x } else { @y }
 }
 
+pub fn Rect.across(self, axis: Axis) -> Span {
+  if axis is :east_west { @y } else { @x }
+}
+
 pub fn Rect.area(self) -> Int { @x.length() * @y.length() }
 pub fn Rect.middle(self) -> Point { Point { x: @x.middle(), y: @y.middle() } }
 pub fn Rect.has(self, point: Point) -> Bool { @x.has(point.x) and @y.has(point.y) }

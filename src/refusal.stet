@@ -4,4 +4,9 @@ pub table Refusal  | message: LogLine {
   no_length        | "a wall would have no length left"
   opening_hangs    | "a door or window would hang beyond its wall"
   openings_overlap | "two doors or windows would overlap"
+  opening_blocked  | "a wall would run into a door or window"
+  opening_too_tall | "a door or window would be taller than the ceiling"
+  walls_overlap    | "one wall would run into another alongside it"
+  already_built    | "there's already a wall there"
+  no_wall          | "there's no wall under the cursor"
 }

@@ -36,6 +36,30 @@ pub fn Wall.faces(self) -> Span { Span.around(@center, @thickness) }
 // The wall cut square at both ends, without the corners that it fills where it meets others.
 pub fn Wall.rect(self) -> Rect { Rect.on(@axis, @span, @faces()) }
 
+// Whether the walls form a corner, a T or a cross.
+pub fn Wall.meets(self, other: Wall) -> Bool {
+  @axis != other.axis and @rect().touches(other.rect())
+}
+
+// Whether the walls are on one center line, with no gap between them.
+pub fn Wall.continues(self, other: Wall) -> Bool {
+  @axis == other.axis and @center == other.center and @span.touches(other.span)
+}
+
+// Returns what's left on either side of `gap`, with the openings that are wholly there.
+pub fn Wall.without(self, gap: Span) -> List<Wall> {
+  before = Span { low: @span.low, high: min(gap.low, @span.high) }
+  after = Span { low: max(gap.high, @span.low), high: @span.high }
+  var parts = List<Wall>()
+  for span in [before, after] {
+    if span.low >= span.high { continue }
+    openings = @openings.filter(opening => span.covers(opening.span()))
+    parts.push(Wall { ..self, span, openings })
+  }
+
+  parts
+}
+
 // Moves the wall's ends.
 pub fn Wall.stretch(edit self, span: Span) {
   claim succeeds

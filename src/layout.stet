@@ -1,0 +1,143 @@
+// All of a home's walls, and the edits that build and remove them. An edit returns a new Layout, so
+// one that's refused changes nothing.
+import ./geometry { Coordinate, Length, Point, Rect, Span }
+import ./refusal { Refusal }
+import ./wall { Opening, OpeningKind, Wall }
+
+pub type Layout { pub readonly walls: List<Wall>, pub readonly ceiling: Length }
+
+// Every edit and every saved plan comes through here.
+pub fn Layout.new(take walls: List<Wall>, ceiling: Length) -> Layout {
+  claim if succeeds { result.walls == old walls }
+
+  for index in 0..walls.size { check_wall(walls, index, ceiling) }
+  Layout { walls, ceiling }
+}
+
+pub fn Layout.empty(ceiling: Length) -> Layout { Layout { walls: [], ceiling } }
+
+fn check_wall(walls: [Wall], index: Size, ceiling: Length) {
+  wall = walls[index]
+  if wall.openings.any(opening => opening.height > ceiling) { fail Refusal.opening_too_tall }
+  for other_index, other in walls {
+    if other_index == index or not other.rect().touches(wall.rect()) { continue }
+    if other.axis == wall.axis and other.rect().overlaps(wall.rect()) { fail Refusal.walls_overlap }
+
+    contact = other.rect().along(wall.axis)
+    if wall.openings.any(opening => opening.span().overlaps(contact)) {
+      fail Refusal.opening_blocked
+    }
+  }
+}
+
+// The ground that a wall stands on. An end that meets another wall runs on to that wall's far face,
+// which fills the corner.
+pub fn Layout.solid(self, wall: Wall) -> Rect {
+  var span = wall.span
+  for other in @walls {
+    if wall.meets(other) { span = span.hull(other.faces()) }
+  }
+
+  Rect.on(wall.axis, span, wall.faces())
+}
+
+pub fn Layout.solids(self) -> List<Rect> { @walls.map(wall => @solid(wall)) }
+
+// A place on a wall. `wall` and `opening` are positions in their lists.
+pub data Spot { wall: Size, along: Int, opening: Size? }
+
+pub fn Layout.spot_at(self, point: Point) -> Spot? {
+  index = try @walls.find_where(wall => wall.rect().has(point))
+  wall = @walls[index]
+  along = point.along(wall.axis)
+  Spot {
+    wall: index,
+    along,
+    opening: wall.openings.find_where(opening => opening.span().has(along)),
+  }
+}
+
+// The part of a wall around `spot`, as far as the next junction or end on each side.
+pub fn Layout.section(self, spot: Spot) -> Span {
+  wall = @walls[spot.wall]
+  var section = wall.span
+  for other in @walls {
+    is_at_end = other.faces().has(wall.span.low) or other.faces().has(wall.span.high)
+    if is_at_end or not wall.meets(other) { continue }
+    if other.center <= spot.along {
+      section.low = max(section.low, other.center)
+    } else {
+      section.high = min(section.high, other.center)
+    }
+  }
+
+  section
+}
+
+// Builds the parts of `drawn` that aren't built yet, so a new room can be traced over a shared
+// wall.
+pub fn Layout.with_wall(self, drawn: Wall) -> Layout {
+  var parts: List<Wall> = [drawn]
+  for wall in @walls {
+    if wall.continues(drawn) { parts = parts.flat_map(part => part.without(wall.span)) }
+  }
+
+  if parts.is_empty() { fail Refusal.already_built }
+  var walls = @walls
+  for part in parts { merge_into(edit walls, part) }
+  Layout(walls, @ceiling)
+}
+
+// Adds a wall, as one with any of the same thickness that it continues.
+fn merge_into(edit walls: List<Wall>, take wall: Wall) {
+  while walls.find_where(other => other.continues(wall) and other.thickness == wall.thickness)
+      is some(index) {
+    other = walls.remove(index)
+    wall.stretch(wall.span.hull(other.span))
+    for opening in other.openings { wall.add_opening(opening) }
+  }
+
+  walls.push(wall)
+}
+
+pub fn Layout.with_thickness(self, spot: Spot, thickness: Length) -> Layout {
+  var walls = @walls
+  var wall = walls.remove(spot.wall)
+  wall.thickness = thickness
+  merge_into(edit walls, wall)
+  Layout(walls, @ceiling)
+}
+
+// Centers an opening on `spot`, or puts it in place of the one that's there.
+pub fn Layout.with_opening(
+  self,
+  spot: Spot,
+  kind: OpeningKind,
+  width: Length,
+  height: Length,
+) -> Layout {
+  var walls = @walls
+  edit wall = walls[spot.wall]
+  middle = if spot.opening is some(index) {
+    wall.remove_opening(index).span().middle()
+  } else {
+    spot.along
+  }
+
+  start = Coordinate.of(Span.around(middle, width).low) else fail Refusal.opening_hangs
+  wall.add_opening(Opening { kind, start, width, height })
+  Layout(walls, @ceiling)
+}
+
+// Walls up the opening at `spot`, or else knocks out that section with the openings in it.
+pub fn Layout.without(self, spot: Spot) -> Layout {
+  var walls = @walls
+  if spot.opening is some(index) {
+    _ = walls[spot.wall].remove_opening(index)
+  } else {
+    wall = walls.remove(spot.wall)
+    walls += wall.without(@section(spot))
+  }
+
+  Layout(walls, @ceiling)
+}

@@ -9,4 +9,5 @@ pub table Refusal  | message: LogLine {
   walls_overlap    | "one wall would run into another alongside it"
   already_built    | "there's already a wall there"
   no_wall          | "there's no wall under the cursor"
+  pulled_apart     | "that would pull two joined walls apart"
 }

@@ -1,0 +1,155 @@
+// Drags a wall sideways, or slides an opening along its wall.
+import ./geometry { Coordinate, Rect, Span }
+import ./layout { Layout }
+import ./refusal { Refusal }
+import ./wall { Wall }
+
+// Moves a wall, with any that are in an unbroken line with it, and stretches those attached to
+// them. A positive distance is southward or eastward. Each wall keeps its position in the list.
+pub fn drag_wall(before: Layout, grabbed: Size, distance: Int) -> Layout {
+  require grabbed < before.walls.size
+  claim if succeeds {
+    result.walls.size == before.walls.size
+      and result.walls[grabbed].center == before.walls[grabbed].center + distance
+      and result.walls[grabbed].span == before.walls[grabbed].span
+  }
+
+  // No door or window is lost, resized or slid along its wall.
+  claim if succeeds {
+    every index, wall in before.walls { result.walls[index].openings == wall.openings }
+  }
+
+  // A wall that ended on the dragged wall still does.
+  claim if succeeds {
+    every index, wall in before.walls {
+      if ends_on(wall, before.walls[grabbed]) {
+        ends_on(result.walls[index], result.walls[grabbed])
+      }
+    }
+  }
+
+  line = line_through(before.walls, grabbed)
+  var walls = List<Wall>()
+  for done, wall in before.walls {
+    invariant walls.size == done and every index in 0..done {
+      follows(before.walls[index], walls[index], before.walls[grabbed], distance)
+    }
+
+    walls.push(after_drag(wall, before.walls, line, distance))
+  }
+
+  check_path(before.walls, line, distance)
+  check_joints(before.walls, walls)
+  Layout(walls, before.ceiling)
+}
+
+pub spec fn ends_on(wall: Wall, other: Wall) -> Bool {
+  wall.meets(other) and (other.faces().has(wall.span.low) or other.faces().has(wall.span.high))
+}
+
+// How a wall changes when `moved` is dragged.
+spec fn follows(before: Wall, after: Wall, moved: Wall, distance: Int) -> Bool {
+  if after.axis != before.axis or after.thickness != before.thickness { return false }
+  if before == moved {
+    return after.center == before.center + distance and after.span == before.span
+  }
+
+  if not before.meets(moved) { return true }
+  after.center == before.center
+    and (not moved.faces().has(before.span.low) or after.span.low == before.span.low + distance)
+    and (not moved.faces().has(before.span.high) or after.span.high == before.span.high + distance)
+}
+
+// Returns the walls that are in an unbroken line with one of them, including itself.
+pub fn line_through(walls: [Wall], index: Size) -> List<Wall> {
+  claim result.has(walls[index])
+  claim every wall in result { wall.axis == walls[index].axis }
+
+  first = walls[index]
+  in_line = walls.filter(wall => wall.axis == first.axis and wall.center == first.center)
+  var span = first.span
+  while in_line.first_where(wall => span.touches(wall.span) and not span.covers(wall.span))
+      is some(next) {
+    invariant span.covers(first.span)
+
+    span = span.hull(next.span)
+  }
+
+  in_line.filter(wall => span.covers(wall.span))
+}
+
+fn after_drag(wall: Wall, walls: [Wall], line: [Wall], distance: Int) -> Wall {
+  proved require line.all(moved => moved.axis == line[0].axis)
+  claim if succeeds { result.openings == wall.openings }
+  claim if succeeds {
+    every moved in line { follows(wall, result, moved, distance) }
+  }
+
+  var changed = wall
+  if line.has(wall) {
+    changed.shift(distance)
+  } else if line.first_where(moved => wall.meets(moved)) is some(moved) {
+    changed.stretch(
+      span_with_ends_moved(wall, line, distance)
+        else span_reaching(wall, walls, moved.center + distance)
+    )
+  }
+
+  changed
+}
+
+// Returns none if neither end of the wall is on the line.
+fn span_with_ends_moved(wall: Wall, line: [Wall], distance: Int) -> Span? {
+  moves_low = line.any(moved => wall.meets(moved) and moved.faces().has(wall.span.low))
+  moves_high = line.any(moved => wall.meets(moved) and moved.faces().has(wall.span.high))
+  if not moves_low and not moves_high { return none }
+  Span {
+    low: wall.span.low + if moves_low { distance } else { 0 },
+    high: wall.span.high + if moves_high { distance } else { 0 },
+  }
+}
+
+// The dragged wall slides along this one. If it goes past the end, this one grows to follow it,
+// unless another wall carries on from there.
+fn span_reaching(wall: Wall, walls: [Wall], target: Int) -> Span {
+  growth = Span.between(target.clamp(wall.span.low, wall.span.high), target)
+  is_carried_on = walls.any(other => other.continues(wall) and other.span.shared_length(growth) > 0)
+  if is_carried_on { wall.span } else { wall.span.hull(growth) }
+}
+
+// A long drag can't jump over a wall that a short one would run into.
+fn check_path(walls: [Wall], line: [Wall], distance: Int) {
+  for moved in line {
+    arrival = Span.around(moved.center + distance, moved.thickness)
+    path = Rect.on(moved.axis, moved.span, moved.faces().hull(arrival))
+    if walls.any(wall => wall != moved and wall.axis == moved.axis and wall.rect().overlaps(path)) {
+      fail Refusal.walls_overlap
+    }
+  }
+}
+
+// A joint may slide from one wall to the next in its line, but it can't come undone.
+fn check_joints(before: [Wall], after: [Wall]) {
+  for a in 0..before.size {
+    for b in 0..a {
+      if not before[a].meets(before[b]) or after[a].meets(after[b]) { continue }
+      other_line = line_through(after, b)
+      if not line_through(after, a).any(wall => other_line.any(other => wall.meets(other))) {
+        fail Refusal.pulled_apart
+      }
+    }
+  }
+}
+
+pub fn slide_opening(
+  before: Layout,
+  wall_index: Size,
+  opening_index: Size,
+  distance: Int,
+) -> Layout {
+  var walls = before.walls
+  var opening = walls[wall_index].remove_opening(opening_index)
+  opening.start = Coordinate.of(opening.start + distance) else fail Refusal.opening_hangs
+  walls[wall_index].add_opening(opening)
+  Layout(walls, before.ceiling)
+}

@@ -1,0 +1,58 @@
+import ./samples { east_west, house, north_south, spot, with_door }
+
+fn dragged(built: Layout, x: Int, y: Int, distance: Int) -> Layout {
+  drag_wall(built, spot(built, x, y).wall, distance)
+}
+
+test "a dragged wall stretches its corners and partitions, and carries its door" {
+  after = dragged(with_door(house([east_west(30, 0, 200)]), 200, 70), 200, 10, 50)
+  expect [0, 30, 100].all(y => after.walls.any(wall => wall.center == y and wall.span.high == 250))
+  expect after.walls[2] == north_south(0, 0, 100)
+  expect spot(after, 250, 70).opening is not none
+}
+
+test "a partition slides along the walls that it stands between" {
+  expect dragged(house([north_south(60, 0, 100)]), 60, 50, -25) == house([north_south(35, 0, 100)])
+}
+
+test "a move that would leave a door hanging beyond its wall is refused" {
+  built = with_door(house(), 150, 0)
+  expect dragged(built, 200, 50, -33).walls[0].span.high == 167
+  expect dragged(built, 200, 50, -34) fails :opening_blocked
+  expect dragged(built, 200, 50, -36) fails :opening_hangs
+  expect dragged(built, 200, 50, -100) fails :opening_hangs
+  expect dragged(built, 0, 50, 140) fails :opening_hangs
+}
+
+test "walls of different thicknesses in one line move together" {
+  built = house([north_south(60, 0, 50), north_south(60, 50, 100, 8)])
+  expect dragged(built, 60, 20, 10) == house([north_south(70, 0, 50), north_south(70, 50, 100, 8)])
+}
+
+test "a wall grows when another is dragged past its end" {
+  built = house([east_west(50, 0, 80), north_south(60, 0, 50)])
+  expect dragged(built, 60, 20, 40) == house([east_west(50, 0, 100), north_south(100, 0, 50)])
+}
+
+test "a joint slides onto the next wall in the line" {
+  line: List<Wall> = [east_west(50, 0, 80), east_west(50, 80, 200, 8)]
+  built = house(line + [north_south(60, 0, 50)])
+  expect dragged(built, 60, 20, 40) == house(line + [north_south(100, 0, 50)])
+}
+
+test "a wall can't jump over another, turn one inside out, or strand one" {
+  expect dragged(
+    house([north_south(60, 0, 100), north_south(90, 0, 100)]),
+    60,
+    50,
+    60,
+  ) fails :walls_overlap
+  expect dragged(house(), 200, 50, -300) fails :no_length
+  expect dragged(house([north_south(180, -40, 0)]), 200, 50, -50) fails :pulled_apart
+}
+
+test "a door slides along its wall, but not off it" {
+  built = with_door(house(), 150, 0)
+  expect slide_opening(built, 0, 0, -100) == with_door(house(), 50, 0)
+  expect slide_opening(built, 0, 0, 36) fails :opening_hangs
+}

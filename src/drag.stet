@@ -113,15 +113,25 @@ fn span_with_ends_moved(wall: Wall, line: [Wall], distance: Int) -> Span? {
 // unless another wall carries on from there.
 fn span_reaching(wall: Wall, walls: [Wall], target: Int) -> Span {
   growth = Span.between(target.clamp(wall.span.low, wall.span.high), target)
-  is_carried_on = walls.any(other => other.continues(wall) and other.span.shared_length(growth) > 0)
+  is_carried_on =
+    walls.any(other => other.continues(wall) and other.span.shared(growth).length() > 0)
   if is_carried_on { wall.span } else { wall.span.hull(growth) }
+}
+
+// The ground that a drag passes over, including where it starts and ends.
+pub fn swept_by(walls: [Wall], grabbed: Size, distance: Int) -> List<Rect> {
+  line_through(walls, grabbed).map(moved => path_of(moved, distance))
+}
+
+fn path_of(moved: Wall, distance: Int) -> Rect {
+  arrival = Span.around(moved.center + distance, moved.thickness)
+  Rect.on(moved.axis, moved.span, moved.faces().hull(arrival))
 }
 
 // A long drag can't jump over a wall that a short one would run into.
 fn check_path(walls: [Wall], line: [Wall], distance: Int) {
   for moved in line {
-    arrival = Span.around(moved.center + distance, moved.thickness)
-    path = Rect.on(moved.axis, moved.span, moved.faces().hull(arrival))
+    path = path_of(moved, distance)
     if walls.any(wall => wall != moved and wall.axis == moved.axis and wall.rect().overlaps(path)) {
       fail Refusal.walls_overlap
     }

@@ -49,8 +49,10 @@ pub fn Span.touches(self, other: Span) -> Bool { @low <= other.high and other.lo
 pub fn Span.overlaps(self, other: Span) -> Bool { @low < other.high and other.low < @high }
 pub fn Span.is_on_sheet(self) -> Bool { -reach <= @low and @high <= reach }
 
-pub fn Span.shared_length(self, other: Span) -> Int {
-  max(min(@high, other.high) - max(@low, other.low), 0)
+// Returns what both cover, which has no length if they don't overlap.
+pub fn Span.shared(self, other: Span) -> Span {
+  low = max(@low, other.low)
+  Span { low, high: max(min(@high, other.high), low) }
 }
 
 // Returns the smallest span that covers both.
@@ -79,14 +81,14 @@ pub fn Rect.touches(self, other: Rect) -> Bool { @x.touches(other.x) and @y.touc
 pub fn Rect.overlaps(self, other: Rect) -> Bool { @x.overlaps(other.x) and @y.overlaps(other.y) }
 pub fn Rect.hull(self, other: Rect) -> Rect { Rect { x: @x.hull(other.x), y: @y.hull(other.y) } }
 
-pub fn Rect.shared_area(self, other: Rect) -> Int {
-  @x.shared_length(other.x) * @y.shared_length(other.y)
+pub fn Rect.shared(self, other: Rect) -> Rect {
+  Rect { x: @x.shared(other.x), y: @y.shared(other.y) }
 }
 
 test "spans that meet at an end touch, but don't overlap" {
   left = Span.between(5, 0)
   right = Span.between(5, 9)
-  expect left.touches(right) and not left.overlaps(right) and left.shared_length(right) == 0
+  expect left.touches(right) and not left.overlaps(right) and left.shared(right).length() == 0
   expect left.hull(right) == Span { low: 0, high: 9 }
 }
 

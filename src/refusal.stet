@@ -10,4 +10,5 @@ pub table Refusal  | message: LogLine {
   already_built    | "there's already a wall there"
   no_wall          | "there's no wall under the cursor"
   pulled_apart     | "that would pull two joined walls apart"
+  room_lost        | "a room would be squeezed away or broken open"
 }

@@ -6,7 +6,8 @@ import ./grid { Grid, Ground }
 pub data Floor { tiles: List<Rect> = [], perimeter: Int = 0 }
 
 pub fn Floor.has(self, point: Point) -> Bool { @tiles.any(tile => tile.has(point)) }
-pub fn Floor.area_in(self, rect: Rect) -> Int { @tiles.sum(tile => tile.shared_area(rect)) }
+pub fn Floor.area(self) -> Int { @tiles.sum(tile => tile.area()) }
+pub fn Floor.area_in(self, rect: Rect) -> Int { @tiles.sum(tile => tile.shared(rect).area()) }
 
 pub fn Floor.largest_tile(self) -> Rect {
   @tiles.max_by(tile => tile.area()) else panic("a room has some floor")

@@ -84,7 +84,7 @@ test "the rooms are those found by counting squares" (
     squares = numbers.keys().filter(square => numbers.get(square) == number)
     floor = found.floors[room]
     expect found.areas.rooms[room] == squares.size
-    expect floor.tiles.sum(tile => tile.area()) == squares.size
+    expect floor.area() == squares.size
     expect squares.all(((x, y)) => floor.area_in(rect(x, y, x + 1, y + 1)) == 1)
     expect floor.perimeter
       == squares.sum(square => neighbors(square).count(next => not numbers.has(next)))

@@ -1,0 +1,102 @@
+// Decides which room has which name after an edit. Rooms are found afresh each time, so a name
+// follows the floor that it had.
+import ./geometry { Rect }
+import ./survey { Floor }
+
+// A room has a number until the user names it.
+pub type Name = given(Text) | numbered(Int)
+
+pub fn Name.text(self) -> Text {
+  match self {
+    :given(text) => text
+    :numbered(number) => "Room {number}"
+  }
+}
+
+pub data NamedFloor { name: Name, floor: Floor }
+
+// `current` has a name for each room. `former` has the named rooms that were merged away or opened
+// to the outside, latest first, so that a name comes back if its room does.
+pub data Names { current: List<Name> = [], former: List<NamedFloor> = [] }
+
+// Names the rooms in `after`. Floor inside `swept` counts for nothing: a dragged wall hands it from
+// one room to the next, and a name mustn't go with it. Those rectangles can't overlap.
+pub fn Names.carried(self, before: [Floor], after: [Floor], swept: [Rect]) -> Names {
+  var claimants =
+    List.filled_by(before.size, room => NamedFloor { name: @current[room], floor: before[room] })
+  claimants.sort_by(claimant => (claimant.name is :numbered(_), -claimant.floor.area()))
+  var shares =
+    claimants.map(claimant => after.map(floor => shared_area(claimant.floor, floor, swept)))
+
+  // A closet that's built where the kitchen was isn't the kitchen.
+  for claimant in @former {
+    half = claimant.floor.area() / 2
+    claimants.push(claimant)
+    shares.push(after.map(floor => {
+      area = shared_area(claimant.floor, floor, [])
+      if area > half { area } else { 0 }
+    }))
+  }
+
+  winners = match_rooms(shares, after.size)
+  var former = List<NamedFloor>()
+  for index, claimant in claimants {
+    if claimant.name is :given(_) and not winners.has(index) { former.push(claimant) }
+  }
+
+  inherited = winners.map(winner => winner.map(index => claimants[index].name))
+  Names { current: number_the_rest(inherited, @current), former }
+}
+
+// Gives each room that has no name the lowest number that's free. Those in use before the edit
+// aren't, or a new room could be mistaken for one that has just gone.
+fn number_the_rest(names: [Name?], before: [Name]) -> List<Name> {
+  var number = 0
+  names.map(name => name else {
+    number += 1
+    while names.has(Name.numbered(number)) or before.has(:numbered(number)) { number += 1 }
+    Name.numbered(number)
+  })
+}
+
+fn shared_area(before: Floor, after: Floor, swept: [Rect]) -> Int {
+  before.tiles.sum(old_tile => after.tiles.sum(new_tile => {
+    common = old_tile.shared(new_tile)
+    common.area() - swept.sum(rect => rect.shared(common).area())
+  }))
+}
+
+// `shares[claimant][room]` is how much of an old room's floor is in a new one. Returns whose name
+// each new room gets. Where rooms have merged, the earliest claimant wins.
+fn match_rooms(shares: [List<Int>], room_count: Size) -> List<Size?> {
+  require shares.all(parts => parts.size == room_count)
+  claim result.size == room_count
+
+  // A name never goes to a smaller part, or to a room that has none of its floor.
+  claim every room, winner in result {
+    if winner is some(claimant) {
+      claimant < shares.size
+        and shares[claimant][room] > 0
+        and shares[claimant].all(part => part <= shares[claimant][room])
+    }
+  }
+
+  // It does go to its largest part, unless that also has floor from an earlier claimant.
+  claim every claimant, parts in shares {
+    if largest_part(parts) is some(room)
+        and (every earlier in 0..claimant { shares[earlier][room] == 0 }) {
+      result[room] == claimant
+    }
+  }
+
+  heirs = shares.map(parts => largest_part(parts))
+  List.filled_by(room_count, room => heirs.find_where(heir => heir == room))
+}
+
+fn largest_part(parts: [Int]) -> Size? {
+  claim (result is none) == parts.all(part => part <= 0)
+  claim if result is some(best) { best < parts.size and parts.all(part => part <= parts[best]) }
+
+  best = try parts.find_max_by(part => part)
+  if parts[best] > 0 { best } else { none }
+}

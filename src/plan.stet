@@ -1,0 +1,48 @@
+// A home's walls, with the named rooms that they enclose.
+import ./drag { drag_wall, swept_by }
+import ./layout { Layout }
+import ./naming { Name, Names }
+import ./refusal { Refusal }
+import ./survey { Survey }
+import ./geometry { Rect }
+import ./units { Units }
+
+pub type Plan {
+  pub readonly layout: Layout,
+  pub readonly survey: Survey,
+  pub readonly names: Names,
+  pub units: Units,
+}
+
+pub fn Plan.new(built: Layout, shown_in: Units) -> Plan {
+  found = Survey(built.solids())
+  names = Names {}.carried([], found.floors, [])
+  Plan { layout: built, survey: found, names, units: shown_in }
+}
+
+pub fn Plan.with_layout(self, built: Layout, swept: [Rect] = []) -> Plan {
+  found = Survey(built.solids())
+  names = @names.carried(@survey.floors, found.floors, swept)
+  Plan { layout: built, survey: found, names, units: @units }
+}
+
+pub fn Plan.with_wall_dragged(self, grabbed: Size, distance: Int) -> Plan {
+  after =
+    @with_layout(drag_wall(@layout, grabbed, distance), swept_by(@layout.walls, grabbed, distance))
+  if @names.current.any(name => after.rooms_named(name) < @rooms_named(name)) {
+    fail Refusal.room_lost
+  }
+
+  after
+}
+
+fn Plan.rooms_named(self, name: Name) -> Size { @names.current.count(other => other == name) }
+
+// A name that the user has put somewhere new no longer waits for its former room.
+pub fn Plan.with_name(self, room: Size, text: Str) -> Plan {
+  name = Name.given(text)
+  var names = @names
+  names.current[room] = name
+  names.former.retain(former => former.name != name)
+  Plan { ..self, names }
+}

@@ -1,0 +1,139 @@
+import ./geometry { Axis, Point, Span }
+import ./samples { east_west, house, north_south, spot }
+import ./wall { Wall }
+
+fn Plan.texts(self) -> List<Text> { @names.current.map(name => name.text()) }
+fn Plan.plus(self, added: Wall) -> Plan { @with_layout(@layout.with_wall(added)) }
+fn Plan.minus(self, x: Int, y: Int) -> Plan { @with_layout(@layout.without(spot(@layout, x, y))) }
+
+fn kitchen() -> Plan { Plan(house(), :metric).with_name(0, "Kitchen") }
+
+fn pantry_and_kitchen() -> Plan {
+  kitchen().plus(north_south(20, 0, 100)).with_name(0, "Pantry")
+}
+
+test "when a room is split, its name stays with the larger part" {
+  expect kitchen().plus(north_south(99, 0, 100)).texts() == ["Room 1", "Kitchen"]
+  expect kitchen().plus(north_south(101, 0, 100)).texts() == ["Kitchen", "Room 1"]
+  corner = kitchen().plus(east_west(80, 0, 150)).plus(north_south(150, 0, 80))
+  expect corner.texts() == ["Kitchen", "Room 1"]
+}
+
+test "in an even split, the name stays with the northern or western part" {
+  expect kitchen().plus(north_south(100, 0, 100)).texts() == ["Kitchen", "Room 1"]
+  expect kitchen().plus(east_west(50, 0, 200)).texts() == ["Kitchen", "Room 1"]
+}
+
+test "merged rooms keep the larger one's name, but any name beats a number" {
+  expect pantry_and_kitchen().minus(20, 50).texts() == ["Kitchen"]
+  unnamed = Plan(house([north_south(20, 0, 100)]), :metric)
+  expect unnamed.minus(20, 50).texts() == ["Room 2"]
+  expect unnamed.with_name(0, "Pantry").minus(20, 50).texts() == ["Pantry"]
+}
+
+test "a name comes back when its room does" {
+  expect pantry_and_kitchen().minus(20, 50).plus(north_south(30, 0, 100)).texts()
+    == ["Pantry", "Kitchen"]
+
+  opened = pantry_and_kitchen().minus(200, 50)
+  expect opened.texts() == ["Pantry"]
+  expect opened.plus(north_south(40, 0, 100)).texts() == ["Pantry", "Room 1"]
+  extended = opened.plus(east_west(0, 200, 500)).plus(east_west(100, 200, 500))
+  expect extended.plus(north_south(500, 0, 100)).texts() == ["Pantry", "Kitchen"]
+  expect opened.with_name(0, "Kitchen").plus(north_south(200, 0, 100)).texts()
+    == ["Kitchen", "Room 1"]
+}
+
+test "a drag that hands most of one room's floor to another doesn't swap their names" {
+  before = pantry_and_kitchen()
+  after = before.with_wall_dragged(spot(before.layout, 20, 50).wall, 170)
+  expect after.texts() == ["Pantry", "Kitchen"] and after.survey.areas.rooms == [186 * 96, 6 * 96]
+}
+
+test "a drag can't squeeze a room away" {
+  before = pantry_and_kitchen()
+  expect before.with_wall_dragged(spot(before.layout, 20, 50).wall, -16) fails :room_lost
+}
+
+type Mark = Int where 0 <= it <= 10
+type Thickness = Int where 1 <= it <= 25
+
+type Step =
+  | build(Axis, Mark, Mark, Mark, Thickness)
+  | divide(Axis, Mark)
+  | knock_out(u8, Mark)
+  | add_door(u8, Mark)
+  | drag(u8, i8)
+
+fn Plan.after(self, step: Step) -> Plan {
+  match step {
+    :build(axis, at, from, to, thickness) =>
+      @plus(Wall(axis, at * 20, Span.between(from * 20, to * 20), thickness))
+    :divide(axis, at) =>
+      @plus(Wall(axis, at * 20, Span.between(0, if axis is :east_west { 200 } else { 100 }), 4))
+    :knock_out(choice, tenths) => @with_layout(@layout.without(@choose(choice, tenths)))
+    :add_door(choice, tenths) =>
+      @with_layout(@layout.with_opening(@choose(choice, tenths), :door, 10, 80))
+    :drag(choice, distance) => @with_wall_dragged(@choose(choice, 5).wall, distance)
+  }
+}
+
+fn Plan.choose(self, choice: u8, tenths: Mark) -> layout.Spot {
+  if @layout.walls.is_empty() { fail Refusal.no_wall }
+  chosen = @layout.walls[choice % @layout.walls.size]
+  point = Point.on(chosen.axis, chosen.span.low + chosen.span.length() * tenths / 10, chosen.center)
+  spot(@layout, point.x, point.y)
+}
+
+fn expect_names_with_larger_parts(before: Plan, after: Plan) {
+  for room, floor in before.survey.floors {
+    parts = after.survey.floors.filter(part => part.tiles.any(tile => floor.area_in(tile) > 0))
+    heir = after.names.current.find(before.names.current[room])
+    expect heir.map(index => after.survey.floors[index]) == parts.max_by(part => part.area())
+  }
+}
+
+// Each name is still on floor that it had before.
+fn expect_names_in_place(before: Plan, after: Plan) {
+  for room, floor in before.survey.floors {
+    heir = after.names.current.find(before.names.current[room]) else panic("a name was lost")
+    expect after.survey.floors[heir].tiles.any(tile => floor.area_in(tile) > 0)
+  }
+}
+
+test "the rules hold through any remodel" (steps: List<Step>) {
+  var before = kitchen()
+  for step in steps {
+    after = before.after(step) catch _ { continue }
+    areas = after.survey.areas
+    expect after.survey.floors.sum(floor => floor.area()) + areas.walls == areas.footprint
+    expect Set.of(after.texts()).size == areas.rooms.size
+    match step {
+      :build(..) | :divide(..) => expect_names_with_larger_parts(before, after)
+      :drag(..) | :add_door(..) => expect_names_in_place(before, after)
+      :knock_out(..) => expect after.texts().has("Kitchen") or not after.names.former.is_empty()
+    }
+
+    before = after
+  }
+}
+
+// The new room once took the lost one's number, which hid the loss.
+test "a drag can't lose one room while it closes off another" {
+  steps: List<Step> = [
+    :drag(114, 32),
+    :build(:east_west, 1, 3, 2, 1),
+    :build(:east_west, 0, 1, 0, 2),
+    :build(:north_south, 2, 0, 1, 1),
+    :build(:east_west, 1, 0, 1, 1),
+    :drag(0, -3),
+    :build(:north_south, 0, 1, 0, 1),
+    :build(:east_west, 2, 3, 2, 1),
+    :build(:north_south, 1, 0, 1, 1),
+    :build(:east_west, 0, 0, 2, 1),
+    :build(:north_south, 3, 2, 0, 1),
+  ]
+  var before = kitchen()
+  for step in steps { before = before.after(step) }
+  expect before.after(:drag(236, 6)) fails :room_lost
+}

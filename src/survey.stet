@@ -21,6 +21,53 @@ pub type Areas {
 }
   claim @rooms.sum() + @walls == @footprint
 
+// Counts the areas in whole steps, for showing. The footprint is rounded to the nearest step. The
+// parts are rounded down, and then those that lost the most are rounded up until they match it.
+pub fn Areas.rounded(self, step: Int) -> Areas {
+  require step > 0
+  claim result.rooms.size == @rooms.size
+  claim every room, area in @rooms { (result.rooms[room] * step - area).abs() < step }
+  claim (result.walls * step - @walls).abs() < step
+  claim 2 * (result.footprint * step - @footprint).abs() <= step
+
+  counts = apportion(@rooms + [@walls], step)
+  Areas { rooms: counts[..@rooms.size], walls: counts[@rooms.size], footprint: counts.sum() }
+}
+
+fn apportion(parts: [Int], step: Int) -> List<Int> {
+  require step > 0
+  claim result.size == parts.size
+  claim every index, part in parts { -step < part - result[index] * step < step }
+  claim -step <= 2 * (parts.sum() - result.sum() * step) < step
+
+  var counts = List<Int>(), losses = List<Int>()
+  for done, part in parts {
+    invariant accounts_for(parts[..done], counts, losses, step) and losses.sum() >= 0
+
+    counts.push(part.floor_div(step))
+    losses.push(part.floor_mod(step))
+  }
+
+  while 2 * losses.sum() >= step {
+    invariant accounts_for(parts, counts, losses, step) and 2 * losses.sum() >= -step
+
+    worst = losses.find_max_by(loss => loss) else panic("something was lost")
+    counts[worst] += 1
+    losses[worst] -= step
+  }
+
+  counts
+}
+
+spec fn accounts_for(parts: [Int], counts: [Int], losses: [Int], step: Int) -> Bool {
+  counts.size == parts.size
+    and losses.size == parts.size
+    and parts.sum() == counts.sum() * step + losses.sum()
+    and every index, part in parts {
+      part == counts[index] * step + losses[index] and -step < losses[index] < step
+    }
+}
+
 // A room has the same position in `floors` and in `areas.rooms`.
 pub type Survey { pub readonly floors: List<Floor>, pub readonly areas: Areas }
 

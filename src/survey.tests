@@ -90,3 +90,8 @@ test "the rooms are those found by counting squares" (
       == squares.sum(square => neighbors(square).count(next => not numbers.has(next)))
   }
 }
+
+test "rounded areas still add up, and those that lost the most go up" {
+  exact = Areas { rooms: [14, 24, 33], walls: 12, footprint: 83 }
+  expect exact.rounded(10) == Areas { rooms: [2, 2, 3], walls: 1, footprint: 8 }
+}

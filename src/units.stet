@@ -89,7 +89,10 @@ pub fn Units.area_step(self) -> Int { @large * @large / 100 }
 
 pub fn Units.area_name(self) -> Text { "{@large_name}²" }
 
-pub fn Units.area_text(self, area: Int) -> Text { hundredths_text(rounded(area, @area_step())) }
+pub fn Units.area_text(self, area: i128) -> Text {
+  step = i128(@area_step())
+  hundredths_text(Int((area + step / 2) / step))
+}
 
 pub fn hundredths_text(count: Int) -> Text { "{count / 100}.{(count % 100).zero_pad(2)}" }
 

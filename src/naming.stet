@@ -3,8 +3,12 @@
 import ./geometry { Rect }
 import ./survey { Floor }
 
+pub type Title = Text where not it.is_blank() and is_printable(it)
+
+fn is_printable(text: Str) -> Bool { not text.chars.any(char => char.is_unsafe_to_print()) }
+
 // A room has a number until the user names it.
-pub type Name = given(Text) | numbered(Int)
+pub type Name = given(Title) | numbered(Int)
 
 pub fn Name.text(self) -> Text {
   match self {
@@ -13,7 +17,9 @@ pub fn Name.text(self) -> Text {
   }
 }
 
-pub data NamedFloor { name: Name, floor: Floor }
+pub data NamedFloor { name: Name, tiles: List<Rect> }
+
+fn NamedFloor.area(self) -> Int { @tiles.sum(tile => tile.area()) }
 
 // `current` has a name for each room. `former` has the named rooms that were merged away or opened
 // to the outside, latest first, so that a name comes back if its room does.
@@ -22,18 +28,20 @@ pub data Names { current: List<Name> = [], former: List<NamedFloor> = [] }
 // Names the rooms in `after`. Floor inside `swept` counts for nothing: a dragged wall hands it from
 // one room to the next, and a name mustn't go with it. Those rectangles can't overlap.
 pub fn Names.carried(self, before: [Floor], after: [Floor], swept: [Rect]) -> Names {
-  var claimants =
-    List.filled_by(before.size, room => NamedFloor { name: @current[room], floor: before[room] })
-  claimants.sort_by(claimant => (claimant.name is :numbered(_), -claimant.floor.area()))
-  var shares =
-    claimants.map(claimant => after.map(floor => shared_area(claimant.floor, floor, swept)))
+  var claimants = List.filled_by(before.size, room => NamedFloor {
+    name: @current[room],
+    tiles: before[room].tiles,
+  })
+
+  claimants.sort_by(claimant => (claimant.name is :numbered(_), -claimant.area()))
+  var shares = claimants.map(claimant => after.map(floor => shared_area(claimant, floor, swept)))
 
   // A closet that's built where the kitchen was isn't the kitchen.
   for claimant in @former {
-    half = claimant.floor.area() / 2
+    half = claimant.area() / 2
     claimants.push(claimant)
     shares.push(after.map(floor => {
-      area = shared_area(claimant.floor, floor, [])
+      area = shared_area(claimant, floor, [])
       if area > half { area } else { 0 }
     }))
   }
@@ -50,7 +58,7 @@ pub fn Names.carried(self, before: [Floor], after: [Floor], swept: [Rect]) -> Na
 
 // Gives each room that has no name the lowest number that's free. Those in use before the edit
 // aren't, or a new room could be mistaken for one that has just gone.
-fn number_the_rest(names: [Name?], before: [Name]) -> List<Name> {
+pub fn number_the_rest(names: [Name?], before: [Name]) -> List<Name> {
   var number = 0
   names.map(name => name else {
     number += 1
@@ -59,7 +67,7 @@ fn number_the_rest(names: [Name?], before: [Name]) -> List<Name> {
   })
 }
 
-fn shared_area(before: Floor, after: Floor, swept: [Rect]) -> Int {
+fn shared_area(before: NamedFloor, after: Floor, swept: [Rect]) -> Int {
   before.tiles.sum(old_tile => after.tiles.sum(new_tile => {
     common = old_tile.shared(new_tile)
     common.area() - swept.sum(rect => rect.shared(common).area())

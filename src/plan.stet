@@ -1,10 +1,10 @@
 // A home's walls, with the named rooms that they enclose.
 import ./drag { drag_wall, swept_by }
 import ./layout { Layout }
-import ./naming { Name, Names }
+import ./naming { Name, NamedFloor, Names, Title, number_the_rest }
 import ./refusal { Refusal }
 import ./survey { Survey }
-import ./geometry { Rect }
+import ./geometry { Point, Rect }
 import ./units { Units }
 
 pub type Plan {
@@ -18,6 +18,18 @@ pub fn Plan.new(built: Layout, shown_in: Units) -> Plan {
   found = Survey(built.solids())
   names = Names {}.carried([], found.floors, [])
   Plan { layout: built, survey: found, names, units: shown_in }
+}
+
+// Each label has a point inside the room that it names.
+pub fn Plan.with_labels(self, labels: [(Name, Point)], former: [NamedFloor]) -> Plan {
+  var names: List<Name?> = List.filled(@survey.floors.size, none)
+  for (name, point) in labels {
+    room = @survey.room_at(point) else fail Refusal.stray_name
+    if names[room] is not none { fail Refusal.stray_name }
+    names[room] = name
+  }
+
+  Plan { ..self, names: Names { current: number_the_rest(names, []), former } }
 }
 
 pub fn Plan.with_layout(self, built: Layout, swept: [Rect] = []) -> Plan {
@@ -40,7 +52,7 @@ fn Plan.rooms_named(self, name: Name) -> Size { @names.current.count(other => ot
 
 // A name that the user has put somewhere new no longer waits for its former room.
 pub fn Plan.with_name(self, room: Size, text: Str) -> Plan {
-  name = Name.given(text)
+  name = Name.given(Title.of(text) else fail Refusal.bad_name)
   var names = @names
   names.current[room] = name
   names.former.retain(former => former.name != name)

@@ -11,4 +11,6 @@ pub table Refusal  | message: LogLine {
   no_wall          | "there's no wall under the cursor"
   pulled_apart     | "that would pull two joined walls apart"
   room_lost        | "a room would be squeezed away or broken open"
+  bad_name         | "a name can't be blank, or have control characters"
+  stray_name       | "a name isn't in a room of its own"
 }

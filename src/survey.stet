@@ -5,7 +5,11 @@ import ./grid { Grid, Ground }
 // The shape of one room's floor, as rectangles that don't overlap. A rectangular room has just one.
 pub data Floor { tiles: List<Rect> = [], perimeter: Int = 0 }
 
-pub fn Floor.has(self, point: Point) -> Bool { @tiles.any(tile => tile.has(point)) }
+// The south and east edges are left out, so that rooms which touch at a corner share no point.
+pub fn Floor.has(self, point: Point) -> Bool {
+  @tiles.any(tile => tile.x.low <= point.x < tile.x.high and tile.y.low <= point.y < tile.y.high)
+}
+
 pub fn Floor.area(self) -> Int { @tiles.sum(tile => tile.area()) }
 pub fn Floor.area_in(self, rect: Rect) -> Int { @tiles.sum(tile => tile.shared(rect).area()) }
 

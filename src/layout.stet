@@ -1,6 +1,6 @@
 // All of a home's walls, and the edits that build and remove them. An edit returns a new Layout, so
 // one that's refused changes nothing.
-import ./geometry { Coordinate, Length, Point, Rect, Span }
+import ./geometry { Axis, Coordinate, Length, Point, Rect, Span }
 import ./refusal { Refusal }
 import ./wall { Opening, OpeningKind, Wall }
 
@@ -42,6 +42,29 @@ pub fn Layout.solid(self, wall: Wall) -> Rect {
 }
 
 pub fn Layout.solids(self) -> List<Rect> { @walls.map(wall => @solid(wall)) }
+
+// The smallest rectangle around the walls, if there are any.
+pub fn Layout.bounds(self) -> Rect? {
+  var bounds = (try @walls.first()).rect()
+  for wall in @walls { bounds = bounds.hull(wall.rect()) }
+  bounds
+}
+
+// The places along an axis, in order, where a wall ends or has its center line.
+pub fn Layout.stations(self, axis: Axis) -> List<Int> {
+  var stations = List<Int>()
+  for wall in @walls {
+    if wall.axis == axis {
+      stations.extend([wall.span.low, wall.span.high])
+    } else {
+      stations.push(wall.center)
+    }
+  }
+
+  stations.sort()
+  stations.dedup()
+  stations
+}
 
 // A place on a wall. `wall` and `opening` are positions in their lists.
 pub data Spot { wall: Size, along: Int, opening: Size? }

@@ -1,0 +1,191 @@
+// The dimensioned plan, as an SVG picture with the lists of rooms and openings below it.
+import markup
+import unicode
+import ./geometry { Axis, Point, Rect, Span }
+import ./plan { Plan }
+import ./schedule { Row, Schedule }
+import ./units { Units }
+import ./wall { Opening, OpeningKind, Wall }
+
+// These are in pixels. `plan_size` is for the building's longer side.
+const plan_size = 900
+const margin = 110
+const line_height = 17
+const char_width = 8
+
+// `ground` is the part of the sheet that's drawn, and `extent` is how far the picture goes so far.
+type Picture {
+  ground: Rect,
+  units: Units,
+  parts: List<Html> = [],
+  extent: Point = Point { x: 0, y: 0 },
+}
+
+pub fn svg(home: Plan) -> Text {
+  blank = Rect { x: Span.between(0, 1), y: Span.between(0, 0) }
+  var picture = Picture { ground: home.layout.bounds() else blank, units: home.units }
+  frame = picture.place(picture.ground)
+  picture.extent = Point { x: frame.x.high + margin, y: frame.y.high + margin / 2 }
+
+  for floor in home.survey.floors {
+    for tile in floor.tiles { picture.fill(picture.place(tile), "#f6f1e4") }
+  }
+
+  for solid in home.layout.solids() { picture.fill(picture.place(solid), "#30343b") }
+  openings = picture.draw_openings(home.layout.walls)
+  listed = Schedule(home)
+  for room, floor in home.survey.floors {
+    picture.label_room(floor.largest_tile(), listed.rooms[room])
+  }
+
+  if not home.layout.walls.is_empty() {
+    for axis in Axis.all {
+      overall = picture.ground.along(axis)
+      picture.draw_dimensions(axis, home.layout.stations(axis), margin - 35)
+      picture.draw_dimensions(axis, [overall.low, overall.high], margin - 75)
+    }
+  }
+
+  picture.add_table(listed.rows().map(row => row.cells()), 2)
+  if openings.size > 1 { picture.add_table(openings, 4) }
+  picture.add_table(
+    [["Overall sizes are to outside faces. The other dimensions are to walls' center lines."]],
+    1,
+  )
+
+  (width, height) = (picture.extent.x, picture.extent.y)
+  whole: Html = """
+    <svg xmlns="http://www.w3.org/2000/svg" width="{width}" height="{height}"
+      viewBox="0 0 {width} {height}" font-family="sans-serif" font-size="13">
+    <rect width="{width}" height="{height}" fill="white"/>
+    {picture.parts}</svg>
+
+    """
+  whole.text()
+}
+
+// Converts a coordinate on the sheet to pixels.
+fn Picture.pixel(self, axis: Axis, at: Int) -> Int {
+  margin + (at - @ground.along(axis).low) * plan_size / max(@ground.x.length(), @ground.y.length())
+}
+
+fn Picture.pixels(self, axis: Axis, span: Span) -> Span {
+  Span { low: @pixel(axis, span.low), high: @pixel(axis, span.high) }
+}
+
+fn Picture.place(self, rect: Rect) -> Rect {
+  Rect { x: @pixels(:east_west, rect.x), y: @pixels(:north_south, rect.y) }
+}
+
+// A rectangle with no width or no height is drawn as a line.
+fn Picture.fill(edit self, box: Rect, color: Str) {
+  (width, height) = (max(box.x.length(), 1), max(box.y.length(), 1))
+  @parts.push("""
+    <rect x="{box.x.low}" y="{box.y.low}" width="{width}" height="{height}" fill="{color}"/>
+
+    """)
+}
+
+fn Picture.write(
+  edit self,
+  at: Point,
+  text: Str,
+  axis: Axis = :east_west,
+  anchor: Str = "middle",
+  is_bold: Bool = false,
+) {
+  angle = if axis is :east_west { 0 } else { -90 }
+  weight = if is_bold { "bold" } else { "normal" }
+  @parts.push("""
+    <text transform="translate({at.x} {at.y}) rotate({angle})" y="4" text-anchor="{anchor}"
+      font-weight="{weight}">{text}</text>
+
+    """)
+}
+
+// Details that don't fit in the room are left to the list below.
+fn Picture.label_room(edit self, tile: Rect, row: Row) {
+  box = @place(tile)
+  var lines: List<Text> = [row.name]
+  for detail in ["{row.floor} {@units.area_name()}", row.size] {
+    fits = text_width(detail) <= box.x.length() and (lines.size + 1) * line_height <= box.y.length()
+    if fits and not detail.is_empty() { lines.push(detail) }
+  }
+
+  top = box.y.middle() - (lines.size - 1) * line_height / 2
+  for index, line in lines {
+    @write(Point { x: box.x.middle(), y: top + index * line_height }, line, is_bold: index == 0)
+  }
+}
+
+// Draws each opening with a tag such as D1, and returns the table that the tags refer to.
+fn Picture.draw_openings(edit self, walls: [Wall]) -> List<List<Text>> {
+  var rows: List<List<Text>> = [["Opening", "Width", "Height", "Near edge"]]
+  for kind in OpeningKind.all {
+    var count = 0
+    for wall in walls {
+      for opening in wall.openings.filter(opening => opening.kind == kind) {
+        count += 1
+        tag = "{if kind is :door { "D" } else { "W" }}{count}"
+        @draw_opening(wall, opening, tag)
+        end = if wall.axis is :east_west { "west" } else { "north" }
+        rows.push([
+          "{tag} {kind.name}",
+          @units.size_text(opening.width),
+          @units.size_text(opening.height),
+          "{@units.length_text(opening.start - wall.span.low)} from its wall's {end} end",
+        ])
+      }
+    }
+  }
+
+  rows
+}
+
+fn Picture.draw_opening(edit self, wall: Wall, opening: Opening, tag: Str) {
+  box = @place(Rect.on(wall.axis, opening.span(), wall.faces()))
+  @fill(box, if opening.kind is :door { "#ecd3a5" } else { "#9fd0ee" })
+  (along, across) = (box.along(wall.axis), box.across(wall.axis))
+  if opening.kind is :window {
+    @fill(Rect.on(wall.axis, along, Span.around(across.middle(), 1)), "#30343b")
+  }
+
+  @write(Point.on(wall.axis, along.middle(), across.high + 10), tag, wall.axis)
+}
+
+// Draws a chain of dimensions, `across` pixels from the picture's edge. Labels that are wider than
+// their gaps take turns on each side of the line.
+fn Picture.draw_dimensions(edit self, axis: Axis, stations: [Int], across: Int) {
+  for station in stations {
+    @fill(Rect.on(axis, Span.around(@pixel(axis, station), 1), Span.around(across, 11)), "#666666")
+  }
+
+  var is_inside = true
+  for index in 1..stations.size {
+    span = Span { low: stations[index - 1], high: stations[index] }
+    gap = @pixels(axis, span)
+    label = @units.length_text(span.length())
+    is_inside = not is_inside and text_width(label) > gap.length()
+    @fill(Rect.on(axis, gap, Span.around(across, 1)), "#666666")
+    @write(Point.on(axis, gap.middle(), across + if is_inside { 14 } else { -12 }), label, axis)
+  }
+}
+
+// Adds a table at the bottom. The columns after the first `text_columns` are aligned right.
+fn Picture.add_table(edit self, rows: [List<Text>], text_columns: Int) {
+  var left = margin
+  for column in 0..rows[0].size {
+    width = rows.map(row => text_width(row[column])).max() else panic("there's a first row")
+    (x, anchor) = if column < text_columns { (left, "start") } else { (left + width, "end") }
+    for index, row in rows {
+      at = Point { x, y: @extent.y + index * line_height }
+      @write(at, row[column], anchor: anchor, is_bold: index == 0 and rows.size > 1)
+    }
+
+    left += width + 4 * char_width
+  }
+
+  @extent = Point { x: max(@extent.x, left), y: @extent.y + (rows.size + 1) * line_height }
+}
+
+fn text_width(text: Str) -> Int { unicode.display_width(text) * char_width }

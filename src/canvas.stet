@@ -1,0 +1,147 @@
+// Draws the plan in a terminal's cells.
+import extra/tui { Frame, Style }
+import ./geometry { Axis, Point, Rect, Span }
+import ./layout { Layout }
+import ./plan { Plan }
+import ./schedule { Row }
+import ./units { Units }
+import ./viewport { Viewport }
+import ./wall { OpeningKind, Wall }
+
+// A stretch of center line to highlight.
+pub data Mark { axis: Axis, center: Int, span: Span }
+
+// The directions in which a wall leaves a cell are bits, which add up to a position in `joints`.
+const west = 1
+const east = 2
+const north = 4
+const south = 8
+const joints = ["▪", "╸", "╺", "━", "╹", "┛", "┗", "┻", "╻", "┓", "┏", "┳", "┃", "┫", "┣", "╋"]
+
+table opening_glyph(kind: OpeningKind, axis: Axis) -> Str {
+  :door   | :east_west   => "┄"
+  :door   | :north_south => "┆"
+  :window | :east_west   => "═"
+  :window | :north_south => "║"
+}
+
+data Cell {
+  arms: Int? = none,
+  is_solid: Bool = false,
+  opening: (OpeningKind, Axis)? = none,
+  is_loose_end: Bool = false,
+  is_marked: Bool = false,
+}
+
+type Canvas { port: Viewport, units: Units, cells: Map<Point, Cell> = Map() }
+
+pub fn draw(edit frame: Frame, home: Plan, rooms: [Row], port: Viewport, marks: [Mark]) {
+  var canvas = Canvas { port, units: home.units }
+  canvas.draw_dots(edit frame, home)
+  for wall in home.layout.walls { canvas.add_wall(wall, home.layout) }
+  for mark in marks { canvas.add_line(mark, is_marked: true) }
+  for at, cell in canvas.cells { frame.put(at.x, at.y, cell.glyph(), cell.style()) }
+  for room, floor in home.survey.floors {
+    canvas.draw_label(edit frame, floor.largest_tile(), rooms[room])
+  }
+}
+
+fn Cell.glyph(self) -> Str {
+  if @opening is some((kind, axis)) { return opening_glyph(kind, axis) }
+  if not @is_solid and @arms is some(arms) { joints[arms] } else { "█" }
+}
+
+fn Cell.style(self) -> Style {
+  if @is_loose_end { return Style { color: :red } }
+  if @is_marked { return Style { color: :green, bold: true } }
+  (kind, _) = @opening else return Style {}
+  Style { color: if kind is :door { :yellow } else { :cyan } }
+}
+
+// Changes each cell of `area` that's on the screen.
+fn Canvas.change(edit self, area: Rect, change: fn(Point, edit Cell)) {
+  for y in max(area.y.low, 0)..min(area.y.high + 1, @port.size.y) {
+    for x in max(area.x.low, 0)..min(area.x.high + 1, @port.size.x) {
+      change(Point { x, y }, edit @cells.get_or_insert(Point { x, y }, Cell {}))
+    }
+  }
+}
+
+fn Canvas.line_cells(self, axis: Axis, center: Int, span: Span) -> Rect {
+  @port.cells(Rect.on(axis, span, Span.between(center, center)), @units)
+}
+
+fn Canvas.add_line(edit self, line: Mark, is_marked: Bool) {
+  area = @line_cells(line.axis, line.center, line.span)
+  (back, forward) = if line.axis is :east_west { (west, east) } else { (north, south) }
+  @change(area, (at, edit cell) => {
+    var arms = cell.arms else 0
+    if at.along(line.axis) > area.along(line.axis).low { arms |= back }
+    if at.along(line.axis) < area.along(line.axis).high { arms |= forward }
+    cell.arms = arms
+    cell.is_marked = is_marked
+  })
+}
+
+fn Canvas.add_wall(edit self, wall: Wall, built: Layout) {
+  @add_line(Mark { axis: wall.axis, center: wall.center, span: wall.span }, is_marked: false)
+
+  // A wall is a line until the zoom is close enough to show its thickness.
+  is_thick = wall.thickness > 2 * @port.step(@units)
+  across = if is_thick { wall.faces() } else { Span.between(wall.center, wall.center) }
+  if is_thick {
+    @change(@port.cells(built.solid(wall), @units), (_, edit cell) => cell.is_solid = true)
+  }
+
+  for opening in wall.openings {
+    area = @port.cells(Rect.on(wall.axis, opening.span(), across), @units)
+    @change(area, (_, edit cell) => if cell.is_solid or not cell.is_junction() {
+      cell.opening = (opening.kind, wall.axis)
+    })
+  }
+
+  // A gap that keeps a room open can be too small to see, so ends that touch nothing stand out.
+  for end in [wall.span.low, wall.span.high] {
+    tip = Span.between(end, end)
+    @change(@line_cells(wall.axis, wall.center, tip), (_, edit cell) => {
+      touching =
+        built.walls.count(other => other.rect().touches(Rect.on(wall.axis, tip, wall.faces())))
+      if touching == 1 { cell.is_loose_end = true }
+    })
+  }
+}
+
+fn Cell.is_junction(self) -> Bool {
+  @arms is some(arms) and (arms & (west | east)) != 0 and (arms & (north | south)) != 0
+}
+
+// Outside the rooms, there's a dot at every other step.
+fn Canvas.draw_dots(self, edit frame: Frame, home: Plan) {
+  origin = @port.cell(Point { x: 0, y: 0 }, @units)
+  step = @port.step(@units)
+  for y in origin.y.floor_mod(2)..@port.size.y by 2 {
+    for x in origin.x.floor_mod(4)..@port.size.x by 4 {
+      point = Point { x: (x - origin.x) / 2 * step, y: (y - origin.y) * step }
+      if home.survey.room_at(point) is none { frame.put(x, y, "·", Style { dim: true }) }
+    }
+  }
+}
+
+// Centers as much of the label as fits in the visible part of the tile.
+fn Canvas.draw_label(self, edit frame: Frame, tile: Rect, row: Row) {
+  screen = Rect { x: Span { low: -1, high: @port.size.x }, y: Span { low: -1, high: @port.size.y } }
+  box = @port.cells(tile, @units).shared(screen)
+  (width, height) = (box.x.length() - 1, box.y.length() - 1)
+  if width < 1 or height < 1 { return }
+
+  var lines: List<Text> = [tui.truncate(row.name, width)]
+  for detail in ["{row.floor} {@units.area_name()}", row.size] {
+    if 0 < tui.display_width(detail) <= width and lines.size < height { lines.push(detail) }
+  }
+
+  top = box.y.low + 1 + (height - lines.size) / 2
+  for index, line in lines {
+    left = box.x.low + 1 + (width - tui.display_width(line)) / 2
+    frame.put(left, top + index, line, Style { bold: index == 0, dim: index > 0 })
+  }
+}

@@ -13,4 +13,6 @@ pub table Refusal  | message: LogLine {
   room_lost        | "a room would be squeezed away or broken open"
   bad_name         | "a name can't be blank, or have control characters"
   stray_name       | "a name isn't in a room of its own"
+  not_a_length     | "that isn't a length such as 12'6, 30in or 3.6m, up to 1 km"
+  no_direction     | "a distance needs an arrow key after it, or Esc to drop it"
 }

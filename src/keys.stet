@@ -1,0 +1,45 @@
+// What each key does to the plan.
+import extra/tui { Key }
+import ./app { App, Direction }
+import ./refusal { Refusal }
+
+table direction_of(key: Key) -> Direction? {
+  :left or :char('h')  => :west
+  :right or :char('l') => :east
+  :up or :char('k')    => :north
+  :down or :char('j')  => :south
+  else                 => none
+}
+
+pub fn press(edit state: App, key: Key) {
+  state.warning.clear()
+  act(edit state, key) catch reason { state.warning = "Refused: {reason.message}." }
+}
+
+fn act(edit state: App, key: Key) {
+  if direction_of(key) is some(direction) { return state.go(direction) }
+  if not state.typed.is_empty() or key is :char('0'..='9' | '.') {
+    return type_distance(edit state.typed, key)
+  }
+
+  match key {
+    :enter => state.finish()
+    :escape => state.cancel()
+    :char('+' | '=') => state.port.zoom_by(-1)
+    :char('-') => state.port.zoom_by(1)
+    :char('f') => state.wants_fit = true
+    _ if state.mode is not :browsing => {}
+    :char('w') => state.start_wall()
+    :char('x') | :delete => state.knock_out()
+    else => {}
+  }
+}
+
+fn type_distance(edit typed: Text, key: Key) {
+  match key {
+    :char(char) if `0123456789.'"/- cfimnt`.chars.has(char) => typed.push_char(char)
+    :backspace => _ = typed.pop()
+    :escape => typed.clear()
+    else => fail Refusal.no_direction
+  }
+}

@@ -1,6 +1,7 @@
 // The editor's state, and what the user can do to it. An action that's refused fails with a
 // Refusal, and leaves the plan as it was.
 import ./canvas { Mark }
+import ./drag { line_through, slide_opening }
 import ./geometry { Axis, Coordinate, Length, Point, Span, inch, millimeter }
 import ./layout { Layout, Spot }
 import ./plan { Plan }
@@ -17,7 +18,11 @@ pub table Direction | axis: Axis   | sign: Int {
 }
 
 // While drawing, the new wall runs from that point to the cursor.
-pub type Mode = browsing | drawing(Point)
+pub type Mode = browsing | drawing(Point) | moving(Grab)
+
+// Each preview is made from the plan as it was at `start`. So a dragged wall doesn't pick up the
+// walls that it brushes on its way, and going back restores everything.
+pub data Grab { spot: Spot, start: Point, preview: Frozen<Plan> }
 
 // The sizes for what's added next.
 pub data Sizes { thickness: Length }
@@ -33,6 +38,8 @@ pub fn blank_plan(shown_in: Units) -> Plan {
 
 pub data App {
   home: Frozen<Plan>,
+  past: List<Frozen<Plan>> = [],
+  future: List<Frozen<Plan>> = [],
   sizes: Sizes,
   cursor: Point,
   mode: Mode = :browsing,
@@ -60,12 +67,29 @@ pub fn App.settle_view(edit self, size: Point) {
   @port.follow(@cursor, @home.units)
 }
 
+pub fn App.shown(self) -> Frozen<Plan> {
+  if @mode is :moving(grab) { grab.preview } else { @home }
+}
+
 pub fn App.spot(self) -> Spot? { @home.layout.spot_at(@cursor) }
 
 // What the next key would act on.
 pub fn App.marks(self) -> List<Mark> {
   match @mode {
     :drawing(start) => [stroke(start, @cursor)]
+    :moving(grab) => {
+      walls = grab.preview.layout.walls
+      held = walls[grab.spot.wall]
+      spans = if grab.spot.opening is none {
+        line_through(walls, grab.spot.wall).map(part => part.span)
+      } else {
+        held.openings
+          .map(opening => opening.span())
+          .filter(span => span.has(@cursor.along(held.axis)))
+      }
+
+      spans.map(span => Mark { axis: held.axis, center: held.center, span })
+    }
     :browsing => {
       spot = @spot() else return []
       under = @home.layout.walls[spot.wall]
@@ -103,7 +127,24 @@ pub fn App.go(edit self, direction: Direction) {
     @start_wall()
   }
 
+  if @mode is :moving(grab) {
+    @mode = :moving(Grab { ..grab, preview: Frozen.of(@moved(grab, target)) })
+  }
+
   @cursor = target
+}
+
+fn App.moved(self, grab: Grab, target: Point) -> Plan {
+  axis = @home.layout.walls[grab.spot.wall].axis
+  along = target.along(axis) - grab.start.along(axis)
+  sideways = target.across(axis) - grab.start.across(axis)
+  if grab.spot.opening is some(opening) {
+    if sideways != 0 { fail Refusal.wrong_way }
+    return @home.with_layout(slide_opening(@home.layout, grab.spot.wall, opening, along))
+  }
+
+  if along != 0 { fail Refusal.wrong_way }
+  @home.with_wall_dragged(grab.spot.wall, sideways)
 }
 
 // The cursor stops at each grid line, and in line with each wall. It skips a grid line that's too
@@ -120,6 +161,14 @@ fn App.next_stop(self, direction: Direction) -> Int {
 
 pub fn App.start_wall(edit self) { @mode = :drawing(@cursor) }
 
+// The cursor goes to the center line, so that its stops line this wall up with others.
+pub fn App.grab(edit self) {
+  spot = @spot() else fail Refusal.no_wall
+  held = @home.layout.walls[spot.wall]
+  @cursor = Point.on(held.axis, spot.along, held.center)
+  @mode = :moving(Grab { spot, start: @cursor, preview: @home })
+}
+
 // Keeps what the user was in the middle of.
 pub fn App.finish(edit self) {
   if @mode is :drawing(start) and start != @cursor {
@@ -127,11 +176,13 @@ pub fn App.finish(edit self) {
     @rebuild(@home.layout.with_wall(Wall(line.axis, line.center, line.span, @sizes.thickness)))
   }
 
+  if @mode is :moving(grab) { @commit(grab.preview) }
   @mode = :browsing
 }
 
 pub fn App.cancel(edit self) {
   if @mode is :drawing(start) { @cursor = start }
+  if @mode is :moving(grab) { @cursor = grab.start }
   @mode = :browsing
 }
 
@@ -141,4 +192,19 @@ pub fn App.knock_out(edit self) {
 
 pub fn App.rebuild(edit self, built: Layout) { @commit(@home.with_layout(built)) }
 
-pub fn App.commit(edit self, take changed: Plan) { @home = Frozen.of(changed) }
+pub fn App.commit(edit self, take changed: Plan) {
+  next = Frozen.of(changed)
+  if next == @home { return }
+  @past.push(replace(edit @home, next))
+  @future.clear()
+}
+
+pub fn App.undo(edit self) {
+  earlier = @past.pop() else fail Refusal.nothing_to_undo
+  @future.push(replace(edit @home, earlier))
+}
+
+pub fn App.redo(edit self) {
+  later = @future.pop() else fail Refusal.nothing_to_redo
+  @past.push(replace(edit @home, later))
+}

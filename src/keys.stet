@@ -30,6 +30,9 @@ fn act(edit state: App, key: Key) {
     :char('f') => state.wants_fit = true
     _ if state.mode is not :browsing => {}
     :char('w') => state.start_wall()
+    :char('m') => state.grab()
+    :char('u') => state.undo()
+    :char('r') => state.redo()
     :char('x') | :delete => state.knock_out()
     else => {}
   }

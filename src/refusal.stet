@@ -15,4 +15,7 @@ pub table Refusal  | message: LogLine {
   stray_name       | "a name isn't in a room of its own"
   not_a_length     | "that isn't a length such as 12'6, 30in or 3.6m, up to 1 km"
   no_direction     | "a distance needs an arrow key after it, or Esc to drop it"
+  wrong_way        | "a wall moves sideways, and a door or window along its wall"
+  nothing_to_undo  | "there's nothing to undo"
+  nothing_to_redo  | "there's nothing to redo"
 }

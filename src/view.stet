@@ -15,7 +15,8 @@ const muted = Style { dim: true }
 const strong = Style { bold: true }
 
 table hints(mode: Mode) -> [Str; 2] {
-  :browsing   => ["w wall  x knock out", "arrows go  + - zoom  f fit  q quit"]
+  :browsing   => ["w wall  m move  x knock out", "u undo  r redo  + - zoom  f fit  q quit"]
+  :moving(_)  => ["Arrows drag it. For an exact move, or to pass a door, type the distance first.", "Enter drop  Esc put back"]
   :drawing(_) => ["Arrows draw and turn corners. For an exact wall, type its length first.", "Enter finish  Esc cancel"]
 }
 
@@ -36,7 +37,7 @@ pub fn show(edit state: App) {
 }
 
 fn show_plan(state: App) {
-  home = state.home
+  home = state.shown()
   listed = Schedule(home)
   ui.label(title(state), style: Style { reverse: true })
   ui.row(height: :fill, () => {
@@ -96,6 +97,7 @@ fn status(state: App, listed: Schedule) -> Text {
   }
 
   if state.mode is :drawing(start) { return "New wall: {offset_text(state, start)}" }
+  if state.mode is :moving(grab) { return "Moved {offset_text(state, grab.start)}" }
   if state.spot() is some(spot) {
     wall = state.home.layout.walls[spot.wall]
     end = if wall.axis is :east_west { "west" } else { "north" }

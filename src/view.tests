@@ -48,3 +48,20 @@ test "a refusal says why" {
   expect screen_after("w12\r").contains("Refused: a distance needs an arrow")
   expect screen_after("2000l").contains("Refused: that would be off the sheet")
 }
+
+const divided = "{house}5lw12j\rk"
+
+test "the areas follow a drag as it goes, and Esc puts the wall back" {
+  expect screen_after("{divided}mlllll").count("111.89 ft²") == 2
+
+  // These are 170.015625 and 53.765625, which tie for the one hundredth that's left to give out.
+  expect rooms_after("{divided}m10l\r") == ["Room 2 170.02", "Room 1 53.76"]
+  expect plan_after("{divided}m10l{escape}") == plan_after(divided)
+  expect screen_after("{divided}mk").contains("a wall moves sideways")
+}
+
+test "a whole drag is one step to undo or redo" {
+  expect plan_after("{divided}mlll\ru") == plan_after(divided)
+  expect plan_after("{divided}mlll\rur") == plan_after("{divided}m3l\r")
+  expect screen_after("{divided}uw3l\rr").contains("nothing to redo")
+}

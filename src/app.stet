@@ -5,6 +5,7 @@ import ./drag { line_through, slide_opening }
 import ./geometry { Axis, Coordinate, Length, Point, Span, inch, millimeter }
 import ./layout { Layout, Spot }
 import ./plan { Plan }
+import ./questions { Question }
 import ./refusal { Refusal }
 import ./units { Units, parse_length }
 import ./viewport { Viewport }
@@ -18,18 +19,18 @@ pub table Direction | axis: Axis   | sign: Int {
 }
 
 // While drawing, the new wall runs from that point to the cursor.
-pub type Mode = browsing | drawing(Point) | moving(Grab)
+pub type Mode = browsing | drawing(Point) | moving(Grab) | asking(Question)
 
 // Each preview is made from the plan as it was at `start`. So a dragged wall doesn't pick up the
 // walls that it brushes on its way, and going back restores everything.
 pub data Grab { spot: Spot, start: Point, preview: Frozen<Plan> }
 
-// The sizes for what's added next.
-pub data Sizes { thickness: Length }
+// The sizes for what's added next. An opening's are its width and height.
+pub data Sizes { thickness: Length, door: (Length, Length), window: (Length, Length) }
 
 table usual_sizes(shown_in: Units) -> Sizes {
-  :imperial => Sizes { thickness: 9 * inch / 2 }
-  :metric   => Sizes { thickness: 100 * millimeter }
+  :imperial => Sizes { thickness: 9 * inch / 2, door: (32 * inch, 80 * inch), window: (36 * inch, 48 * inch) }
+  :metric   => Sizes { thickness: 100 * millimeter, door: (800 * millimeter, 2000 * millimeter), window: (1000 * millimeter, 1200 * millimeter) }
 }
 
 pub fn blank_plan(shown_in: Units) -> Plan {
@@ -45,7 +46,7 @@ pub data App {
   mode: Mode = :browsing,
   port: Viewport = Viewport {},
   wants_fit: Bool = true,
-  // The distance for the next arrow key.
+  // The distance for the next arrow key, or the answer to a question.
   typed: Text = "",
   warning: Text = "",
 }
@@ -73,6 +74,9 @@ pub fn App.shown(self) -> Frozen<Plan> {
 
 pub fn App.spot(self) -> Spot? { @home.layout.spot_at(@cursor) }
 
+pub fn App.chosen_spot(self) -> Spot { @spot() else fail Refusal.no_wall }
+pub fn App.chosen_room(self) -> Size { @home.survey.room_at(@cursor) else fail Refusal.no_room }
+
 // What the next key would act on.
 pub fn App.marks(self) -> List<Mark> {
   match @mode {
@@ -90,7 +94,7 @@ pub fn App.marks(self) -> List<Mark> {
 
       spans.map(span => Mark { axis: held.axis, center: held.center, span })
     }
-    :browsing => {
+    :browsing | :asking(_) => {
       spot = @spot() else return []
       under = @home.layout.walls[spot.wall]
       span = if spot.opening is some(index) {
@@ -163,7 +167,7 @@ pub fn App.start_wall(edit self) { @mode = :drawing(@cursor) }
 
 // The cursor goes to the center line, so that its stops line this wall up with others.
 pub fn App.grab(edit self) {
-  spot = @spot() else fail Refusal.no_wall
+  spot = @chosen_spot()
   held = @home.layout.walls[spot.wall]
   @cursor = Point.on(held.axis, spot.along, held.center)
   @mode = :moving(Grab { spot, start: @cursor, preview: @home })
@@ -183,11 +187,16 @@ pub fn App.finish(edit self) {
 pub fn App.cancel(edit self) {
   if @mode is :drawing(start) { @cursor = start }
   if @mode is :moving(grab) { @cursor = grab.start }
+  @typed.clear()
   @mode = :browsing
 }
 
-pub fn App.knock_out(edit self) {
-  @rebuild(@home.layout.without(@spot() else fail Refusal.no_wall))
+pub fn App.knock_out(edit self) { @rebuild(@home.layout.without(@chosen_spot())) }
+
+pub fn App.switch_units(edit self) {
+  var changed: Plan = @home
+  changed.units = if changed.units is :imperial { :metric } else { :imperial }
+  @commit(changed)
 }
 
 pub fn App.rebuild(edit self, built: Layout) { @commit(@home.with_layout(built)) }
@@ -195,16 +204,22 @@ pub fn App.rebuild(edit self, built: Layout) { @commit(@home.with_layout(built))
 pub fn App.commit(edit self, take changed: Plan) {
   next = Frozen.of(changed)
   if next == @home { return }
-  @past.push(replace(edit @home, next))
+  @past.push(@swap_plan(next))
   @future.clear()
 }
 
 pub fn App.undo(edit self) {
   earlier = @past.pop() else fail Refusal.nothing_to_undo
-  @future.push(replace(edit @home, earlier))
+  @future.push(@swap_plan(earlier))
 }
 
 pub fn App.redo(edit self) {
   later = @future.pop() else fail Refusal.nothing_to_redo
-  @past.push(replace(edit @home, later))
+  @past.push(@swap_plan(later))
+}
+
+// Returns the plan that was there.
+fn App.swap_plan(edit self, take next: Frozen<Plan>) -> Frozen<Plan> {
+  if next.units != @home.units { @sizes = usual_sizes(next.units) }
+  replace(edit @home, next)
 }

@@ -1,6 +1,7 @@
 // What each key does to the plan.
 import extra/tui { Key }
 import ./app { App, Direction }
+import ./questions
 import ./refusal { Refusal }
 
 table direction_of(key: Key) -> Direction? {
@@ -17,6 +18,13 @@ pub fn press(edit state: App, key: Key) {
 }
 
 fn act(edit state: App, key: Key) {
+  // The view's text input takes the answer. If that's refused, the question stays open.
+  if state.mode is :asking(question) {
+    if key is :enter { questions.answer(edit state, question, state.typed) }
+    if key is :enter | :escape { state.cancel() }
+    return
+  }
+
   if direction_of(key) is some(direction) { return state.go(direction) }
   if not state.typed.is_empty() or key is :char('0'..='9' | '.') {
     return type_distance(edit state.typed, key)
@@ -31,6 +39,13 @@ fn act(edit state: App, key: Key) {
     _ if state.mode is not :browsing => {}
     :char('w') => state.start_wall()
     :char('m') => state.grab()
+    :char('d') => state.mode = :asking(:opening_size(state.chosen_spot(), :door))
+    :char('o') => state.mode = :asking(:opening_size(state.chosen_spot(), :window))
+    :char('n') => state.mode = :asking(:room_name(state.chosen_room()))
+    :char('t') => state.mode = :asking(:wall_thickness(state.chosen_spot()))
+    :char('T') => state.mode = :asking(:new_thickness)
+    :char('c') => state.mode = :asking(:ceiling_height)
+    :char('U') => state.switch_units()
     :char('u') => state.undo()
     :char('r') => state.redo()
     :char('x') | :delete => state.knock_out()

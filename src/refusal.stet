@@ -18,4 +18,5 @@ pub table Refusal  | message: LogLine {
   wrong_way        | "a wall moves sideways, and a door or window along its wall"
   nothing_to_undo  | "there's nothing to undo"
   nothing_to_redo  | "there's nothing to redo"
+  no_room          | "the cursor isn't inside a room"
 }

@@ -5,6 +5,7 @@ import ./app { App, Mode }
 import ./canvas
 import ./geometry { Point }
 import ./keys
+import ./questions { Question }
 import ./schedule { Row, Schedule }
 
 const sidebar_width = 24
@@ -14,9 +15,10 @@ const bar_rows = 4
 const muted = Style { dim: true }
 const strong = Style { bold: true }
 
-table hints(mode: Mode) -> [Str; 2] {
-  :browsing   => ["w wall  m move  x knock out", "u undo  r redo  + - zoom  f fit  q quit"]
+table hints(mode: Mode) -> List<Str> {
+  :browsing   => ["w wall  d door  o window  m move  x knock out  n name  t thickness", "u undo  r redo  + - zoom  f fit  q quit"]
   :moving(_)  => ["Arrows drag it. For an exact move, or to pass a door, type the distance first.", "Enter drop  Esc put back"]
+  :asking(_)  => ["Enter accept  Esc cancel"]
   :drawing(_) => ["Arrows draw and turn corners. For an exact wall, type its length first.", "Enter finish  Esc cancel"]
 }
 
@@ -25,7 +27,7 @@ pub fn show(edit state: App) {
     size = Point { x: columns - sidebar_width, y: rows - bar_rows }
     if size.x < 1 or size.y < 1 { return ui.text("This window is too small.") }
     state.settle_view(size)
-    show_plan(state)
+    show_plan(edit state)
   })
 
   if ui.is_pressed(:char('q')) { ui.quit() }
@@ -36,7 +38,7 @@ pub fn show(edit state: App) {
   })
 }
 
-fn show_plan(state: App) {
+fn show_plan(edit state: App) {
   home = state.shown()
   listed = Schedule(home)
   ui.label(title(state), style: Style { reverse: true })
@@ -56,7 +58,18 @@ fn show_plan(state: App) {
     ui.label(state.warning, style: Style { color: :red, bold: true })
   }
 
+  if state.mode is :asking(question) { ask(edit state, question) }
   for line in hints(state.mode) { ui.label(line, style: muted) }
+}
+
+fn ask(edit state: App, question: Question) {
+  ui.row(gap: 1, () => {
+    ui.label(questions.prompt(state, question))
+    suggested = questions.suggestion(state, question)
+    if ui.text_input("answer", edit state.typed, placeholder: suggested) {
+      keys.press(edit state, :enter)
+    }
+  })
 }
 
 fn title(state: App) -> Text {

@@ -65,3 +65,36 @@ test "a whole drag is one step to undo or redo" {
   expect plan_after("{divided}mlll\rur") == plan_after("{divided}m3l\r")
   expect screen_after("{divided}uw3l\rr").contains("nothing to redo")
 }
+
+test "a named room keeps its name through a split and a drag" {
+  expect rooms_after("{house}ljnQuiet quarters\rk4lw12j\rkm10l\r")
+    == ["Room 1 170.02", "Quiet quarters 53.76"]
+  expect screen_after("n").contains("isn't inside a room")
+}
+
+test "doors, windows and the ceiling change the paint and baseboard" {
+  screen = screen_after("{house}5ld36x84\r8lo\rc9\rj")
+  expect screen.contains(`paint 529.50 ft², baseboard 59'6"`)
+}
+
+test "a drag that would leave a door hanging is refused, and changes nothing" {
+  before = "{house}5ld\r5h6j"
+  expect screen_after("{before}m5l")
+    .contains("Refused: a door or window would hang beyond its wall.")
+  expect plan_after("{before}m5l\r") == plan_after(before)
+}
+
+test "a door slides along its wall" {
+  expect plan_after("{house}5ld\rm4l\r") == plan_after("{house}9ld\r")
+}
+
+test "a refused answer can be corrected" {
+  expect screen_after("{house}5ld360\r").contains("would hang")
+  expect plan_after("{house}5ld360\r\x7f\r") == plan_after("{house}5ld36\r")
+}
+
+test "walls can be any thickness, in either system of units" {
+  expect rooms_after("UT200\rw4.2l3.2j4.2h3.2k\r") == ["Room 1 12.00"]
+  expect rooms_after("UT200\rw4.2l3.2j4.2h3.2k\rlt40cm\r") == ["Room 1 11.60"]
+  expect screen_after("Uu").contains(`new walls 4 1/2"`)
+}

@@ -1,0 +1,71 @@
+// The edits that need a typed answer: a name or a size.
+import unicode
+import ./app { App }
+import ./geometry { Length }
+import ./layout { Layout, Spot }
+import ./refusal { Refusal }
+import ./units { parse_length }
+import ./wall { OpeningKind }
+
+pub type Question =
+  | room_name(Size)
+  | opening_size(Spot, OpeningKind)
+  | wall_thickness(Spot)
+  | new_thickness
+  | ceiling_height
+
+pub fn prompt(state: App, question: Question) -> Text {
+  shown_in = state.home.units
+  match question {
+    :room_name(_) => "Name this room:"
+    :opening_size(_, kind) => "The {kind.name}'s width x height ({shown_in.small_name}):"
+    :wall_thickness(_) => "This wall's thickness ({shown_in.small_name}):"
+    :new_thickness => "New walls' thickness ({shown_in.small_name}):"
+    :ceiling_height => "The ceiling's height ({shown_in.large_name}):"
+  }
+}
+
+// What an empty answer stands for.
+pub fn suggestion(state: App, question: Question) -> Text {
+  shown_in = state.home.units
+  match question {
+    :room_name(room) => state.home.names.current[room].text()
+    :opening_size(_, kind) => {
+      (width, height) = if kind is :door { state.sizes.door } else { state.sizes.window }
+      "{shown_in.size_text(width)} x {shown_in.size_text(height)}"
+    }
+    :wall_thickness(spot) => shown_in.size_text(state.home.layout.walls[spot.wall].thickness)
+    :new_thickness => shown_in.size_text(state.sizes.thickness)
+    :ceiling_height => shown_in.length_text(state.home.layout.ceiling)
+  }
+}
+
+pub fn answer(edit state: App, question: Question, typed: Str) {
+  text = unicode.trim(typed)
+  home = state.home
+  match question {
+    :opening_size(spot, kind) => add_opening(edit state, spot, kind, text)
+    _ if text.is_empty() => {}
+    :room_name(room) => state.commit(home.with_name(room, text))
+    :wall_thickness(spot) =>
+      state.rebuild(home.layout.with_thickness(spot, length(text, home.units.small)))
+    :new_thickness => state.sizes.thickness = length(text, home.units.small)
+    :ceiling_height => state.rebuild(Layout(home.layout.walls, length(text, home.units.large)))
+  }
+}
+
+// A width or a height that's left out is the same as last time.
+fn add_opening(edit state: App, spot: Spot, kind: OpeningKind, text: Str) {
+  var size = if kind is :door { state.sizes.door } else { state.sizes.window }
+  plain = text.lower_ascii().replace("×", "x")
+  (width, height) = plain.cut('x')
+  if not width.is_empty() { size.0 = length(width, state.home.units.small) }
+  if height is some(given) { size.1 = length(given, state.home.units.small) }
+
+  state.rebuild(state.home.layout.with_opening(spot, kind, size.0, size.1))
+  if kind is :door { state.sizes.door = size } else { state.sizes.window = size }
+}
+
+fn length(text: Str, bare_unit: Int) -> Length {
+  parse_length(text, bare_unit) else fail Refusal.not_a_length
+}

@@ -25,6 +25,8 @@ pub type Mode = browsing | drawing(Point) | moving(Grab) | asking(Question)
 // walls that it brushes on its way, and going back restores everything.
 pub data Grab { spot: Spot, start: Point, preview: Frozen<Plan> }
 
+pub type Page = floor_plan | room_list | help
+
 // The sizes for what's added next. An opening's are its width and height.
 pub data Sizes { thickness: Length, door: (Length, Length), window: (Length, Length) }
 
@@ -44,6 +46,7 @@ pub data App {
   sizes: Sizes,
   cursor: Point,
   mode: Mode = :browsing,
+  page: Page = :floor_plan,
   port: Viewport = Viewport {},
   wants_fit: Bool = true,
   // The distance for the next arrow key, or the answer to a question.

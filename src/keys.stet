@@ -46,6 +46,8 @@ fn act(edit state: App, key: Key) {
     :char('T') => state.mode = :asking(:new_thickness)
     :char('c') => state.mode = :asking(:ceiling_height)
     :char('U') => state.switch_units()
+    :tab => state.page = :room_list
+    :char('?') => state.page = :help
     :char('u') => state.undo()
     :char('r') => state.redo()
     :char('x') | :delete => state.knock_out()

@@ -16,13 +16,59 @@ const muted = Style { dim: true }
 const strong = Style { bold: true }
 
 table hints(mode: Mode) -> List<Str> {
-  :browsing   => ["w wall  d door  o window  m move  x knock out  n name  t thickness", "u undo  r redo  + - zoom  f fit  q quit"]
+  :browsing   => ["w wall  d door  o window  m move  x knock out  n name  t thickness", "u undo  r redo  + - zoom  f fit  Tab room list  ? help  q quit"]
   :moving(_)  => ["Arrows drag it. For an exact move, or to pass a door, type the distance first.", "Enter drop  Esc put back"]
   :asking(_)  => ["Enter accept  Esc cancel"]
   :drawing(_) => ["Arrows draw and turn corners. For an exact wall, type its length first.", "Enter finish  Esc cancel"]
 }
 
+const help = """
+  Arrows or h j k l move the cursor, which stops in line with each wall.
+  For an exact distance, type it first: 12'6, 30in, 3.6m or 90cm.
+
+  w    Draw walls. Each turn makes a corner, and Enter finishes.
+  d o  Set a door or a window into the wall under the cursor.
+  m    Drag that wall sideways, or slide that door or window.
+  x    Knock out the highlighted part, or wall up a door or window.
+  n    Name the room.
+  t T  Set this wall's thickness, or that of new walls.
+  c    Set the ceiling's height.
+  U    Switch between feet and meters.
+  u r  Undo, or redo.
+  + -  Zoom, which also changes the cursor's step. f fits the whole plan.
+  Tab  List each room's floor, paint and baseboard.
+  q    Quit. The plan is saved as you go.
+
+  A wall's length is along its center line, and a room's size is inside.
+  A red end touches no other wall, so look there if a room doesn't appear.
+  """
+
 pub fn show(edit state: App) {
+  // This has to come first, since the editor takes every key.
+  if state.mode is :browsing and ui.is_pressed(:char('q')) { ui.quit() }
+
+  match state.page {
+    :floor_plan => show_editor(edit state)
+    :room_list => show_text(edit state, "Rooms", Schedule(state.home).text())
+    :help => show_text(edit state, "Help", help)
+  }
+}
+
+fn show_text(edit state: App, caption: Str, text: Str) {
+  lines = text.lines()
+  ui.panel(caption, height: :fill, padding: (1, 0), () => {
+    ui.scroll_list(caption, lines.size, index => ui.text(lines[index]))
+  })
+
+  ui.label("Up Down scroll  Esc back", style: muted)
+  ui.intercept_keys(event => {
+    if event is not :key(:escape | :enter | :tab | :char('?'), :plain) { return false }
+    state.page = :floor_plan
+    true
+  })
+}
+
+fn show_editor(edit state: App) {
   ui.with_size((columns, rows) => {
     size = Point { x: columns - sidebar_width, y: rows - bar_rows }
     if size.x < 1 or size.y < 1 { return ui.text("This window is too small.") }
@@ -30,7 +76,6 @@ pub fn show(edit state: App) {
     show_plan(edit state)
   })
 
-  if ui.is_pressed(:char('q')) { ui.quit() }
   ui.on_event(event => {
     :key(key, :plain) = event else return false
     keys.press(edit state, key)

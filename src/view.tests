@@ -1,6 +1,8 @@
 // A Session runs the view with no terminal.
 import ./app { blank_plan }
+import ./drawing
 import ./plan
+import ./plan_file
 
 const escape = "\x1b"
 
@@ -97,4 +99,34 @@ test "walls can be any thickness, in either system of units" {
   expect rooms_after("UT200\rw4.2l3.2j4.2h3.2k\r") == ["Room 1 12.00"]
   expect rooms_after("UT200\rw4.2l3.2j4.2h3.2k\rlt40cm\r") == ["Room 1 11.60"]
   expect screen_after("Uu").contains(`new walls 4 1/2"`)
+}
+
+test "Tab lists the rooms, and ? explains the keys" {
+  expect screen_after("{house}\t")
+    .contains(`19'7 1/2" × 11'7 1/2"     228.14     500.00      62'6"`)
+  expect screen_after("{house}\t\t") == screen_after(house)
+  expect screen_after("?").contains("if a room doesn't appear")
+  expect plan_after("{house}?x{escape}") == plan_after(house)
+}
+
+test "any keys, in any window, leave a plan that can be saved and undone" (
+  choices: List<u8>,
+  columns: u8,
+  rows: u8,
+) {
+  set_time_limit(120s)
+  groups =
+    "h|j|k|l|3h|4j|2k|7l|w|\r|{escape}|m|x|d\r|o\r|nA\r|t|T|c|9|u|r|U|+|-|f|\t|?".split('|').list()
+  var state = App(plan_after(divided)), session = ui.Session.new((columns, rows))
+  first = copy state.home
+  for choice in choices {
+    session.send_keys(groups[choice % groups.size], uses_alt: false)
+  }
+
+  _ = session.render((edit provider) => with ui.View = edit provider { show(edit state) })
+
+  expect Frozen.of(plan_file.decode(plan_file.encode(state.home))) == state.home
+  expect drawing.svg(state.home).ends_with("</svg>\n")
+  while not state.past.is_empty() { state.undo() }
+  expect state.home == first
 }

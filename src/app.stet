@@ -52,6 +52,7 @@ pub data App {
   // The distance for the next arrow key, or the answer to a question.
   typed: Text = "",
   warning: Text = "",
+  save_problem: Text? = none,
 }
 
 pub fn App.new(take home: Plan) -> App {

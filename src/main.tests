@@ -1,38 +1,138 @@
-// These tests run the real main on a fake terminal. Time is simulated, so waiting takes no time.
-import sockets { FakeSignals }
-import system { FakeEnv, FakeLog, FakeStdin, FakeStdout }
-import unix { FakeTerminal }
-
-with Env = FakeEnv.new(),
-  Log = FakeLog.new(),
-  Signals = FakeSignals.new(),
-  Stdin = FakeStdin { input: [], stays_open: true },
-  Stdout, Console = FakeStdout.new(),
-  Terminal = FakeTerminal.new()
-
-test "q quits, and the terminal is put back" {
-  // If the q were lost, the program would rightly keep running.
-  run_as_written()
-  Stdin.after(1s, "+")
-  Stdin.after(2s, "q")
-  expect main() == 0 and Terminal.mode is :normal
-  expect Stdout.out.contains("Walls Into Rooms")
+// These tests run the real main on a simulated machine.
+import extra/tui
+import server/scenarios {
+  HostProcess, becomes_true, power_loss, read_file, run_command, set_disk_fault, start_command,
+  wait, write_file,
 }
 
-test "Ctrl-C isn't a success" {
-  run_as_written()
-  Stdin.after(1s, "\x03")
-  expect main() == 130
+const house = "w20l12j20h12k\r"
+
+fn screen(editor: HostProcess) -> Text {
+  var pane = tui.Pane.new(80, 24, 0)
+  _ = pane.push(editor.terminal_output().bytes)
+  pane.frame(0).text()
 }
 
-test "the terminal is put back after SIGTERM" {
-  run_as_written()  // If the signal were lost, the program would rightly keep running.
-  Signals.after(1s, :term)
-  _ = main()
-  expect Terminal.mode is :normal and Signals.exit_signal == :term
+// Types the keys, and waits for the screen to show the text.
+fn press(editor: HostProcess, keys: Str, expected: Str) {
+  editor.type_text(keys)
+  expect becomes_true(2s, () => screen(editor).contains(expected))
 }
 
-test "it says so if there's no terminal" {
-  Terminal.attached = false
-  expect main() == 1 and Log.lines.any(line => line.contains("can't use the terminal"))
+fn start_editor() -> HostProcess { start_command("home", has_terminal: true) }
+
+fn quit(editor: HostProcess) {
+  editor.type_text("q")
+  expect editor.wait_for_exit(1s) == 0 and has_left_screen(editor)
+}
+
+fn has_left_screen(editor: HostProcess) -> Bool { editor.terminal_output().contains("\x1b[?1049l") }
+
+fn file_has(name: Str, text: Str) -> Bool {
+  read_file("home/{name}") is some(contents) and contents.contains(text)
+}
+
+test "a plan is saved with its picture and its list, and opens again" with scenarios {
+  scenarios.run(main, autostart: false, () => {
+    first = start_editor()
+    press(first, "{house}ljnStudio\r", "Studio: floor")
+    quit(first)
+    expect file_has("plan.svg", "Studio") and file_has("rooms.txt", "228.14")
+
+    second = start_editor()
+    press(second, "", "Studio: floor 228.14")
+    quit(second)
+  })
+}
+
+test "Ctrl-C and a hangup save the last edit" with scenarios {
+  scenarios.run(main, autostart: false, () => {
+    first = start_editor()
+    press(first, house, "228.14")
+    first.type_text("ljnDen\r\x03")
+    expect first.wait_for_exit(1s) == 130 and file_has("plan.json", "Den")
+
+    second = start_editor()
+    press(second, "nStudy\r", "Study: floor")
+    second.signal(:hup)
+    expect second.wait_for_exit(1s) == 129 and file_has("plan.json", "Study")
+    expect has_left_screen(second)
+  })
+}
+
+test "an edit survives a power cut a second later" with scenarios {
+  scenarios.run(main, autostart: false, () => {
+    first = start_editor()
+    press(first, house, "228.14")
+    wait(1s)
+    power_loss()
+
+    second = start_editor()
+    press(second, "", "228.14")
+    quit(second)
+  })
+}
+
+test "whatever fails during a save, the old plan or the new one is there" with scenarios {
+  scenarios.run(main, autostart: false, () => {
+    first = start_editor()
+    press(first, "{house}ljnDen\r", "Den: floor")
+    quit(first)
+
+    simulate(() => {
+      second = start_editor()
+      second.type_text("nStudy\rq")
+      wait(2s)
+      second.signal(:kill)
+    })
+
+    kept = plan_file.decode(read_file("home/plan.json") else panic("the plan is gone"))
+    expect kept.names.current[0].text() is "Den" | "Study"
+  })
+}
+
+test "a second editor is kept out while the first is open" with scenarios {
+  scenarios.run(main, autostart: false, () => {
+    first = start_editor()
+    press(first, house, "228.14")
+    expect run_command("home") == scenarios.CommandResult {
+      exit_code: 1,
+      stderr: "rooms: that plan is already being edited\n",
+    }
+
+    quit(first)
+  })
+}
+
+test "a full disk is reported, and the save is tried again" with scenarios {
+  scenarios.run(main, autostart: false, () => {
+    editor = start_editor()
+    press(editor, "", "Press w")
+    set_disk_fault(:full)
+    press(editor, house, "Not saved")
+    set_disk_fault(:ok)
+    press(editor, "", "Walls Into Rooms")
+    expect file_has("rooms.txt", "228.14")
+
+    set_disk_fault(:full)
+    editor.type_text("ljnDen\rq")
+    expect editor.wait_for_exit(1s) == 1 and editor.terminal_output().contains(`"given":"Den"`)
+    set_disk_fault(:ok)
+  })
+}
+
+test "a file that isn't a plan is left alone" with scenarios {
+  scenarios.run(main, autostart: false, () => {
+    write_file("home/plan.json", "shopping list")
+    ended = run_command("home")
+    expect ended.exit_code == 1 and ended.stderr.contains("can't read plan.json")
+    expect read_file("home/plan.json") == "shopping list"
+  })
+}
+
+test "it says so if there's no terminal" with scenarios {
+  scenarios.run(main, autostart: false, () => {
+    ended = run_command("home")
+    expect ended.exit_code == 1 and ended.stderr.contains("can't use the terminal")
+  })
 }

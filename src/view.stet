@@ -86,7 +86,12 @@ fn show_editor(edit state: App) {
 fn show_plan(edit state: App) {
   home = state.shown()
   listed = Schedule(home)
-  ui.label(title(state), style: Style { reverse: true })
+  if state.save_problem is some(problem) {
+    ui.label(" Not saved: {problem}", style: Style { color: :red, reverse: true })
+  } else {
+    ui.label(title(state), style: Style { reverse: true })
+  }
+
   ui.row(height: :fill, () => {
     ui.canvas((edit frame) => {
       canvas.draw(edit frame, home, listed.rooms, state.port, state.marks())

@@ -1,0 +1,24 @@
+// A home's folder. plan.json is the plan, and the other files are made from it.
+import io
+import ./drawing
+import ./plan { Plan }
+import ./plan_file
+import ./schedule { Schedule }
+
+// Makes the folder if it's new, and keeps a second editor out of it.
+pub fn lock(folder: Path) -> io.Lock {
+  io.make_folders(folder)
+  io.lock("{folder}/", 0s)
+}
+
+// Returns none if there's no plan yet.
+pub fn load(folder: Path) -> Plan? {
+  contents = io.read("{folder}/plan.json") catch io.Error { reason: :missing, .. } { return none }
+  plan_file.decode(contents)
+}
+
+pub fn save(folder: Path, home: Plan) {
+  io.save("{folder}/plan.json", plan_file.encode(home))
+  io.save("{folder}/plan.svg", drawing.svg(home))
+  io.save("{folder}/rooms.txt", Schedule(home).text())
+}

@@ -127,6 +127,16 @@ pub fn App.go(edit self, direction: Direction) {
     @cursor.along(axis) + direction.sign * distance
   }
 
+  @go_to(axis, along)
+}
+
+// Moves by an inch or a centimeter, whatever the zoom.
+pub fn App.nudge(edit self, direction: Direction) {
+  distance = if @home.units is :imperial { inch } else { 10 * millimeter }
+  @go_to(direction.axis, @cursor.along(direction.axis) + direction.sign * distance)
+}
+
+fn App.go_to(edit self, axis: Axis, along: Int) {
   target = Point.on(axis, Coordinate.of(along) else fail Refusal.off_sheet, @cursor.across(axis))
 
   // Turning a corner builds the wall so far, and starts the next.

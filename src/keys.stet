@@ -5,19 +5,19 @@ import ./questions
 import ./refusal { Refusal }
 
 table direction_of(key: Key) -> Direction? {
-  :left or :char('h')  => :west
-  :right or :char('l') => :east
-  :up or :char('k')    => :north
-  :down or :char('j')  => :south
-  else                 => none
+  :left or :char('h') or :char('H')  => :west
+  :right or :char('l') or :char('L') => :east
+  :up or :char('k') or :char('K')    => :north
+  :down or :char('j') or :char('J')  => :south
+  else                               => none
 }
 
-pub fn press(edit state: App, key: Key) {
+pub fn press(edit state: App, key: Key, has_shift: Bool = false) {
   state.warning.clear()
-  act(edit state, key) catch reason { state.warning = "Refused: {reason.message}." }
+  act(edit state, key, has_shift) catch reason { state.warning = "Refused: {reason.message}." }
 }
 
-fn act(edit state: App, key: Key) {
+fn act(edit state: App, key: Key, has_shift: Bool) {
   // The view's text input takes the answer. If that's refused, the question stays open.
   if state.mode is :asking(question) {
     if key is :enter { questions.answer(edit state, question, state.typed) }
@@ -25,7 +25,11 @@ fn act(edit state: App, key: Key) {
     return
   }
 
-  if direction_of(key) is some(direction) { return state.go(direction) }
+  if direction_of(key) is some(direction) {
+    is_nudge = state.typed.is_empty() and (has_shift or key is :char('A'..='Z'))
+    return if is_nudge { state.nudge(direction) } else { state.go(direction) }
+  }
+
   if not state.typed.is_empty() or key is :char('0'..='9' | '.') {
     return type_distance(edit state.typed, key)
   }

@@ -4,7 +4,7 @@ pub table Refusal  | message: LogLine {
   no_length        | "a wall would have no length left"
   opening_hangs    | "a door or window would hang beyond its wall"
   openings_overlap | "two doors or windows would overlap"
-  opening_blocked  | "a wall would run into a door or window"
+  opening_blocked  | "a door or window would be blocked by another wall"
   opening_too_tall | "a door or window would be taller than the ceiling"
   walls_overlap    | "one wall would run into another alongside it"
   already_built    | "there's already a wall there"

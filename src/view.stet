@@ -25,6 +25,7 @@ table hints(mode: Mode) -> List<Str> {
 const help = """
   Arrows or h j k l move the cursor, which stops in line with each wall.
   For an exact distance, type it first: 12'6, 30in, 3.6m or 90cm.
+  With Shift, they nudge by an inch or a centimeter.
 
   w    Draw walls. Each turn makes a corner, and Enter finishes.
   d o  Set a door or a window into the wall under the cursor.
@@ -77,8 +78,9 @@ fn show_editor(edit state: App) {
   })
 
   ui.on_event(event => {
-    :key(key, :plain) = event else return false
-    keys.press(edit state, key)
+    :key(key, mods) = event else return false
+    if mods is not :plain | :shift { return false }
+    keys.press(edit state, key, mods.has_shift)
     true
   })
 }

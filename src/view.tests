@@ -62,6 +62,10 @@ test "the areas follow a drag as it goes, and Esc puts the wall back" {
   expect screen_after("{divided}mk").contains("a wall moves sideways")
 }
 
+test "Shift nudges by an inch" {
+  expect plan_after("{divided}mLL\x1b[1;2C\r") == plan_after("{divided}m3inl\r")
+}
+
 test "a whole drag is one step to undo or redo" {
   expect plan_after("{divided}mlll\ru") == plan_after(divided)
   expect plan_after("{divided}mlll\rur") == plan_after("{divided}m3l\r")

@@ -1,0 +1,59 @@
+#!/usr/bin/env python3
+"""Opens a plan of 900 rooms in the built program, drags a wall, and checks what's saved."""
+import json
+import os
+import pty
+import signal
+import sys
+import termios
+from decimal import Decimal
+from xml.etree import ElementTree
+
+SIDE = int(sys.argv[1]) if len(sys.argv) > 1 else 30
+METER = 1_000_000
+PITCH = 4 * METER
+
+doors = [
+    {"kind": "door", "start": bay * PITCH + METER, "width": METER, "height": 2 * METER}
+    for bay in range(SIDE)
+]
+walls = [
+    {"axis": axis, "center": line * PITCH, "from": 0, "to": SIDE * PITCH,
+     "thickness": METER // 5, "openings": doors}
+    for axis in ["east_west", "north_south"]
+    for line in range(SIDE + 1)
+]
+os.mkdir("hotel")
+with open("hotel/plan.json", "w") as file:
+    json.dump({"units": "metric", "ceiling": 3 * METER, "walls": walls,
+               "rooms": [], "former_rooms": []}, file)
+
+signal.alarm(120)
+child, terminal = pty.fork()
+if child == 0:
+    termios.tcsetwinsize(0, (24, 80))
+    os.execv(os.environ["PROGRAM"], ["rooms", "hotel"])
+
+output = b""
+while b"Footprint" not in output:
+    output += os.read(terminal, 65536)
+
+# The cursor starts where the two middle walls cross. This drags the east-west one 0.5 m south.
+os.write(terminal, b"m.5j\rq")
+try:
+    while os.read(terminal, 65536):
+        pass
+except OSError:  # This is how Linux reports that the terminal has closed.
+    pass
+assert os.waitpid(child, 0)[1] == 0
+
+with open("hotel/rooms.txt", encoding="utf-8") as file:
+    _, *rooms, _, wall_row, footprint_row = [line.split() for line in file]
+floors = [Decimal(row[-4]) for row in rooms]
+assert len(floors) == SIDE * SIDE
+assert floors.count(Decimal("16.34")) == floors.count(Decimal("12.54")) == SIDE
+footprint = (4 * SIDE + Decimal("0.2")) ** 2
+assert sum(floors) + Decimal(wall_row[1]) == Decimal(footprint_row[1]) == footprint
+
+labels = [element.text for element in ElementTree.parse("hotel/plan.svg").iter()]
+assert "4.50 m" in labels and "3.50 m" in labels

@@ -10,3 +10,22 @@
 4. No door or window ever hangs beyond its wall. A move that would leave one so is refused, and changes nothing.
 5. When I drag a wall, the walls attached to it stay attached, and its doors and windows come along.
 6. The plan that I saved is the plan that I get back, and a file that can't be read is never overwritten.
+
+## Other rules
+- The sheet is 1 km across. Lengths are kept to the micrometer, and shown to 1/8 inch or 1 mm.
+- The footprint is everything within the walls' outside faces. A freestanding wall counts, and an enclosed courtyard is a room.
+- The ground in a doorway is wall, and not floor. Ground where walls cross counts once.
+- Floor areas are shown to 0.01, and rounded so that they add up, so two equal rooms may differ by 0.01. The totals of paint and baseboard are rounded from their exact sums.
+- Paint is every wall face in the room, up to the one ceiling height, less doors and windows. Baseboard stops for doors, but runs under windows.
+- In an even split, the name stays with the part that begins furthest north, and then west.
+- Merged rooms take the larger one's name, but a name that the user gave beats a number.
+- A given name whose room was merged away or opened to the outside comes back when a new, nameless room has over half of its floor, unless the user has given that name again since.
+- Two rooms may have the same name.
+- Walls of one thickness that meet end to end become one wall. Drawing over a wall builds only the part that's new.
+- Parallel walls may touch, but not overlap.
+- Knocking out takes the stretch between two junctions, with its doors and windows.
+- Walls in an unbroken line are dragged as one. Doors and windows in a stretched wall stay where they are.
+- A drag is also refused if it would pass through a parallel wall, pull joined walls apart, or lose a room.
+- No edit may leave a door or window blocked by another wall, overlapping another, or taller than the ceiling.
+- Undo goes back to when the program started. A wall that's still being drawn or dragged isn't saved.
+- Only one editor can have a folder open. If the last save fails, the plan is printed, and the exit code is 1.

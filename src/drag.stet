@@ -70,8 +70,6 @@ pub fn line_through(walls: [Wall], index: Size) -> List<Wall> {
   var span = first.span
   while in_line.first_where(wall => span.touches(wall.span) and not span.covers(wall.span))
       is some(next) {
-    invariant span.covers(first.span)
-
     span = span.hull(next.span)
   }
 

@@ -90,6 +90,7 @@ fn measure(cells: Grid) -> Areas {
   depth = cells.ys[cells.rows()] - cells.ys[0]
   var rooms = List.filled(cells.room_count, 0), walls = 0, outside = 0
   for row in 0..cells.rows() {
+    // All the ground north of this row has been counted, once.
     invariant rooms.sum() + walls + outside == width * (cells.ys[row] - cells.ys[0])
 
     row_depth = cells.ys[row + 1] - cells.ys[row]

@@ -113,10 +113,15 @@ test "Tab lists the rooms, and ? explains the keys" {
   expect plan_after("{house}?x{escape}") == plan_after(house)
 }
 
+// These bounds only keep the test quick, since every key redraws the whole window.
+type Choices = List<u8> where it.size <= 150
+type Columns = u8 where it <= 100
+type Rows = u8 where it <= 40
+
 test "any keys, in any window, leave a plan that can be saved and undone" (
-  choices: List<u8>,
-  columns: u8,
-  rows: u8,
+  choices: Choices,
+  columns: Columns,
+  rows: Rows,
 ) {
   set_time_limit(120s)
   groups =

@@ -18,6 +18,7 @@
 - Floor areas are shown to 0.01, and rounded so that they add up, so two equal rooms may differ by 0.01. The totals of paint and baseboard are rounded from their exact sums.
 - Paint is every wall face in the room, up to the one ceiling height, less doors and windows. Baseboard stops for doors, but runs under windows.
 - In an even split, the name stays with the part that begins furthest north, and then west.
+- When a drag splits a room, the parts are measured as they are afterward, with any floor that the drag gave them.
 - Merged rooms take the larger one's name, but a name that the user gave beats a number.
 - A given name whose room was merged away or opened to the outside comes back when a new, nameless room has over half of its floor, unless the user has given that name again since.
 - Two rooms may have the same name.

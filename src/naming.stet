@@ -25,8 +25,8 @@ fn NamedFloor.area(self) -> Int { @tiles.sum(tile => tile.area()) }
 // to the outside, latest first, so that a name comes back if its room does.
 pub data Names { current: List<Name> = [], former: List<NamedFloor> = [] }
 
-// Names the rooms in `after`. Floor inside `swept` counts for nothing: a dragged wall hands it from
-// one room to the next, and a name mustn't go with it. Those rectangles can't overlap.
+// Names the rooms in `after`. `swept` is the ground that a dragged wall passed over, as rectangles
+// that don't overlap.
 pub fn Names.carried(self, before: [Floor], after: [Floor], swept: [Rect]) -> Names {
   var claimants = List.filled_by(before.size, room => NamedFloor {
     name: @current[room],
@@ -34,7 +34,7 @@ pub fn Names.carried(self, before: [Floor], after: [Floor], swept: [Rect]) -> Na
   })
 
   claimants.sort_by(claimant => (claimant.name is :numbered(_), -claimant.area()))
-  var shares = claimants.map(claimant => after.map(floor => shared_area(claimant, floor, swept)))
+  var shares = part_areas(claimants, after, swept)
 
   // A closet that's built where the kitchen was isn't the kitchen.
   for claimant in @former {
@@ -67,6 +67,32 @@ pub fn number_the_rest(names: [Name?], before: [Name]) -> List<Name> {
   })
 }
 
+// Returns a row for each old room, with the area of each new room that's a part of it, and 0 for
+// the others.
+//
+// A dragged wall hands the floor in `swept` from one room to the next, and a name mustn't go with
+// it. So that floor doesn't decide where a room carries on, though it counts toward a part's size.
+fn part_areas(before: [NamedFloor], after: [Floor], swept: [Rect]) -> List<List<Int>> {
+  successors =
+    before.map(old_room => largest_part(after.map(floor => shared_area(old_room, floor, swept))))
+  var areas = List.filled(before.size, List.filled(after.size, 0))
+  for old_room, successor in successors {
+    if successor is some(room) { areas[old_room][room] = after[room].area() }
+  }
+
+  // Any other room was split from the one that gave it the most floor.
+  for room, floor in after {
+    if successors.has(room) { continue }
+    source = largest_part(before.map(old_room => shared_area(old_room, floor, swept)))
+      else largest_part(before.map(old_room => shared_area(old_room, floor, [])))
+    if source is some(old_room) and successors[old_room] is not none {
+      areas[old_room][room] = floor.area()
+    }
+  }
+
+  areas
+}
+
 fn shared_area(before: NamedFloor, after: Floor, swept: [Rect]) -> Int {
   before.tiles.sum(old_tile => after.tiles.sum(new_tile => {
     common = old_tile.shared(new_tile)
@@ -74,8 +100,8 @@ fn shared_area(before: NamedFloor, after: Floor, swept: [Rect]) -> Int {
   }))
 }
 
-// `shares[claimant][room]` is how much of an old room's floor is in a new one. Returns whose name
-// each new room gets. Where rooms have merged, the earliest claimant wins.
+// `shares[claimant][room]` is how large a part of an old room a new one is. Returns whose name each
+// new room gets. Where rooms have merged, the earliest claimant wins.
 fn match_rooms(shares: [List<Int>], room_count: Size) -> List<Size?> {
   require shares.all(parts => parts.size == room_count)
   claim result.size == room_count

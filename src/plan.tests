@@ -50,6 +50,27 @@ test "a drag that hands most of one room's floor to another doesn't swap their n
   expect after.texts() == ["Pantry", "Kitchen"] and after.survey.areas.rooms == [186 * 96, 6 * 96]
 }
 
+test "when a drag splits a room, its name stays with the larger part" {
+  from = each(10, 50, 110, 150, 190)
+  to = each(20, 80, 99, 100, 101, 120, 180)
+  before = kitchen().plus(north_south(from, 0, 70)).plus(north_south(to, 70, 100))
+  after = before.with_wall_dragged(spot(before.layout, from, 20).wall, to - from)
+  expect after.texts() == if to < 100 { ["Room 1", "Kitchen"] } else { ["Kitchen", "Room 1"] }
+}
+
+test "a wall that's dragged away from another splits the room that it crosses" {
+  before = kitchen().plus(north_south(4, 0, 100))
+  grabbed = spot(before.layout, 5, 50).wall
+  expect before.with_wall_dragged(grabbed, 90).texts() == ["Room 1", "Kitchen"]
+  expect before.with_wall_dragged(grabbed, 100).texts() == ["Kitchen", "Room 1"]
+}
+
+test "a room that a drag splits doesn't take its larger neighbor's name, or lose its own" {
+  before = pantry_and_kitchen().plus(east_west(30, 150, 200))
+  after = before.with_wall_dragged(spot(before.layout, 20, 50).wall, 130)
+  expect after.texts() == ["Pantry", "Room 1", "Kitchen"]
+}
+
 test "a drag can't squeeze a room away" {
   before = pantry_and_kitchen()
   expect before.with_wall_dragged(spot(before.layout, 20, 50).wall, -16) fails :room_lost
@@ -101,6 +122,18 @@ fn expect_names_in_place(before: Plan, after: Plan) {
   }
 }
 
+// A room that has just appeared in one old room is no larger than the one that kept its name.
+fn expect_no_larger_offshoots(before: Plan, after: Plan) {
+  for room, part in after.survey.floors {
+    if before.names.current.has(after.names.current[room]) { continue }
+    [whole] = before.survey.floors.filter(floor => part.tiles.any(tile => floor.area_in(tile) > 0))
+      else continue
+    name = before.names.current[before.survey.floors.find(whole) else panic("it came from there")]
+    heir = after.names.current.find(name) else panic("a name was lost")
+    expect part.area() <= after.survey.floors[heir].area()
+  }
+}
+
 test "the rules hold through any remodel" (steps: List<Step>) {
   var before = kitchen()
   for step in steps {
@@ -110,7 +143,10 @@ test "the rules hold through any remodel" (steps: List<Step>) {
     expect Set.of(after.texts()).size == areas.rooms.size
     match step {
       :build(..) | :divide(..) => expect_names_with_larger_parts(before, after)
-      :drag(..) | :add_door(..) => expect_names_in_place(before, after)
+      :drag(..) | :add_door(..) => {
+        expect_names_in_place(before, after)
+        expect_no_larger_offshoots(before, after)
+      }
       :knock_out(..) => expect after.texts().has("Kitchen") or not after.names.former.is_empty()
     }
 

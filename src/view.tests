@@ -78,6 +78,11 @@ test "a named room keeps its name through a split and a drag" {
   expect screen_after("n").contains("isn't inside a room")
 }
 
+test "a partition that's dragged into line with a stub leaves the name with the larger part" {
+  expect rooms_after("{house}ljnKitchen\rkh8lw9j\r3lw3j\r3h8km3l\r")
+    == ["Kitchen 123.52", "Room 1 100.26"]
+}
+
 test "doors, windows and the ceiling change the paint and baseboard" {
   screen = screen_after("{house}5ld36x84\r8lo\rc9\rj")
   expect screen.contains(`paint 529.50 ft², baseboard 59'6"`)

@@ -1,4 +1,8 @@
 import ./geometry { Axis, Span }
+import ./layout { Layout }
+import ./paper { Paper, Square }
+import ./remodels { remodeled }
+import ./samples { east_west, north_south }
 
 fn rect(west: Int, north: Int, east: Int, south: Int) -> Rect {
   Rect { x: Span.between(west, east), y: Span.between(north, south) }
@@ -25,41 +29,18 @@ test "a freestanding wall takes floor from its room, and adds to its perimeter" 
   expect found.areas.rooms == [191] and found.floors[0].perimeter == 68
 }
 
-// The model is graph paper from -1 to 17. Each open square takes the lowest number among its open
-// neighbors until nothing changes, so the outside ends up as 0. A wall's squares have no number.
-fn number_squares(solids: [Rect]) -> Map<(Int, Int), Int> {
-  var numbers = Map<(Int, Int), Int>()
-  for y in -1..17 {
-    for x in -1..17 {
-      if not solids.any(
-        solid => solid.x.low <= x < solid.x.high and solid.y.low <= y < solid.y.high
-      ) {
-        numbers[(x, y)] = numbers.size
-      }
-    }
+fn expect_as_on_paper(found: Survey, model: Paper) {
+  expect found.floors.size == model.rooms.size
+  expect found.areas.walls == model.walls.size
+  expect found.areas.footprint == model.walls.size + model.rooms.sum(squares => squares.size)
+  for room, squares in model.rooms {
+    floor = found.floors[room]
+    expect found.areas.rooms[room] == squares.size
+    expect floor.area() == squares.size
+    expect squares.all(((x, y)) => floor.area_in(rect(x, y, x + 1, y + 1)) == 1)
+    expect squares.all(((x, y)) => found.room_at(Point { x, y }) == room)
+    expect floor.perimeter == model.perimeter(squares)
   }
-
-  var is_settled = false
-  while not is_settled {
-    is_settled = true
-    for square in numbers.keys() {
-      for neighbor in neighbors(square) {
-        if numbers.get(neighbor) is some(number)
-            and numbers.get(square) is some(own)
-            and number < own {
-          numbers[square] = number
-          is_settled = false
-        }
-      }
-    }
-  }
-
-  numbers
-}
-
-fn neighbors(square: (Int, Int)) -> [(Int, Int); 4] {
-  (x, y) = square
-  [(x - 1, y), (x + 1, y), (x, y - 1), (x, y + 1)]
 }
 
 type Mark = Int where 0 <= it <= 15
@@ -74,20 +55,37 @@ test "the rooms are those found by counting squares" (
 
   if has_shell { solids += shell() }
 
-  numbers = number_squares(solids)
-  rooms = Set.of(numbers.values().filter(number => number != 0)).keys()
-  found = Survey(solids)
-  expect found.floors.size == rooms.size
-  expect found.areas.walls == 18 * 18 - numbers.size
-  expect found.areas.footprint == 18 * 18 - numbers.values().count(number => number == 0)
-  for room, number in rooms {
-    squares = numbers.keys().filter(square => numbers.get(square) == number)
-    floor = found.floors[room]
-    expect found.areas.rooms[room] == squares.size
-    expect floor.area() == squares.size
-    expect squares.all(((x, y)) => floor.area_in(rect(x, y, x + 1, y + 1)) == 1)
-    expect floor.perimeter
-      == squares.sum(square => neighbors(square).count(next => not numbers.has(next)))
+  var shaded = Set<Square>()
+  for solid in solids {
+    for y in solid.y.low..solid.y.high {
+      for x in solid.x.low..solid.x.high { shaded.add((x, y)) }
+    }
+  }
+
+  expect_as_on_paper(Survey(solids), Paper(shaded))
+}
+
+test "the rooms of any remodel are those on graph paper" (seed: u64) {
+  built = remodeled(seed)
+  expect_as_on_paper(Survey(built.solids()), Paper.of_walls(built.walls))
+}
+
+// Each of two walls stops short of the other, reaches a face or the center, or runs past.
+test "a corner is filled as on graph paper, for any thicknesses and however its walls meet" {
+  (north, west) = (each(1..=4), each(1..=4))
+  for x in -3..=3 {
+    for y in -3..=3 {
+      built = Layout(
+        [
+          east_west(0, x, 6, north),
+          north_south(0, y, 6, west),
+          east_west(6, 0, 6, 1),
+          north_south(6, 0, 6, 1),
+        ],
+        9,
+      )
+      expect_as_on_paper(Survey(built.solids()), Paper.of_walls(built.walls))
+    }
   }
 }
 

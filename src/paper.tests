@@ -1,0 +1,94 @@
+// A slow, plain model of a plan: squares on graph paper. It uses none of the program's geometry.
+import ./wall { Wall }
+
+// A square is known by its northwest corner.
+pub type Square = (Int, Int)
+
+// Each room is its squares. Rooms and squares are in order from north to south, and then from west
+// to east.
+pub data Paper { walls: Set<Square>, rooms: List<List<Square>> }
+
+pub fn Paper.of_walls(walls: [Wall]) -> Paper {
+  var shaded = Set<Square>()
+  for wall in walls {
+    shaded.extend(body(wall))
+    for other in walls { shaded.extend(corner(wall, other)) }
+  }
+
+  Paper(shaded)
+}
+
+// Each open square takes the lowest number among its open neighbors until nothing changes, so the
+// outside ends up as 0.
+pub fn Paper.new(take walls: Set<Square>) -> Paper {
+  xs = walls.map(square => square.0)
+  ys = walls.map(square => square.1)
+  var numbers = Map<Square, Int>()
+  for y in (ys.min() else 0) - 1..=(ys.max() else 0) + 1 {
+    for x in (xs.min() else 0) - 1..=(xs.max() else 0) + 1 {
+      if not walls.has((x, y)) { numbers[(x, y)] = numbers.size }
+    }
+  }
+
+  var is_settled = false
+  while not is_settled {
+    is_settled = true
+    for square in numbers.keys() {
+      for neighbor in neighbors(square) {
+        if numbers.get(neighbor) is some(number)
+            and numbers.get(square) is some(own)
+            and number < own {
+          numbers[square] = number
+          is_settled = false
+        }
+      }
+    }
+  }
+
+  var rooms = Map<Int, List<Square>>()
+  for square, number in numbers {
+    if number != 0 { rooms.get_or_insert(number, []).push(square) }
+  }
+
+  Paper { walls, rooms: rooms.values() }
+}
+
+pub fn neighbors(square: Square) -> [Square; 4] {
+  (x, y) = square
+  [(x - 1, y), (x + 1, y), (x, y - 1), (x, y + 1)]
+}
+
+pub fn Paper.perimeter(self, room: [Square]) -> Int {
+  room.sum(square => neighbors(square).count(next => @walls.has(next)))
+}
+
+// The extra square of an odd thickness is on the south or east side.
+fn first_face(wall: Wall) -> Int { wall.center - wall.thickness / 2 }
+fn last_face(wall: Wall) -> Int { first_face(wall) + wall.thickness }
+
+// The squares in a wall's full thickness, between two places along it.
+fn strip(wall: Wall, from: Int, to: Int) -> List<Square> {
+  var squares = List<Square>()
+  for along in from..to {
+    for across in first_face(wall)..last_face(wall) {
+      squares.push(if wall.axis is :east_west { (along, across) } else { (across, along) })
+    }
+  }
+
+  squares
+}
+
+pub fn body(wall: Wall) -> List<Square> { strip(wall, wall.span.low, wall.span.high) }
+
+fn reaches(wall: Wall, other: Wall) -> Bool {
+  wall.span.low <= last_face(other) and first_face(other) <= wall.span.high
+}
+
+pub fn are_joined(wall: Wall, other: Wall) -> Bool {
+  wall.axis != other.axis and reaches(wall, other) and reaches(other, wall)
+}
+
+// Where two walls are joined, the squares that are in line with both of them.
+pub fn corner(wall: Wall, other: Wall) -> List<Square> {
+  if are_joined(wall, other) { strip(wall, first_face(other), last_face(other)) } else { [] }
+}

@@ -1,5 +1,5 @@
 // A slow, plain model of a plan: squares on graph paper. It uses none of the program's geometry.
-import ./wall { Wall }
+import ./wall { Opening, Wall }
 
 // A square is known by its northwest corner.
 pub type Square = (Int, Int)
@@ -91,4 +91,21 @@ pub fn are_joined(wall: Wall, other: Wall) -> Bool {
 // Where two walls are joined, the squares that are in line with both of them.
 pub fn corner(wall: Wall, other: Wall) -> List<Square> {
   if are_joined(wall, other) { strip(wall, first_face(other), last_face(other)) } else { [] }
+}
+
+pub fn under(wall: Wall, opening: Opening) -> List<Square> {
+  strip(wall, opening.start, opening.start + opening.width)
+}
+
+// The door or window that someone sees, who stands on `square` and faces the one `next` to it.
+pub fn opening_seen(walls: [Wall], square: Square, next: Square) -> Opening? {
+  is_facing_north_or_south = square.0 == next.0
+  for wall in walls {
+    if (wall.axis is :east_west) != is_facing_north_or_south { continue }
+    for opening in wall.openings {
+      if under(wall, opening).has(next) { return opening }
+    }
+  }
+
+  none
 }

@@ -5,7 +5,7 @@ import ./geometry { Axis, Length, Span }
 import ./layout { Layout, Spot }
 import ./samples { east_west, north_south }
 import ./survey { Survey }
-import ./wall { OpeningKind, Wall }
+import ./wall { Opening, OpeningKind, Wall }
 
 pub type Edit =
   | build(Wall)
@@ -47,6 +47,31 @@ pub fn remodeled(seed: u64, edits: Int = 40) -> Layout {
   }
 
   built
+}
+
+// The same plan, with each square `scale` wide. A wall of odd thickness has its center line moved
+// by half a square, so that its faces stay on the lines.
+pub fn enlarged(built: Layout, scale: Int) -> Layout {
+  require scale % 2 == 0
+
+  var walls = List<Wall>()
+  for wall in built.walls {
+    center = wall.center * scale + wall.thickness % 2 * scale / 2
+    span = Span { low: wall.span.low * scale, high: wall.span.high * scale }
+    var large = Wall(wall.axis, center, span, wall.thickness * scale)
+    for opening in wall.openings {
+      large.add_opening(Opening {
+        ..opening,
+        start: opening.start * scale,
+        width: opening.width * scale,
+        height: opening.height * scale,
+      })
+    }
+
+    walls.push(large)
+  }
+
+  Layout(walls, built.ceiling * scale)
 }
 
 // A seed gives edits that more often fit the walls than generated values would.

@@ -1,6 +1,6 @@
 // Drags a wall sideways, or slides an opening along its wall.
 import ./geometry { Coordinate, Rect, Span }
-import ./layout { Layout }
+import ./layout { Layout, keeps_other_openings }
 import ./refusal { Refusal }
 import ./wall { Wall }
 
@@ -155,6 +155,10 @@ pub fn slide_opening(
   opening_index: Size,
   distance: Int,
 ) -> Layout {
+  claim if succeeds {
+    keeps_other_openings(before.walls, result.walls, wall_index, opening_index)
+  }
+
   var walls = before.walls
   var opening = walls[wall_index].remove_opening(opening_index)
   opening.start = Coordinate.of(opening.start + distance) else fail Refusal.opening_hangs

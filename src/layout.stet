@@ -97,9 +97,38 @@ pub fn Layout.section(self, spot: Spot) -> Span {
   section
 }
 
+// Whether `walls` has this opening of `wall`, in the same place and of the same kind and size.
+pub spec fn has_opening(walls: [Wall], wall: Wall, opening: Opening) -> Bool {
+  any other in walls {
+    other.axis == wall.axis and other.center == wall.center and other.openings.has(opening)
+  }
+}
+
+pub spec fn keeps_openings(before: [Wall], after: [Wall]) -> Bool {
+  every wall in before {
+    every opening in wall.openings { has_opening(after, wall, opening) }
+  }
+}
+
+// Whether every opening is kept, other than the one at `position` in the wall at `chosen`.
+pub spec fn keeps_other_openings(
+  before: [Wall],
+  after: [Wall],
+  chosen: Size,
+  position: Size?,
+) -> Bool {
+  every index, wall in before {
+    every at, opening in wall.openings {
+      (index == chosen and position == at) or has_opening(after, wall, opening)
+    }
+  }
+}
+
 // Builds the parts of `drawn` that aren't built yet, so a new room can be traced over a shared
 // wall.
 pub fn Layout.with_wall(self, drawn: Wall) -> Layout {
+  claim if succeeds { keeps_openings(@walls, result.walls) }
+
   var parts: List<Wall> = [drawn]
   for wall in @walls {
     if wall.continues(drawn) { parts = parts.flat_map(part => part.without(wall.span)) }
@@ -107,14 +136,25 @@ pub fn Layout.with_wall(self, drawn: Wall) -> Layout {
 
   if parts.is_empty() { fail Refusal.already_built }
   var walls = @walls
-  for part in parts { merge_into(edit walls, part) }
+  for part in parts {
+    invariant keeps_openings(@walls, walls)
+
+    merge_into(edit walls, part)
+  }
+
   Layout(walls, @ceiling)
 }
 
 // Adds a wall, as one with any of the same thickness that it continues.
 fn merge_into(edit walls: List<Wall>, take wall: Wall) {
+  claim if succeeds {
+    keeps_openings(old walls, walls) and keeps_openings([old wall], walls)
+  }
+
   while walls.find_where(other => other.continues(wall) and other.thickness == wall.thickness)
       is some(index) {
+    invariant keeps_openings(old walls, walls + [wall]) and keeps_openings([old wall], [wall])
+
     other = walls.remove(index)
     wall.stretch(wall.span.hull(other.span))
     for opening in other.openings { wall.add_opening(opening) }
@@ -124,6 +164,8 @@ fn merge_into(edit walls: List<Wall>, take wall: Wall) {
 }
 
 pub fn Layout.with_thickness(self, spot: Spot, thickness: Length) -> Layout {
+  claim if succeeds { keeps_openings(@walls, result.walls) }
+
   var walls = @walls
   var wall = walls.remove(spot.wall)
   wall.thickness = thickness
@@ -139,6 +181,10 @@ pub fn Layout.with_opening(
   width: Length,
   height: Length,
 ) -> Layout {
+  claim if succeeds {
+    keeps_other_openings(@walls, result.walls, spot.wall, spot.opening)
+  }
+
   var walls = @walls
   edit wall = walls[spot.wall]
   middle = if spot.opening is some(index) {
@@ -154,6 +200,20 @@ pub fn Layout.with_opening(
 
 // Walls up the opening at `spot`, or else knocks out that section with the openings in it.
 pub fn Layout.without(self, spot: Spot) -> Layout {
+  claim if succeeds and spot.opening is not none {
+    keeps_other_openings(@walls, result.walls, spot.wall, spot.opening)
+  }
+
+  // Only the doors and windows in the section go with it.
+  claim if succeeds and spot.opening is none {
+    every index, wall in @walls {
+      every opening in wall.openings {
+        (index == spot.wall and opening.span().overlaps(@section(spot)))
+          or has_opening(result.walls, wall, opening)
+      }
+    }
+  }
+
   var walls = @walls
   if spot.opening is some(index) {
     _ = walls[spot.wall].remove_opening(index)

@@ -66,6 +66,10 @@ pub fn Paper.perimeter(self, room: [Square]) -> Int {
 fn first_face(wall: Wall) -> Int { wall.center - wall.thickness / 2 }
 fn last_face(wall: Wall) -> Int { first_face(wall) + wall.thickness }
 
+pub fn is_between_faces(wall: Wall, across: Int) -> Bool {
+  first_face(wall) <= across <= last_face(wall)
+}
+
 // The squares in a wall's full thickness, between two places along it.
 fn strip(wall: Wall, from: Int, to: Int) -> List<Square> {
   var squares = List<Square>()

@@ -5,10 +5,32 @@ import ./refusal { Refusal }
 import ./wall { Opening, OpeningKind, Wall }
 
 pub type Layout { pub readonly walls: List<Wall>, pub readonly ceiling: Length }
+  claim is_sound(@walls, @ceiling)
+
+pub spec fn is_sound(walls: [Wall], ceiling: Int) -> Bool {
+  every index in 0..walls.size { fits_in(walls, index, ceiling) }
+}
+
+spec fn fits_in(walls: [Wall], index: Int, ceiling: Int) -> Bool {
+  wall = walls.get(index) else return false
+  (every opening in wall.openings { opening.height <= ceiling })
+    and every other_index, other in walls { other_index == index or is_clear_of(wall, other) }
+}
+
+// Parallel walls don't overlap, and no wall stands in or against another's door or window.
+spec fn is_clear_of(wall: Wall, other: Wall) -> Bool {
+  along = other.rect().along(wall.axis)
+  across = other.rect().across(wall.axis)
+  (other.axis != wall.axis or not along.overlaps(wall.span) or not across.overlaps(wall.faces()))
+    and every opening in wall.openings {
+      not along.overlaps(opening.span()) or not across.touches(wall.faces())
+    }
+}
 
 // Every edit and every saved plan comes through here.
 pub fn Layout.new(take walls: List<Wall>, ceiling: Length) -> Layout {
-  claim if succeeds { result.walls == old walls }
+  claim succeeds == is_sound(old walls, ceiling)
+  claim if succeeds { result.walls == old walls and result.ceiling == ceiling }
 
   for index in 0..walls.size { check_wall(walls, index, ceiling) }
   Layout { walls, ceiling }
@@ -17,6 +39,8 @@ pub fn Layout.new(take walls: List<Wall>, ceiling: Length) -> Layout {
 pub fn Layout.empty(ceiling: Length) -> Layout { Layout { walls: [], ceiling } }
 
 fn check_wall(walls: [Wall], index: Size, ceiling: Length) {
+  claim succeeds == fits_in(walls, index, ceiling)
+
   wall = walls[index]
   if wall.openings.any(opening => opening.height > ceiling) { fail Refusal.opening_too_tall }
   for other_index, other in walls {
@@ -33,12 +57,26 @@ fn check_wall(walls: [Wall], index: Size, ceiling: Length) {
 // The ground that a wall stands on. An end that meets another wall runs on to that wall's far face,
 // which fills the corner.
 pub fn Layout.solid(self, wall: Wall) -> Rect {
+  claim result.across(wall.axis) == wall.faces()
+  claim every along: Int {
+    result.along(wall.axis).has(along) == runs_to(wall, @walls, along)
+  }
+
   var span = wall.span
-  for other in @walls {
+  for done, other in @walls {
+    invariant span.covers(wall.span)
+    invariant every along: Int { span.has(along) == runs_to(wall, @walls[..done], along) }
+
     if wall.meets(other) { span = span.hull(other.faces()) }
   }
 
   Rect.on(wall.axis, span, wall.faces())
+}
+
+pub spec fn runs_to(wall: Wall, others: [Wall], along: Int) -> Bool {
+  wall.span.low <= along <= wall.span.high or any other in others {
+    wall.meets(other) and other.faces().low <= along <= other.faces().high
+  }
 }
 
 pub fn Layout.solids(self) -> List<Rect> { @walls.map(wall => @solid(wall)) }

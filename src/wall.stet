@@ -23,6 +23,10 @@ pub type Wall {
   claim every opening in @openings {
     @span.low <= opening.start and opening.start + opening.width <= @span.high
   }
+  // No two of them overlap.
+  claim every later, opening in @openings {
+    every earlier in 0..later { not @openings[earlier].span().overlaps(opening.span()) }
+  }
 
 pub fn Wall.new(axis: Axis, center: Int, span: Span, thickness: Length) -> Wall {
   if span.low >= span.high { fail Refusal.no_length }
@@ -82,6 +86,10 @@ pub fn Wall.shift(edit self, distance: Int) {
 }
 
 pub fn Wall.add_opening(edit self, opening: Opening) {
+  claim succeeds
+    == (@span.covers(opening.span())
+      and not (old @openings).any(other => other.span().overlaps(opening.span())))
+
   if not @span.covers(opening.span()) { fail Refusal.opening_hangs }
   if @openings.any(other => other.span().overlaps(opening.span())) { fail Refusal.openings_overlap }
   @openings.push(opening)

@@ -81,6 +81,21 @@ pub spec fn runs_to(wall: Wall, others: [Wall], along: Int) -> Bool {
 
 pub fn Layout.solids(self) -> List<Rect> { @walls.map(wall => @solid(wall)) }
 
+// Counts the places where a filled corner stands in or against a door or window. That can happen
+// just past the end of a wall that's alongside its own.
+pub fn Layout.count_blocked_by_corners(self) -> Int {
+  solids = @solids()
+  var count = 0
+  for index, wall in @walls {
+    for other_index, solid in solids {
+      if other_index == index or not solid.touches(wall.rect()) { continue }
+      count += wall.openings.count(opening => opening.span().overlaps(solid.along(wall.axis)))
+    }
+  }
+
+  count
+}
+
 // The smallest rectangle around the walls, if there are any.
 pub fn Layout.bounds(self) -> Rect? {
   var bounds = (try @walls.first()).rect()

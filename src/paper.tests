@@ -113,3 +113,19 @@ pub fn opening_seen(walls: [Wall], square: Square, next: Square) -> Opening? {
 
   none
 }
+
+// Whether another wall, or a corner that it fills, is in an opening or right in front of it.
+pub fn has_blocked_opening(walls: [Wall]) -> Bool {
+  walls.any(wall => {
+    var taken = Set<Square>()
+    for other in walls {
+      if other == wall or wall.openings.is_empty() { continue }
+      taken.extend(body(other) + walls.flat_map(third => corner(other, third)))
+    }
+
+    (east, south) = if wall.axis is :east_west { (0, 1) } else { (1, 0) }
+    wall.openings.flat_map(opening => under(wall, opening)).any(((x, y)) => {
+      [-1, 0, 1].any(step => taken.has((x + step * east, y + step * south)))
+    })
+  })
+}

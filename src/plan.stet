@@ -33,6 +33,11 @@ pub fn Plan.with_labels(self, labels: [(Name, Point)], former: [NamedFloor]) -> 
 }
 
 pub fn Plan.with_layout(self, built: Layout, swept: [Rect] = []) -> Plan {
+  // Layout doesn't refuse these itself, since a plan that was saved with one still has to open.
+  if built.count_blocked_by_corners() > @layout.count_blocked_by_corners() {
+    fail Refusal.opening_blocked
+  }
+
   found = Survey(built.solids())
   names = @names.carried(@survey.floors, found.floors, swept)
   Plan { layout: built, survey: found, names, units: @units }

@@ -1,4 +1,8 @@
+import random
 import ./geometry { Axis, Point, Span }
+import ./paper
+import ./plan_file
+import ./remodels { any_edit, apply, hut }
 import ./samples { east_west, house, north_south, spot }
 import ./wall { Wall }
 
@@ -172,4 +176,25 @@ test "a drag can't lose one room while it closes off another" {
   var before = kitchen()
   for step in steps { before = before.after(step) }
   expect before.after(:drag(236, 6)) fails :room_lost
+}
+
+// The northwest corner is filled out to x = -2, which is beyond the north wall's own end.
+test "a door can't be set against a corner, though a plan that was saved with one still opens" {
+  beside = kitchen().plus(east_west(-4, -40, 40))
+  clear = beside.with_layout(samples.with_door(beside.layout, -17, -4))
+  expect clear.with_layout(drag.slide_opening(clear.layout, 4, 0, 1)) fails :opening_blocked
+
+  saved = plan_file.decode(plan_file.encode(clear).replace(`"start":-32`, `"start":-31`))
+  expect saved.layout.walls[4].openings[0].start == -31
+  expect saved.plus(north_south(60, 0, 100)).texts() == ["Room 1", "Kitchen"]
+}
+
+test "an edit is refused just when it would block a door or window on graph paper" (seed: u64) {
+  var rng = random.new(seed), home = Plan(hut(), :metric)
+  for _ in 0..40 {
+    built = apply(home.layout, any_edit(edit rng, home.layout)) catch _ { continue }
+    after: Plan? = home.with_layout(built) catch :opening_blocked { none }
+    expect (after is none) == paper.has_blocked_opening(built.walls)
+    if after is some(allowed) { home = allowed }
+  }
 }

@@ -19,11 +19,20 @@ pub fn drag_wall(before: Layout, grabbed: Size, distance: Int) -> Layout {
     every index, wall in before.walls { result.walls[index].openings == wall.openings }
   }
 
-  // A wall that ended on the dragged wall still does.
+  // The whole line moves, and no other wall moves sideways. One that isn't attached doesn't change.
   claim if succeeds {
     every index, wall in before.walls {
-      if ends_on(wall, before.walls[grabbed]) {
-        ends_on(result.walls[index], result.walls[grabbed])
+      moves_with(wall, result.walls[index], line_through(before.walls, grabbed), distance)
+    }
+  }
+
+  // A wall that ended on any wall in the line still does.
+  claim if succeeds {
+    every moved_index, moved in before.walls {
+      every index, wall in before.walls {
+        if line_through(before.walls, grabbed).has(moved) and ends_on(wall, moved) {
+          ends_on(result.walls[index], result.walls[moved_index])
+        }
       }
     }
   }
@@ -32,7 +41,8 @@ pub fn drag_wall(before: Layout, grabbed: Size, distance: Int) -> Layout {
   var walls = List<Wall>()
   for done, wall in before.walls {
     invariant walls.size == done and every index in 0..done {
-      follows(before.walls[index], walls[index], before.walls[grabbed], distance)
+      moves_with(before.walls[index], walls[index], line, distance)
+        and every moved in line { follows(before.walls[index], walls[index], moved, distance) }
     }
 
     walls.push(after_drag(wall, before.walls, line, distance))
@@ -45,6 +55,19 @@ pub fn drag_wall(before: Layout, grabbed: Size, distance: Int) -> Layout {
 
 pub spec fn ends_on(wall: Wall, other: Wall) -> Bool {
   wall.meets(other) and (other.faces().has(wall.span.low) or other.faces().has(wall.span.high))
+}
+
+pub spec fn moves_with(before: Wall, after: Wall, line: [Wall], distance: Int) -> Bool {
+  if after.axis != before.axis or after.thickness != before.thickness { return false }
+  if line.has(before) {
+    return after.center == before.center + distance and after.span == before.span
+  }
+
+  if line.any(moved => before.meets(moved)) {
+    after.center == before.center
+  } else {
+    after == before
+  }
 }
 
 // How a wall changes when `moved` is dragged.
@@ -63,13 +86,39 @@ spec fn follows(before: Wall, after: Wall, moved: Wall, distance: Int) -> Bool {
 // Returns the walls that are in an unbroken line with one of them, including itself.
 pub fn line_through(walls: [Wall], index: Size) -> List<Wall> {
   claim result.has(walls[index])
-  claim every wall in result { wall.axis == walls[index].axis }
+  claim every wall in result {
+    wall.axis == walls[index].axis and wall.center == walls[index].center and walls.has(wall)
+  }
+
+  // The line goes on as far as any wall continues it.
+  claim every wall in result {
+    every other in walls {
+      if other.continues(wall) { result.has(other) }
+    }
+  }
+
+  // It has no gap: each of its walls is linked to the first by others.
+  claim every wall in result {
+    every along in min(wall.span.low, walls[index].span.low)..max(
+      wall.span.high,
+      walls[index].span.high,
+    ) {
+      any link in result { link.span.low <= along < link.span.high }
+    }
+  }
 
   first = walls[index]
   in_line = walls.filter(wall => wall.axis == first.axis and wall.center == first.center)
   var span = first.span
   while in_line.first_where(wall => span.touches(wall.span) and not span.covers(wall.span))
       is some(next) {
+    invariant span.covers(first.span)
+    invariant every along in span.low..span.high {
+      any link in in_line {
+        span.covers(link.span) and link.span.low <= along < link.span.high
+      }
+    }
+
     span = span.hull(next.span)
   }
 
@@ -78,7 +127,10 @@ pub fn line_through(walls: [Wall], index: Size) -> List<Wall> {
 
 fn after_drag(wall: Wall, walls: [Wall], line: [Wall], distance: Int) -> Wall {
   proved require line.all(moved => moved.axis == line[0].axis)
-  claim if succeeds { result.openings == wall.openings }
+  claim if succeeds {
+    result.openings == wall.openings and moves_with(wall, result, line, distance)
+  }
+
   claim if succeeds {
     every moved in line { follows(wall, result, moved, distance) }
   }

@@ -1,6 +1,10 @@
 // Drags a wall sideways, or slides an opening along its wall.
+import ./drag_rules {
+  ends_on, ends_up, follows, is_built, is_dragged, is_in_line, is_path_clear, keeps_joints,
+  lines_meet, moves_with,
+}
 import ./geometry { Coordinate, Rect, Span }
-import ./layout { Layout, keeps_other_openings }
+import ./layout { Layout, is_sound, keeps_other_openings }
 import ./refusal { Refusal }
 import ./wall { Wall }
 
@@ -8,6 +12,7 @@ import ./wall { Wall }
 // them. A positive distance is southward or eastward. Each wall keeps its position in the list.
 pub fn drag_wall(before: Layout, grabbed: Size, distance: Int) -> Layout {
   require grabbed < before.walls.size
+  spec held = line_through(before.walls, grabbed)
   claim if succeeds {
     result.walls.size == before.walls.size
       and result.walls[grabbed].center == before.walls[grabbed].center + distance
@@ -21,20 +26,36 @@ pub fn drag_wall(before: Layout, grabbed: Size, distance: Int) -> Layout {
 
   // The whole line moves, and no other wall moves sideways. One that isn't attached doesn't change.
   claim if succeeds {
-    every index, wall in before.walls {
-      moves_with(wall, result.walls[index], line_through(before.walls, grabbed), distance)
-    }
+    every index, wall in before.walls { moves_with(wall, result.walls[index], held, distance) }
   }
 
   // A wall that ended on any wall in the line still does.
   claim if succeeds {
     every moved_index, moved in before.walls {
       every index, wall in before.walls {
-        if line_through(before.walls, grabbed).has(moved) and ends_on(wall, moved) {
+        if held.has(moved) and ends_on(wall, moved) {
           ends_on(result.walls[index], result.walls[moved_index])
         }
       }
     }
+  }
+
+  // A drag that breaks no rule is allowed. A Wall has a length, is on the sheet and holds its
+  // openings, so there's no such `after` if the drag would break one of those rules.
+  claim every after: List<Wall> {
+    if is_dragged(before.walls, after, held, distance)
+        and is_path_clear(before.walls, held, distance)
+        and keeps_joints(before.walls, after)
+        and is_sound(after, before.ceiling) {
+      succeeds and result.walls == after
+    }
+  }
+
+  // Any other is refused.
+  claim if succeeds {
+    is_dragged(before.walls, result.walls, held, distance)
+      and is_path_clear(before.walls, held, distance)
+      and keeps_joints(before.walls, result.walls)
   }
 
   line = line_through(before.walls, grabbed)
@@ -42,10 +63,15 @@ pub fn drag_wall(before: Layout, grabbed: Size, distance: Int) -> Layout {
   for done, wall in before.walls {
     invariant walls.size == done and every index in 0..done {
       moves_with(before.walls[index], walls[index], line, distance)
+        and ends_up(before.walls[index], walls[index], before.walls, line, distance)
         and every moved in line { follows(before.walls[index], walls[index], moved, distance) }
     }
 
     walls.push(after_drag(wall, before.walls, line, distance))
+  }
+
+  prove every after: List<Wall> {
+    if is_dragged(before.walls, after, line, distance) { after == walls }
   }
 
   check_path(before.walls, line, distance)
@@ -53,58 +79,12 @@ pub fn drag_wall(before: Layout, grabbed: Size, distance: Int) -> Layout {
   Layout(walls, before.ceiling)
 }
 
-pub spec fn ends_on(wall: Wall, other: Wall) -> Bool {
-  wall.meets(other) and (other.faces().has(wall.span.low) or other.faces().has(wall.span.high))
-}
-
-pub spec fn moves_with(before: Wall, after: Wall, line: [Wall], distance: Int) -> Bool {
-  if after.axis != before.axis or after.thickness != before.thickness { return false }
-  if line.has(before) {
-    return after.center == before.center + distance and after.span == before.span
-  }
-
-  if line.any(moved => before.meets(moved)) {
-    after.center == before.center
-  } else {
-    after == before
-  }
-}
-
-// How a wall changes when `moved` is dragged.
-spec fn follows(before: Wall, after: Wall, moved: Wall, distance: Int) -> Bool {
-  if after.axis != before.axis or after.thickness != before.thickness { return false }
-  if before == moved {
-    return after.center == before.center + distance and after.span == before.span
-  }
-
-  if not before.meets(moved) { return true }
-  after.center == before.center
-    and (not moved.faces().has(before.span.low) or after.span.low == before.span.low + distance)
-    and (not moved.faces().has(before.span.high) or after.span.high == before.span.high + distance)
-}
-
 // Returns the walls that are in an unbroken line with one of them, including itself.
 pub fn line_through(walls: [Wall], index: Size) -> List<Wall> {
   claim result.has(walls[index])
+  claim every wall in walls { result.has(wall) == is_in_line(walls, walls[index], wall) }
   claim every wall in result {
     wall.axis == walls[index].axis and wall.center == walls[index].center and walls.has(wall)
-  }
-
-  // The line goes on as far as any wall continues it.
-  claim every wall in result {
-    every other in walls {
-      if other.continues(wall) { result.has(other) }
-    }
-  }
-
-  // It has no gap: each of its walls is linked to the first by others.
-  claim every wall in result {
-    every along in min(wall.span.low, walls[index].span.low)..max(
-      wall.span.high,
-      walls[index].span.high,
-    ) {
-      any link in result { link.span.low <= along < link.span.high }
-    }
   }
 
   first = walls[index]
@@ -122,11 +102,23 @@ pub fn line_through(walls: [Wall], index: Size) -> List<Wall> {
     span = span.hull(next.span)
   }
 
+  // No wall covers the ground just past either end, so there's a gap before any that's left out.
+  prove every wall in in_line {
+    if not span.covers(wall.span) { not is_in_line(walls, first, wall) }
+  } by {
+    prove not is_built(walls, first, span.high) and not is_built(walls, first, span.low - 1)
+  }
+
   in_line.filter(wall => span.covers(wall.span))
 }
 
 fn after_drag(wall: Wall, walls: [Wall], line: [Wall], distance: Int) -> Wall {
-  proved require line.all(moved => moved.axis == line[0].axis)
+  proved require line.all(moved => moved.axis == line[0].axis and moved.center == line[0].center)
+  claim if succeeds { ends_up(wall, result, walls, line, distance) }
+  claim every after: Wall {
+    if ends_up(wall, after, walls, line, distance) { succeeds and result == after }
+  }
+
   claim if succeeds {
     result.openings == wall.openings and moves_with(wall, result, line, distance)
   }
@@ -180,6 +172,8 @@ fn path_of(moved: Wall, distance: Int) -> Rect {
 
 // A long drag can't jump over a wall that a short one would run into.
 fn check_path(walls: [Wall], line: [Wall], distance: Int) {
+  claim succeeds == is_path_clear(walls, line, distance)
+
   for moved in line {
     path = path_of(moved, distance)
     if walls.any(wall => wall != moved and wall.axis == moved.axis and wall.rect().overlaps(path)) {
@@ -190,8 +184,22 @@ fn check_path(walls: [Wall], line: [Wall], distance: Int) {
 
 // A joint may slide from one wall to the next in its line, but it can't come undone.
 fn check_joints(before: [Wall], after: [Wall]) {
+  require after.size == before.size
+  claim succeeds == keeps_joints(before, after)
+
   for a in 0..before.size {
+    invariant every later in 0..a {
+      every b in 0..later {
+        if before[later].meets(before[b]) { lines_meet(after, later, b) }
+      }
+    }
+
     for b in 0..a {
+      invariant every earlier in 0..b {
+        if before[a].meets(before[earlier]) { lines_meet(after, a, earlier) }
+      }
+
+      prove is_in_line(after, after[a], after[a]) and is_in_line(after, after[b], after[b])
       if not before[a].meets(before[b]) or after[a].meets(after[b]) { continue }
       other_line = line_through(after, b)
       if not line_through(after, a).any(wall => other_line.any(other => wall.meets(other))) {

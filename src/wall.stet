@@ -35,13 +35,25 @@ pub fn Wall.new(axis: Axis, center: Int, span: Span, thickness: Length) -> Wall 
 }
 
 // From one face of the wall to the other.
-pub fn Wall.faces(self) -> Span { Span.around(@center, @thickness) }
+pub fn Wall.faces(self) -> Span {
+  claim result.high - result.low == @thickness and 0 <= result.low + result.high - 2 * @center <= 1
+
+  Span.around(@center, @thickness)
+}
 
 // The wall cut square at both ends, without the corners that it fills where it meets others.
 pub fn Wall.rect(self) -> Rect { Rect.on(@axis, @span, @faces()) }
 
 // Whether the walls form a corner, a T or a cross.
 pub fn Wall.meets(self, other: Wall) -> Bool {
+  // Each reaches at least to a face of the other.
+  claim result
+    == (@axis != other.axis
+      and @span.low <= other.faces().high
+      and other.faces().low <= @span.high
+      and other.span.low <= @faces().high
+      and @faces().low <= other.span.high)
+
   @axis != other.axis and @rect().touches(other.rect())
 }
 

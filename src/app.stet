@@ -86,17 +86,17 @@ pub fn App.marks(self) -> List<Mark> {
   match @mode {
     :drawing(start) => [stroke(start, @cursor)]
     :moving(grab) => {
-      walls = grab.preview.layout.walls
-      held = walls[grab.spot.wall]
+      // A dragged wall may have merged with another in the preview, so it's found in `home`.
+      held = @home.layout.walls[grab.spot.wall]
       spans = if grab.spot.opening is none {
-        line_through(walls, grab.spot.wall).map(part => part.span)
+        line_through(@home.layout.walls, grab.spot.wall).map(part => part.span)
       } else {
-        held.openings
+        grab.preview.layout.walls[grab.spot.wall].openings
           .map(opening => opening.span())
           .filter(span => span.has(@cursor.along(held.axis)))
       }
 
-      spans.map(span => Mark { axis: held.axis, center: held.center, span })
+      spans.map(span => Mark { axis: held.axis, center: @cursor.across(held.axis), span })
     }
     :browsing | :asking(_) => {
       spot = @spot() else return []

@@ -216,6 +216,20 @@ fn merge_into(edit walls: List<Wall>, take wall: Wall) {
   walls.push(wall)
 }
 
+// Makes one wall of those of one thickness that meet end to end.
+pub fn Layout.merged(self) -> Layout {
+  claim if succeeds { keeps_openings(@walls, result.walls) }
+
+  var walls = List<Wall>()
+  for done, wall in @walls {
+    invariant keeps_openings(@walls[..done], walls)
+
+    merge_into(edit walls, wall)
+  }
+
+  Layout(walls, @ceiling)
+}
+
 pub fn Layout.with_thickness(self, spot: Spot, thickness: Length) -> Layout {
   claim if succeeds { keeps_openings(@walls, result.walls) }
 

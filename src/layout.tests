@@ -1,4 +1,5 @@
 import random
+import ./drag { drag_wall }
 import ./paper
 import ./remodels { Edit, any_edit, apply, hut }
 import ./samples { east_west, house, north_south, spot, with_door }
@@ -100,8 +101,7 @@ fn between_junctions(built: Layout, at: Spot) -> (Int, Int) {
   (from, to)
 }
 
-// A drag has its own model, in drag.tests.
-fn pieces_after(built: Layout, change: Edit) -> Pieces? {
+fn pieces_after(built: Layout, change: Edit) -> Pieces {
   var pieces = pieces_of(built)
   match change {
     :build(drawn) => for along in drawn.span.low..drawn.span.high {
@@ -146,10 +146,19 @@ fn pieces_after(built: Layout, change: Edit) -> Pieces? {
       _ = pieces.openings.swap_remove((line_of(wall), slid))
       pieces.openings.add((line_of(wall), Opening { ..slid, start: slid.start + distance }))
     }
-    :drag(..) => return none
+    // Where a drag puts each wall is proved, so this only checks the merging that follows it.
+    :drag(index, distance) => pieces = pieces_of(drag_wall(built, index, distance))
   }
 
   pieces
+}
+
+fn has_walls_to_merge(built: Layout) -> Bool {
+  built.walls.any(wall => built.walls.any(next => {
+    line_of(next) == line_of(wall)
+      and next.thickness == wall.thickness
+      and next.span.low == wall.span.high
+  }))
 }
 
 test "an edit changes the walls, doors and windows that it's meant to, and no others" (seed: u64) {
@@ -161,12 +170,10 @@ test "an edit changes the walls, doors and windows that it's meant to, and no ot
       continue
     }
 
-    if pieces_after(before, change) is some(expected) {
-      expect pieces_of(after) == expected
-      expect after.walls.sum(wall => wall.openings.size) == expected.openings.size
-    }
-
-    expect after.ceiling == before.ceiling
+    expected = pieces_after(before, change)
+    expect pieces_of(after) == expected
+    expect after.walls.sum(wall => wall.openings.size) == expected.openings.size
+    expect after.ceiling == before.ceiling and not has_walls_to_merge(after)
     before = after
   }
 }

@@ -44,8 +44,8 @@ pub fn Plan.with_layout(self, built: Layout, swept: [Rect] = []) -> Plan {
 }
 
 pub fn Plan.with_wall_dragged(self, grabbed: Size, distance: Int) -> Plan {
-  after =
-    @with_layout(drag_wall(@layout, grabbed, distance), swept_by(@layout.walls, grabbed, distance))
+  built = drag_wall(@layout, grabbed, distance).merged()
+  after = @with_layout(built, swept_by(@layout.walls, grabbed, distance))
   if @names.current.any(name => after.rooms_named(name) < @rooms_named(name)) {
     fail Refusal.room_lost
   }

@@ -35,7 +35,7 @@ pub fn apply(built: Layout, change: Edit) -> Layout {
     :set_opening(spot, kind, width, height) => built.with_opening(spot, kind, width, height)
     :knock_out(spot) => built.without(spot)
     :slide(wall, opening, distance) => slide_opening(built, wall, opening, distance)
-    :drag(wall, distance) => drag_wall(built, wall, distance)
+    :drag(wall, distance) => drag_wall(built, wall, distance).merged()
   }
 }
 

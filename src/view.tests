@@ -1,6 +1,7 @@
 // A Session runs the view with no terminal.
 import ./app { blank_plan }
 import ./drawing
+import ./geometry { foot }
 import ./plan
 import ./plan_file
 
@@ -81,6 +82,18 @@ test "a named room keeps its name through a split and a drag" {
 test "a partition that's dragged into line with a stub leaves the name with the larger part" {
   expect rooms_after("{house}ljnKitchen\rkh8lw9j\r3lw3j\r3h8km3l\r")
     == ["Kitchen 123.52", "Room 1 100.26"]
+}
+
+test "a wall that's dragged end to end with another becomes one with it" {
+  before = "{house}8lw9j\r3lw3j\r3h8km3l"
+  expect plan_after("{before}\r").layout == plan_after("{house}11lw12j\r").layout
+  expect plan_after("{before}3h\r") == plan_after("{house}8lw9j\r3lw3j\r")
+}
+
+test "only the walls that are being dragged are highlighted, where they are now" {
+  (state, _) = run_keys("{house}8lw9j\r3lw3j\r3h8km3l")
+  span = geometry.Span { low: 0, high: 9 * foot }
+  expect state.marks() == [canvas.Mark { axis: :north_south, center: 11 * foot, span }]
 }
 
 test "doors, windows and the ceiling change the paint and baseboard" {

@@ -1,6 +1,7 @@
 // Decides which room has which name after an edit. Rooms are found afresh each time, so a name
 // follows the floor that it had.
 import ./geometry { Rect }
+import ./refusal { Refusal }
 import ./survey { Floor }
 
 pub type Title = Text where not it.is_blank() and is_printable(it)
@@ -26,39 +27,83 @@ fn NamedFloor.area(self) -> Int { @tiles.sum(tile => tile.area()) }
 pub data Names { current: List<Name> = [], former: List<NamedFloor> = [] }
 
 // Names the rooms in `after`. `swept` is the ground that a dragged wall passed over, as rectangles
-// that don't overlap.
+// that don't overlap, and is empty for any other edit. A drag that would lose a room is refused.
 pub fn Names.carried(self, before: [Floor], after: [Floor], swept: [Rect]) -> Names {
-  var claimants = List.filled_by(before.size, room => NamedFloor {
-    name: @current[room],
-    tiles: before[room].tiles,
-  })
+  require @current.size == before.size
+  claim if succeeds { result.current.size == after.size }
+  claim if swept.is_empty() { succeeds }
+  claim if succeeds and not swept.is_empty() {
+    every name in @current { result.current.has(name) }
+  }
 
-  claimants.sort_by(claimant => (claimant.name is :numbered(_), -claimant.area()))
-  var shares = part_areas(claimants, after, swept)
+  ranked = rank(@current, before)
+  var shares = part_areas(ranked, after, swept)
 
   // A closet that's built where the kitchen was isn't the kitchen.
   for claimant in @former {
     half = claimant.area() / 2
-    claimants.push(claimant)
     shares.push(after.map(floor => {
       area = shared_area(claimant, floor, [])
       if area > half { area } else { 0 }
     }))
   }
 
+  claimants = ranked + @former
   winners = match_rooms(shares, after.size)
+  if not swept.is_empty() {
+    for claimant in 0..ranked.size {
+      invariant every earlier in 0..claimant { winners.has(earlier) }
+
+      if not winners.has(claimant) { fail Refusal.room_lost }
+    }
+  }
+
   var former = List<NamedFloor>()
   for index, claimant in claimants {
     if claimant.name is :given(_) and not winners.has(index) { former.push(claimant) }
   }
 
-  inherited = winners.map(winner => winner.map(index => claimants[index].name))
-  Names { current: number_the_rest(inherited, @current), former }
+  current = names_won(claimants, winners, @current)
+  prove every index, room in ranked {
+    if winners.has(index) { claimants[index] == room and current.has(room.name) }
+  }
+
+  Names { current, former }
+}
+
+// Puts the rooms in the order that their names win a merge: given names, and then larger rooms.
+fn rank(names: [Name], floors: [Floor]) -> List<NamedFloor> {
+  require names.size == floors.size
+  claim result.size == names.size
+  claim every name in names {
+    any room in result { room.name == name }
+  }
+
+  rooms =
+    List.filled_by(floors.size, room => NamedFloor { name: names[room], tiles: floors[room].tiles })
+  spec unsorted = rooms
+  ranked = rooms.sorted_by(room => (room.name is :numbered(_), -room.area()))
+  prove every room, name in names { ranked.has(unsorted[room]) and unsorted[room].name == name }
+  ranked
+}
+
+fn names_won(claimants: [NamedFloor], winners: [Size?], before: [Name]) -> List<Name> {
+  claim result.size == winners.size
+  claim every index, claimant in claimants {
+    if winners.has(index) { result.has(claimant.name) }
+  }
+
+  number_the_rest(winners.map(winner => winner.map(index => claimants[index].name)), before)
 }
 
 // Gives each room that has no name the lowest number that's free. Those in use before the edit
 // aren't, or a new room could be mistaken for one that has just gone.
 pub fn number_the_rest(names: [Name?], before: [Name]) -> List<Name> {
+  claim result.size == names.size
+  claim every room, name in names {
+    if name is some(kept) { result[room] == kept }
+  }
+
   var number = 0
   names.map(name => name else {
     number += 1

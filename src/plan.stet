@@ -13,10 +13,12 @@ pub type Plan {
   pub readonly names: Names,
   pub units: Units,
 }
+  // Every room has a name.
+  claim @names.current.size == @survey.floors.size
 
 pub fn Plan.new(built: Layout, shown_in: Units) -> Plan {
   found = Survey(built.solids())
-  names = Names {}.carried([], found.floors, [])
+  names = Names { current: number_the_rest(List.filled(found.floors.size, none), []) }
   Plan { layout: built, survey: found, names, units: shown_in }
 }
 
@@ -44,16 +46,16 @@ pub fn Plan.with_layout(self, built: Layout, swept: [Rect] = []) -> Plan {
 }
 
 pub fn Plan.with_wall_dragged(self, grabbed: Size, distance: Int) -> Plan {
-  built = drag_wall(@layout, grabbed, distance).merged()
-  after = @with_layout(built, swept_by(@layout.walls, grabbed, distance))
-  if @names.current.any(name => after.rooms_named(name) < @rooms_named(name)) {
-    fail Refusal.room_lost
+  // Moving a wall never loses a name.
+  claim if succeeds {
+    every name in @names.current { result.names.current.has(name) }
   }
 
-  after
+  @with_layout(
+    drag_wall(@layout, grabbed, distance).merged(),
+    swept_by(@layout.walls, grabbed, distance),
+  )
 }
-
-fn Plan.rooms_named(self, name: Name) -> Size { @names.current.count(other => other == name) }
 
 // A name that the user has put somewhere new no longer waits for its former room.
 pub fn Plan.with_name(self, room: Size, text: Str) -> Plan {

@@ -198,3 +198,12 @@ test "an edit is refused just when it would block a door or window on graph pape
     if after is some(allowed) { home = allowed }
   }
 }
+
+// The other pantry's name came back in the same drag, which hid the loss.
+test "a drag can't lose one room while it brings back another of the same name" {
+  var before = pantry_and_kitchen().plus(north_south(60, 100, 150)).plus(east_west(150, 4, 60))
+  before = before.plus(north_south(4, 100, 150)).with_name(2, "Pantry").minus(4, 120)
+  before = before.plus(north_south(4, 130, 150)).plus(north_south(20, 100, 130))
+  expect before.texts() == ["Pantry", "Kitchen"]
+  expect before.with_wall_dragged(spot(before.layout, 20, 50).wall, -16) fails :room_lost
+}

@@ -1,5 +1,7 @@
 import ./geometry { meter, millimeter }
 import ./layout { Layout }
+import ./paper { Paper, Square }
+import ./remodels { enlarged, remodeled }
 import ./samples { east_west, north_south, spot }
 
 fn cabin() -> Plan {
@@ -28,4 +30,207 @@ test "a name can't add markup" {
 
 test "an empty plan can be drawn" {
   expect svg(Plan(Layout.empty(meter), :metric)).ends_with("</svg>\n")
+}
+
+// The picture, read back from its text.
+data Box { x: Int, y: Int, width: Int, height: Int, color: Text }
+data Label { at: Point, is_turned: Bool, text: Text }
+data Seen { size: Point, boxes: List<Box> = [], labels: List<Label> = [] }
+
+fn between(text: Str, start: Str, end: Str) -> Str {
+  (text.cut_text(start).1 else panic("there's no {start} in {text}")).cut_text(end).0
+}
+
+fn number(tag: Str, name: Str) -> Int {
+  if not tag.contains(" {name}=") { return 0 }
+  between(tag, " {name}=\"", `"`).to_int() else panic("{name} isn't a number in {tag}")
+}
+
+fn look_at(picture: Str) -> Seen {
+  root = between(picture, "<svg", ">")
+  var seen = Seen { size: Point { x: number(root, "width"), y: number(root, "height") } }
+  expect root.contains("viewBox=\"0 0 {seen.size.x} {seen.size.y}\"")
+  for tag in picture.split('<') {
+    if tag.starts_with("rect") {
+      [x, y, width, height] =
+        ["x", "y", "width", "height"].map(name => number(tag, name)) else panic("there are four")
+      seen.boxes.push(Box { x, y, width, height, color: between(tag, `fill="`, `"`) })
+    } else if tag.starts_with("text") {
+      [x, y] = between(tag, "translate(", ")").words().filter_map(word => word.to_int())
+        else panic("it has no place")
+      seen.labels.push(Label {
+        at: Point { x, y },
+        is_turned: tag.contains("rotate(-90)"),
+        text: between(tag, ">", "<"),
+      })
+    }
+  }
+
+  seen
+}
+
+fn Seen.color_at(self, at: Point) -> Text {
+  top = @boxes.last_where(
+    box => box.x <= at.x < box.x + box.width and box.y <= at.y < box.y + box.height
+  )
+  (top else panic("that's off the picture")).color
+}
+
+// The cells of each line of the tables, which are below `top`.
+fn Seen.table_rows(self, top: Int) -> List<Text> {
+  var rows = Map<Int, List<Label>>()
+  for label in @labels {
+    if label.at.y >= top and not label.text.is_empty() {
+      rows.get_or_insert(label.at.y, []).push(label)
+    }
+  }
+
+  rows.values().map(
+    row => row
+      .sorted_by(label => label.at.x)
+      .map(label => label.text)
+      .join("|")
+      .replace("&#39;", "'")
+  )
+}
+
+// A remodel with squares of a meter, and its picture. `first` and `last` are its corner squares.
+data Drawn { small: Layout, model: Paper, home: Plan, seen: Seen, first: Point, last: Point }
+
+fn draw_remodel(seed: u64) -> Drawn {
+  small = remodeled(seed)
+  model = Paper.of_walls(small.walls)
+  home = Plan(enlarged(small, meter), :metric)
+  (xs, ys) =
+    (model.walls.map(square => square.0).sorted(), model.walls.map(square => square.1).sorted())
+  Drawn {
+    small,
+    model,
+    home,
+    seen: look_at(svg(home)),
+    first: Point { x: xs.first() else 0, y: ys.first() else 0 },
+    last: Point { x: xs.last() else 0, y: ys.last() else 0 },
+  }
+}
+
+// The building's longer side takes 900 pixels, after a margin of 110.
+fn Drawn.pixel(self, axis: Axis, at: Int) -> Int {
+  squares = max(@last.x - @first.x, @last.y - @first.y) + 1
+  110 + (at - @first.along(axis) * meter) * 900 / (squares * meter)
+}
+
+fn Drawn.corner_of(self, square: Square) -> Point {
+  Point { x: @pixel(:east_west, square.0 * meter), y: @pixel(:north_south, square.1 * meter) }
+}
+
+fn Drawn.table_rows(self) -> List<Text> { @seen.table_rows(@corner_of((0, @last.y + 1)).y + 30) }
+
+test "each square of the picture shows the wall, door, window or floor that's there" (seed: u64) {
+  drawn = draw_remodel(seed)
+  var colors = Map<Square, Text>()
+  for square in drawn.model.rooms.flat_map(room => room) { colors[square] = "#f6f1e4" }
+  for square in drawn.model.walls { colors[square] = "#30343b" }
+  for wall in drawn.small.walls {
+    for opening in wall.openings {
+      for square in paper.under(wall, opening) {
+        colors[square] = if opening.kind is :door { "#ecd3a5" } else { "#9fd0ee" }
+      }
+    }
+  }
+
+  // The points are 2 pixels inside, to miss the line down the middle of a window.
+  for y in drawn.first.y..=drawn.last.y {
+    for x in drawn.first.x..=drawn.last.x {
+      (start, end) = (drawn.corner_of((x, y)), drawn.corner_of((x + 1, y + 1)))
+      for at in [Point { x: start.x + 2, y: start.y + 2 }, Point { x: end.x - 2, y: end.y - 2 }] {
+        expect drawn.seen.color_at(at) == (colors.get((x, y)) else "white")
+      }
+    }
+  }
+
+  size = drawn.seen.size
+  expect drawn.seen.boxes.all(
+    box => 0 <= box.x <= size.x - box.width and 0 <= box.y <= size.y - box.height
+  )
+  expect drawn.seen.labels.all(label => 0 < label.at.x < size.x and 0 < label.at.y < size.y)
+}
+
+test "each room's name is written in it, and its row is listed below" (seed: u64) {
+  drawn = draw_remodel(seed)
+  for room, squares in drawn.model.rooms {
+    at = (drawn.seen.labels.first_where(label => label.text == "Room {room + 1}")
+      else panic("it has no label")).at
+    expect squares.any(((x, y)) => {
+      (start, end) = (drawn.corner_of((x, y)), drawn.corner_of((x + 1, y + 1)))
+      start.x <= at.x < end.x and start.y <= at.y < end.y
+    })
+  }
+
+  rows = Schedule(drawn.home)
+    .rows()
+    .map(row => row.cells().filter(cell => not cell.is_empty()).join("|"))
+  expect drawn.table_rows().first_items(rows.size) == rows
+}
+
+test "each door and window has a tag beside it, which leads to its size and place" (seed: u64) {
+  drawn = draw_remodel(seed)
+  rows = drawn.table_rows()
+  for wall in drawn.home.layout.walls {
+    (across, end) = if wall.axis is :east_west {
+      (Axis.north_south, "west")
+    } else {
+      (Axis.east_west, "north")
+    }
+
+    face = drawn.pixel(across, wall.center + wall.thickness / 2)
+    for opening in wall.openings {
+      middle = drawn.pixel(wall.axis, opening.start + opening.width / 2)
+      tags = drawn.seen.labels.filter(
+        label => (label.at.along(wall.axis) - middle).abs() <= 1
+          and label.at.along(across) == face + 10
+      )
+      sizes = "{opening.width / 1000} mm|{opening.height / 1000} mm"
+      place = "{(opening.start - wall.span.low) / meter}.00 m from its wall's {end} end"
+      expect tags.any(
+        tag => rows.filter(row => row.starts_with("{tag.text} "))
+          == ["{tag.text} {opening.kind.name}|{sizes}|{place}"]
+      )
+    }
+  }
+}
+
+// The dimension line is `across` pixels from the picture's edge.
+fn Drawn.expect_dimensions(self, axis: Axis, places: [Int], across: Int) {
+  labels = @seen.labels.filter(
+    label => label.is_turned == (axis is :north_south)
+      and (label.at.across(axis) - across).abs() < 15
+  )
+  expect labels.size == places.size - 1
+  for index, label in labels {
+    (from, to) = (places[index], places[index + 1])
+    expect label.text == "{(F64(to - from) / F64(meter)).to_fixed(2)} m"
+    expect (label.at.along(axis) - @pixel(axis, (from + to) / 2)).abs() <= 1
+    expect @seen.color_at(Point.on(axis, label.at.along(axis), across)) == "#666666"
+  }
+
+  expect places.all(
+    place => @seen.color_at(Point.on(axis, @pixel(axis, place), across + 4)) == "#666666"
+  )
+}
+
+test "the dimensions are between ticks that line up with the walls" (seed: u64, axis: Axis) {
+  drawn = draw_remodel(seed)
+  walls = drawn.home.layout.walls
+  if walls.is_empty() { return }
+  var places = Set.of(walls.filter(wall => wall.axis != axis).map(wall => wall.center))
+  for wall in walls {
+    if wall.axis == axis { places.extend([wall.span.low, wall.span.high]) }
+  }
+
+  drawn.expect_dimensions(axis, places.keys().sorted(), 75)
+  drawn.expect_dimensions(
+    axis,
+    [drawn.first.along(axis) * meter, (drawn.last.along(axis) + 1) * meter],
+    35,
+  )
 }

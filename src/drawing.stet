@@ -61,7 +61,7 @@ pub fn svg(home: Plan) -> Text {
     {picture.parts}</svg>
 
     """
-  whole.text()
+  whole.xml()
 }
 
 // Converts a coordinate on the sheet to pixels.

@@ -28,6 +28,10 @@ test "a name can't add markup" {
   expect svg(cabin().with_name(0, "<b> & c")).contains(">&lt;b&gt; &amp; c<")
 }
 
+test "a name can't make the picture unreadable as XML" {
+  expect svg(cabin().with_name(0, "Den\u{FFFE}\u{FFFF}")).contains(">Den\u{FFFD}\u{FFFD}<")
+}
+
 test "an empty plan can be drawn" {
   expect svg(Plan(Layout.empty(meter), :metric)).ends_with("</svg>\n")
 }

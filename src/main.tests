@@ -4,6 +4,7 @@ import server/scenarios {
   HostProcess, becomes_true, power_loss, read_file, run_command, set_disk_fault, start_command,
   wait, write_file,
 }
+import ./samples
 
 const house = "w20l12j20h12k\r"
 
@@ -127,6 +128,18 @@ test "a file that isn't a plan is left alone" with scenarios {
     ended = run_command("home")
     expect ended.exit_code == 1 and ended.stderr.contains("can't read plan.json")
     expect read_file("home/plan.json") == "shopping list"
+  })
+}
+
+test "a plan that's cut short, or breaks a rule, is left alone" with scenarios {
+  whole = plan_file.encode(Plan(samples.with_door(samples.house(), 100, 0), :metric))
+  damaged = each("", whole.first_bytes(whole.size / 2), whole.replace(`"start":85`, `"start":185`))
+  scenarios.run(main, autostart: false, () => {
+    write_file("home/plan.json", damaged)
+    editor = start_editor()
+    expect editor.wait_for_exit(1s) == 1
+      and editor.terminal_output().contains("can't read plan.json")
+    expect read_file("home/plan.json") == damaged and read_file("home/plan.svg") is none
   })
 }
 

@@ -13,6 +13,10 @@ pub fn lock(folder: Path) -> io.Lock {
 
 // Returns none if there's no plan yet.
 pub fn load(folder: Path) -> Plan? {
+  // A file that can't be read, or isn't a plan, is never taken for a missing one.
+  claim if succeeds and result is none { io.read failed io.Error { reason: :missing, .. } }
+  claim if succeeds and result is some(home) { plan_file.decode returned home }
+
   contents = io.read("{folder}/plan.json") catch io.Error { reason: :missing, .. } { return none }
   plan_file.decode(contents)
 }

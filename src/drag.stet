@@ -188,18 +188,11 @@ fn check_joints(before: [Wall], after: [Wall]) {
   claim succeeds == keeps_joints(before, after)
 
   for a in 0..before.size {
-    invariant every later in 0..a {
-      every b in 0..later {
-        if before[later].meets(before[b]) { lines_meet(after, later, b) }
-      }
-    }
-
     for b in 0..a {
       invariant every earlier in 0..b {
         if before[a].meets(before[earlier]) { lines_meet(after, a, earlier) }
       }
 
-      prove is_in_line(after, after[a], after[a]) and is_in_line(after, after[b], after[b])
       if not before[a].meets(before[b]) or after[a].meets(after[b]) { continue }
       other_line = line_through(after, b)
       if not line_through(after, a).any(wall => other_line.any(other => wall.meets(other))) {

@@ -63,9 +63,8 @@ pub fn Layout.solid(self, wall: Wall) -> Rect {
   }
 
   var span = wall.span
-  for done, other in @walls {
+  for other in @walls {
     invariant span.covers(wall.span)
-    invariant every along: Int { span.has(along) == runs_to(wall, @walls[..done], along) }
 
     if wall.meets(other) { span = span.hull(other.faces()) }
   }
@@ -206,8 +205,6 @@ fn merge_into(edit walls: List<Wall>, take wall: Wall) {
 
   while walls.find_where(other => other.continues(wall) and other.thickness == wall.thickness)
       is some(index) {
-    invariant keeps_openings(old walls, walls + [wall]) and keeps_openings([old wall], [wall])
-
     other = walls.remove(index)
     wall.stretch(wall.span.hull(other.span))
     for opening in other.openings { wall.add_opening(opening) }

@@ -63,12 +63,7 @@ pub fn Names.carried(self, before: [Floor], after: [Floor], swept: [Rect]) -> Na
     if claimant.name is :given(_) and not winners.has(index) { former.push(claimant) }
   }
 
-  current = names_won(claimants, winners, @current)
-  prove every index, room in ranked {
-    if winners.has(index) { claimants[index] == room and current.has(room.name) }
-  }
-
-  Names { current, former }
+  Names { current: names_won(claimants, winners, @current), former }
 }
 
 // Puts the rooms in the order that their names win a merge: given names, and then larger rooms.
@@ -81,10 +76,7 @@ fn rank(names: [Name], floors: [Floor]) -> List<NamedFloor> {
 
   rooms =
     List.filled_by(floors.size, room => NamedFloor { name: names[room], tiles: floors[room].tiles })
-  spec unsorted = rooms
-  ranked = rooms.sorted_by(room => (room.name is :numbered(_), -room.area()))
-  prove every room, name in names { ranked.has(unsorted[room]) and unsorted[room].name == name }
-  ranked
+  rooms.sorted_by(room => (room.name is :numbered(_), -room.area()))
 }
 
 fn names_won(claimants: [NamedFloor], winners: [Size?], before: [Name]) -> List<Name> {

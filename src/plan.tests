@@ -48,6 +48,12 @@ test "a name comes back when its room does" {
     == ["Kitchen", "Room 1"]
 }
 
+test "a name doesn't come back to just half of its floor" {
+  merged = pantry_and_kitchen().minus(20, 50)
+  expect merged.plus(north_south(12, 0, 100)).texts() == ["Room 1", "Kitchen"]
+  expect merged.plus(north_south(13, 0, 100)).texts() == ["Pantry", "Kitchen"]
+}
+
 test "a drag that hands most of one room's floor to another doesn't swap their names" {
   before = pantry_and_kitchen()
   after = before.with_wall_dragged(spot(before.layout, 20, 50).wall, 170)
@@ -67,12 +73,28 @@ test "a wall that's dragged away from another splits the room that it crosses" {
   grabbed = spot(before.layout, 5, 50).wall
   expect before.with_wall_dragged(grabbed, 90).texts() == ["Room 1", "Kitchen"]
   expect before.with_wall_dragged(grabbed, 100).texts() == ["Kitchen", "Room 1"]
+  expect before.with_wall_dragged(grabbed, 192) fails :room_lost
 }
 
 test "a room that a drag splits doesn't take its larger neighbor's name, or lose its own" {
   before = pantry_and_kitchen().plus(east_west(30, 150, 200))
   after = before.with_wall_dragged(spot(before.layout, 20, 50).wall, 130)
   expect after.texts() == ["Pantry", "Room 1", "Kitchen"]
+}
+
+test "names stay on their sides of a line of walls that's dragged by its shortest one" {
+  divided = kitchen().plus(north_south(20, 0, 10, 6)).plus(north_south(20, 10, 100))
+  before = divided.with_name(0, "Pantry")
+  expect before.with_wall_dragged(spot(before.layout, 20, 5).wall, 170).texts()
+    == ["Pantry", "Kitchen"]
+}
+
+// The pantry gains the floor between the two stubs, which the wall never passes over.
+test "names stay on their sides of a wall that's dragged from one stub to another" {
+  stubs = kitchen().plus(north_south(14, 50, 100)).plus(north_south(120, 50, 100))
+  before = stubs.plus(north_south(10, 0, 50)).with_name(0, "Pantry")
+  expect before.with_wall_dragged(spot(before.layout, 10, 20).wall, 110).texts()
+    == ["Pantry", "Kitchen"]
 }
 
 test "a drag can't squeeze a room away" {

@@ -81,6 +81,10 @@ fn rank(names: [Name], floors: [Floor]) -> List<NamedFloor> {
 
 fn names_won(claimants: [NamedFloor], winners: [Size?], before: [Name]) -> List<Name> {
   claim result.size == winners.size
+  claim every room, winner in winners {
+    if winner is some(index) { claimants.get(index)?.name == result[room] }
+  }
+
   claim every index, claimant in claimants {
     if winners.has(index) { result.has(claimant.name) }
   }

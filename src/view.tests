@@ -117,6 +117,10 @@ test "a refused answer can be corrected" {
   expect plan_after("{house}5ld360\r\x7f\r") == plan_after("{house}5ld36\r")
 }
 
+test "a door's width isn't shown as a distance in feet" {
+  expect not screen_after("{house}5ld36").contains("A bare number is in ft")
+}
+
 test "walls can be any thickness, in either system of units" {
   expect rooms_after("UT200\rw4.2l3.2j4.2h3.2k\r") == ["Room 1 12.00"]
   expect rooms_after("UT200\rw4.2l3.2j4.2h3.2k\rlt40cm\r") == ["Room 1 11.60"]

@@ -121,6 +121,14 @@ test "a door's width isn't shown as a distance in feet" {
   expect not screen_after("{house}5ld36").contains("A bare number is in ft")
 }
 
+test "typing an answer changes only the question's own line" {
+  asked = "{house}5l{each("d", "o", "t", "T", "c", "jn")}"
+  answer = each("9", "2'6", "Den")
+  (before, after) = (screen_after(asked), screen_after("{asked}{answer}"))
+  changed = after.lines().filter(line => not before.lines().has(line))
+  expect changed.size == 1 and changed[0].ends_with(": {answer}")
+}
+
 test "walls can be any thickness, in either system of units" {
   expect rooms_after("UT200\rw4.2l3.2j4.2h3.2k\r") == ["Room 1 12.00"]
   expect rooms_after("UT200\rw4.2l3.2j4.2h3.2k\rlt40cm\r") == ["Room 1 11.60"]

@@ -49,8 +49,9 @@ pub data App {
   page: Page = :floor_plan,
   port: Viewport = Viewport {},
   wants_fit: Bool = true,
-  // The distance for the next arrow key, or the answer to a question.
-  typed: Text = "",
+  // What's been typed for the next arrow key, and in reply to a question.
+  distance: Text = "",
+  answer: Text = "",
   warning: Text = "",
   save_problem: Text? = none,
 }
@@ -119,7 +120,7 @@ fn stroke(start: Point, end: Point) -> Mark {
 
 pub fn App.go(edit self, direction: Direction) {
   axis = direction.axis
-  typed = replace(edit @typed, "")
+  typed = replace(edit @distance, "")
   along = if typed.is_empty() {
     @next_stop(direction)
   } else {
@@ -201,7 +202,7 @@ pub fn App.finish(edit self) {
 pub fn App.cancel(edit self) {
   if @mode is :drawing(start) { @cursor = start }
   if @mode is :moving(grab) { @cursor = grab.start }
-  @typed.clear()
+  @answer.clear()
   @mode = :browsing
 }
 

@@ -20,18 +20,18 @@ pub fn press(edit state: App, key: Key, has_shift: Bool = false) {
 fn act(edit state: App, key: Key, has_shift: Bool) {
   // The view's text input takes the answer. If that's refused, the question stays open.
   if state.mode is :asking(question) {
-    if key is :enter { questions.answer(edit state, question, state.typed) }
+    if key is :enter { questions.answer(edit state, question, state.answer) }
     if key is :enter | :escape { state.cancel() }
     return
   }
 
   if direction_of(key) is some(direction) {
-    is_nudge = state.typed.is_empty() and (has_shift or key is :char('A'..='Z'))
+    is_nudge = state.distance.is_empty() and (has_shift or key is :char('A'..='Z'))
     return if is_nudge { state.nudge(direction) } else { state.go(direction) }
   }
 
-  if not state.typed.is_empty() or key is :char('0'..='9' | '.') {
-    return type_distance(edit state.typed, key)
+  if not state.distance.is_empty() or key is :char('0'..='9' | '.') {
+    return type_distance(edit state.distance, key)
   }
 
   match key {

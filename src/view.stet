@@ -118,7 +118,7 @@ fn ask(edit state: App, question: Question) {
   ui.row(gap: 1, () => {
     ui.label(questions.prompt(state, question))
     suggested = questions.suggestion(state, question)
-    if ui.text_input("answer", edit state.typed, placeholder: suggested) {
+    if ui.text_input("answer", edit state.answer, placeholder: suggested) {
       keys.press(edit state, :enter)
     }
   })
@@ -157,8 +157,8 @@ fn area_line(row: Row, style: Style) {
 // Describes what's being done, or else what's under the cursor.
 fn status(state: App, listed: Schedule) -> Text {
   shown_in = state.home.units
-  if not state.typed.is_empty() {
-    return "Distance: {state.typed}_  Now press an arrow. A bare number is in {shown_in.large_name}."
+  if not state.distance.is_empty() {
+    return "Distance: {state.distance}_  Now press an arrow. A bare number is in {shown_in.large_name}."
   }
 
   if state.mode is :drawing(start) { return "New wall: {offset_text(state, start)}" }

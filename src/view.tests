@@ -45,6 +45,10 @@ test "a room is split, and joined again" {
   expect rooms_after("{house}5lw12j\rkx") == ["Room 1 228.14"]
 }
 
+test "an addition can be traced from the wall that it shares with the house" {
+  expect rooms_after("{house}20lw12j10l12k10h\r") == ["Room 1 228.14", "Room 2 111.89"]
+}
+
 test "a refusal says why" {
   expect screen_after("x").contains("Refused: there's no wall under the cursor.")
   expect screen_after("1..2l").contains("Refused: that isn't a length")

@@ -49,6 +49,19 @@ test "an addition can be traced from the wall that it shares with the house" {
   expect rooms_after("{house}20lw12j10l12k10h\r") == ["Room 1 228.14", "Room 2 111.89"]
 }
 
+test "a room comes out the same, whichever way it's traced and whichever walls it shares" {
+  west = each(0, 5, 10, 20)
+  (first, is_clockwise) = (each(0..4), each(true, false))
+  corners = ["", "10l", "10l12j", "12j"]
+  sides = if is_clockwise { ["10l", "12j", "10h", "12k"] } else { ["12j", "10l", "12k", "10h"] }
+  start = if is_clockwise { first } else { (4 - first) % 4 }
+  to_corner = "{house}h{west + 1}l{corners[first]}"
+  (state, screen) = run_keys("{to_corner}w{(sides[start..] + sides[..start]).join("")}\r")
+
+  expect state.mode is :browsing and not screen.contains("Refused")
+  expect Schedule(state.home).rooms.any(row => row.size == `9'7 1/2" × 11'7 1/2"`)
+}
+
 test "a refusal says why" {
   expect screen_after("x").contains("Refused: there's no wall under the cursor.")
   expect screen_after("1..2l").contains("Refused: that isn't a length")

@@ -22,7 +22,7 @@
 - Merged rooms take the larger one's name, but a name that the user gave beats a number.
 - A given name whose room was merged away or opened to the outside comes back when a new, nameless room has over half of its floor, unless the user has given that name again since.
 - Two rooms may have the same name.
-- Walls of one thickness that meet end to end become one wall, even if a drag brought them together. Drawing over a wall builds only the part that's new.
+- Walls of one thickness that meet end to end become one wall, even if a drag brought them together. Drawing over a wall builds only the part that's new, which may be nothing.
 - Parallel walls may touch, but not overlap.
 - Knocking out takes the stretch between two junctions, with its doors and windows.
 - Walls in an unbroken line are dragged as one. Doors and windows in a stretched wall stay where they are.

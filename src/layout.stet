@@ -186,7 +186,6 @@ pub fn Layout.with_wall(self, drawn: Wall) -> Layout {
     if wall.continues(drawn) { parts = parts.flat_map(part => part.without(wall.span)) }
   }
 
-  if parts.is_empty() { fail Refusal.already_built }
   var walls = @walls
   for part in parts {
     invariant keeps_openings(@walls, walls)

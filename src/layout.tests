@@ -22,7 +22,7 @@ test "tracing over a wall builds only what's new" {
   expect house([east_west(0, 150, 300)]).walls.has(east_west(0, 0, 300))
   expect house([east_west(0, -50, 300, 6)]).walls[4..]
     == [east_west(0, -50, 0, 6), east_west(0, 200, 300, 6)]
-  expect house([east_west(0, 10, 20)]) fails :already_built
+  expect house([east_west(0, 10, 20)]) == house()
   expect house([east_west(3, 10, 20)]) fails :walls_overlap
 }
 

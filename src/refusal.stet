@@ -7,7 +7,6 @@ pub table Refusal  | message: LogLine {
   opening_blocked  | "a door or window would be blocked by another wall"
   opening_too_tall | "a door or window would be taller than the ceiling"
   walls_overlap    | "one wall would run into another alongside it"
-  already_built    | "there's already a wall there"
   no_wall          | "there's no wall under the cursor"
   pulled_apart     | "that would pull two joined walls apart"
   room_lost        | "a room would be squeezed away or broken open"

@@ -51,6 +51,12 @@ test "a wall can't jump over another, turn one inside out, or strand one" {
   expect dragged(house([north_south(180, -40, 0)]), 200, 50, -50) fails :pulled_apart
 }
 
+// The partition stops at the thick wall's face, so the thin one doesn't follow it.
+test "a drag can't open a gap between two walls in a line" {
+  line: List<Wall> = [east_west(50, 0, 80, 12), east_west(50, 80, 140)]
+  expect dragged(house(line + [north_south(80, 0, 44)]), 80, 20, -20) fails :pulled_apart
+}
+
 test "a door slides along its wall, but not off it" {
   built = with_door(house(), 150, 0)
   expect slide_opening(built, 0, 0, -100) == with_door(house(), 50, 0)

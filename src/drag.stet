@@ -40,6 +40,15 @@ pub fn drag_wall(before: Layout, grabbed: Size, distance: Int) -> Layout {
     }
   }
 
+  // No gap opens between two walls in a line.
+  claim if succeeds {
+    every index, wall in before.walls {
+      every next_index, next in before.walls {
+        if wall.continues(next) { result.walls[index].continues(result.walls[next_index]) }
+      }
+    }
+  }
+
   // A drag that breaks no rule is allowed. A Wall has a length, is on the sheet and holds its
   // openings, so there's no such `after` if the drag would break one of those rules.
   claim every after: List<Wall> {

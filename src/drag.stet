@@ -199,7 +199,12 @@ fn check_joints(before: [Wall], after: [Wall]) {
   for a in 0..before.size {
     for b in 0..a {
       invariant every earlier in 0..b {
-        if before[a].meets(before[earlier]) { lines_meet(after, a, earlier) }
+        (if before[a].meets(before[earlier]) { lines_meet(after, a, earlier) })
+          and (if before[a].continues(before[earlier]) { after[a].continues(after[earlier]) })
+      }
+
+      if before[a].continues(before[b]) and not after[a].continues(after[b]) {
+        fail Refusal.pulled_apart
       }
 
       if not before[a].meets(before[b]) or after[a].meets(after[b]) { continue }

@@ -60,11 +60,13 @@ pub spec fn is_path_clear(walls: [Wall], line: [Wall], distance: Int) -> Bool {
   }
 }
 
-// Walls that met still do, or else others in their lines do.
+// Walls that met at right angles still do, or else others in their lines do. Walls that were end to
+// end still are.
 pub spec fn keeps_joints(before: [Wall], after: [Wall]) -> Bool {
   after.size == before.size and every a in 0..before.size {
     every b in 0..a {
-      if before[a].meets(before[b]) { lines_meet(after, a, b) }
+      (if before[a].meets(before[b]) { lines_meet(after, a, b) })
+        and (if before[a].continues(before[b]) { after[a].continues(after[b]) })
     }
   }
 }

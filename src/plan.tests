@@ -48,6 +48,11 @@ test "a name comes back when its room does" {
     == ["Kitchen", "Room 1"]
 }
 
+test "rooms that are merged while they're open to the outside take the larger one's name" {
+  opened = pantry_and_kitchen().minus(200, 50).minus(20, 50)
+  expect opened.plus(north_south(200, 0, 100)).texts() == ["Kitchen"]
+}
+
 test "a name doesn't come back to just half of its floor" {
   merged = pantry_and_kitchen().minus(20, 50)
   expect merged.plus(north_south(12, 0, 100)).texts() == ["Room 1", "Kitchen"]

@@ -42,15 +42,19 @@ fn Model.after(self, floors: [Set<Square>], swept: Set<Square>) -> Model {
     }
   }
 
-  for room in @former {
-    if floors.find_where(floor => 2 * floor.intersection(room.squares).size > room.squares.size)
-          is some(index)
-        and names[index] is none {
+  var waiting = @former
+  for index, floor in floors {
+    if names[index] is not none { continue }
+    returning = waiting
+      .filter(room => 2 * floor.intersection(room.squares).size > room.squares.size)
+      .max_by(room => floor.intersection(room.squares).size)
+    if returning is some(room) {
       names[index] = room.name
-    } else {
-      former.push(room)
+      _ = waiting.remove(waiting.find(room) else panic("it came from there"))
     }
   }
+
+  former += waiting
 
   var rooms = List<Room>()
   for index, floor in floors {

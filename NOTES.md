@@ -20,7 +20,7 @@
 - In an even split, the name stays with the part that begins furthest north, and then west.
 - When a drag splits a room, the parts are measured as they are afterward, with any floor that the drag gave them.
 - Merged rooms take the larger one's name, but a name that the user gave beats a number.
-- A given name whose room was merged away or opened to the outside comes back when a new, nameless room has over half of its floor, unless the user has given that name again since.
+- A given name whose room was merged away or opened to the outside comes back when a new, nameless room has over half of its floor, unless the user has given that name again since. If several could, the one with the most floor there does, or the latest on a tie.
 - Two rooms may have the same name.
 - Walls of one thickness that meet end to end become one wall, even if a drag brought them together. Drawing over a wall builds only the part that's new, which may be nothing.
 - Parallel walls may touch, but not overlap.

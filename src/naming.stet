@@ -37,17 +37,7 @@ pub fn Names.carried(self, before: [Floor], after: [Floor], swept: [Rect]) -> Na
   }
 
   ranked = rank(@current, before)
-  var shares = part_areas(ranked, after, swept)
-
-  // A closet that's built where the kitchen was isn't the kitchen.
-  for claimant in @former {
-    half = claimant.area() / 2
-    shares.push(after.map(floor => {
-      area = shared_area(claimant, floor, [])
-      if area > half { area } else { 0 }
-    }))
-  }
-
+  shares = part_areas(ranked, after, swept) + returning_areas(@former, after)
   claimants = ranked + @former
   winners = match_rooms(shares, after.size)
   if not swept.is_empty() {
@@ -129,6 +119,24 @@ fn part_areas(before: [NamedFloor], after: [Floor], swept: [Rect]) -> List<List<
     if source is some(old_room) and successors[old_room] is not none {
       areas[old_room][room] = floor.area()
     }
+  }
+
+  areas
+}
+
+// Returns a row for each former room, with the area of the new room that its name could come back
+// to, and 0 for the others. Of several names for one room, that's the one with the most floor in
+// it.
+fn returning_areas(former: [NamedFloor], after: [Floor]) -> List<List<Int>> {
+  var areas = List.filled(former.size, List.filled(after.size, 0))
+  for room, floor in after {
+    // A closet that's built where the kitchen was isn't the kitchen.
+    regained = former.map(old_room => {
+      area = shared_area(old_room, floor, [])
+      if area > old_room.area() / 2 { area } else { 0 }
+    })
+
+    if largest_part(regained) is some(old_room) { areas[old_room][room] = floor.area() }
   }
 
   areas

@@ -53,17 +53,18 @@ test "rooms that are merged while they're open to the outside take the larger on
   expect opened.plus(north_south(200, 0, 100)).texts() == ["Kitchen"]
 }
 
-test "the order of the work doesn't decide a merged room's name" {
+test "the order of the work decides a merged room's name only in a tie" {
   (first, second) = (each(20, 60, 100), each(110, 140, 180))
   var home = kitchen().plus(north_south(first, 0, 100)).plus(north_south(second, 0, 100))
   for room, name in ["Bed", "Bath", "Den"] { home = home.with_name(room, name) }
-  largest = home.survey.areas.rooms.find_max_by(area => area) else panic("there are rooms")
+  (start, step) = (each(0..3), each(1, 2))
+  order = List.filled_by(3, count => (start + count * step) % 3)
+  largest = order.reversed().max_by(room => home.survey.areas.rooms[room]) else panic("no rooms")
   expected = home.texts()[largest]
 
-  // The south wall comes down a room at a time, from any room on, and then both partitions do.
+  // The south wall comes down a room at a time, and then both partitions do.
   middles = [first / 2, (first + second) / 2, (second + 200) / 2]
-  (start, step) = (each(0..3), each(1, 2))
-  for count in 0..3 { home = home.minus(middles[(start + count * step) % 3], 100) }
+  for room in order { home = home.minus(middles[room], 100) }
   home = home.minus(first, 50).minus(second, 50)
   expect home.plus(east_west(100, 0, 200)).texts() == [expected]
 }

@@ -232,6 +232,17 @@ test "a door can't be set against a corner, though a plan that was saved with on
   expect saved.plus(north_south(60, 0, 100)).texts() == ["Room 1", "Kitchen"]
 }
 
+// A wall runs along the outside of the north wall, past both of its filled corners.
+fn with_blocked_door() -> Plan {
+  beside = house([east_west(-4, -40, 240)])
+  Plan(samples.with_door(beside, -16, -4), :metric)
+}
+
+test "a door that was saved against one corner can't be slid against another" {
+  home = with_blocked_door()
+  expect home.with_layout(drag.slide_opening(home.layout, 4, 0, 232)) fails :opening_blocked
+}
+
 test "an edit is refused just when it would block a door or window on graph paper" (seed: u64) {
   var rng = random.new(seed), home = Plan(hut(), :metric)
   for _ in 0..40 {

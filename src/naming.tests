@@ -103,7 +103,7 @@ test "names go where they do on graph paper, and are saved, through any remodel"
 
     change = any_edit(edit rng, home.layout)
     built = apply(home.layout, change) catch _ { continue }
-    if paper.has_blocked_opening(built.walls) { continue }
+    if not paper.blocked_openings(built.walls).is_empty() { continue }
     floors = floors_of(built)
     swept = swept_squares(home.layout, change)
     after: Plan? = edited(home, change) catch :room_lost { none }

@@ -1,4 +1,5 @@
 // A slow, plain model of a plan: squares on graph paper. It uses none of the program's geometry.
+import ./geometry { Axis }
 import ./wall { Opening, Wall }
 
 // A square is known by its northwest corner.
@@ -114,9 +115,10 @@ pub fn opening_seen(walls: [Wall], square: Square, next: Square) -> Opening? {
   none
 }
 
-// Whether another wall, or a corner that it fills, is in an opening or right in front of it.
-pub fn has_blocked_opening(walls: [Wall]) -> Bool {
-  walls.any(wall => {
+// The openings that have another wall, or a corner that it fills, in them or right in front of
+// them. Each comes with its wall's axis and center line.
+pub fn blocked_openings(walls: [Wall]) -> List<(Axis, Int, Opening)> {
+  walls.flat_map(wall => {
     var taken = Set<Square>()
     for other in walls {
       if other == wall or wall.openings.is_empty() { continue }
@@ -124,8 +126,10 @@ pub fn has_blocked_opening(walls: [Wall]) -> Bool {
     }
 
     (east, south) = if wall.axis is :east_west { (0, 1) } else { (1, 0) }
-    wall.openings.flat_map(opening => under(wall, opening)).any(((x, y)) => {
+    blocked = wall.openings.filter(opening => under(wall, opening).any(((x, y)) => {
       [-1, 0, 1].any(step => taken.has((x + step * east, y + step * south)))
-    })
+    }))
+
+    blocked.map(opening => (wall.axis, Int(wall.center), opening))
   })
 }

@@ -232,23 +232,24 @@ test "a door can't be set against a corner, though a plan that was saved with on
   expect saved.plus(north_south(60, 0, 100)).texts() == ["Room 1", "Kitchen"]
 }
 
-// A wall runs along the outside of the north wall, past both of its filled corners.
-fn with_blocked_door() -> Plan {
-  beside = house([east_west(-4, -40, 240)])
-  Plan(samples.with_door(beside, -16, -4), :metric)
-}
-
+// The extra wall runs along the outside of the north wall, past both of its filled corners.
 test "a door that was saved against one corner can't be slid against another" {
-  home = with_blocked_door()
+  home = Plan(samples.with_door(house([east_west(-4, -40, 240)]), -16, -4), :metric)
   expect home.with_layout(drag.slide_opening(home.layout, 4, 0, 232)) fails :opening_blocked
 }
 
+fn hut_with_blocked_door() -> Layout {
+  beside = hut().with_wall(east_west(-2, -6, 2, 2))
+  beside.with_opening(spot(beside, -2, -2), :door, 3, 6)
+}
+
 test "an edit is refused just when it would block a door or window on graph paper" (seed: u64) {
-  var rng = random.new(seed), home = Plan(hut(), :metric)
+  var rng = random.new(seed), home = Plan(each(hut(), hut_with_blocked_door()), :metric)
   for _ in 0..40 {
     built = apply(home.layout, any_edit(edit rng, home.layout)) catch _ { continue }
     after: Plan? = home.with_layout(built) catch :opening_blocked { none }
-    expect (after is none) == paper.has_blocked_opening(built.walls)
+    already = paper.blocked_openings(home.layout.walls)
+    expect (after is none) == paper.blocked_openings(built.walls).any(door => not already.has(door))
     if after is some(allowed) { home = allowed }
   }
 }

@@ -80,19 +80,23 @@ pub spec fn runs_to(wall: Wall, others: [Wall], along: Int) -> Bool {
 
 pub fn Layout.solids(self) -> List<Rect> { @walls.map(wall => @solid(wall)) }
 
-// Counts the places where a filled corner stands in or against a door or window. That can happen
-// just past the end of a wall that's alongside its own.
-pub fn Layout.count_blocked_by_corners(self) -> Int {
+// The doors and windows that a filled corner stands in or against, each with its wall's axis and
+// center line. That can happen just past the end of a wall that's alongside its own.
+pub fn Layout.blocked_by_corners(self) -> Set<(Axis, Coordinate, Opening)> {
   solids = @solids()
-  var count = 0
+  var blocked = Set<(Axis, Coordinate, Opening)>()
   for index, wall in @walls {
     for other_index, solid in solids {
       if other_index == index or not solid.touches(wall.rect()) { continue }
-      count += wall.openings.count(opening => opening.span().overlaps(solid.along(wall.axis)))
+      for opening in wall.openings {
+        if opening.span().overlaps(solid.along(wall.axis)) {
+          blocked.add((wall.axis, wall.center, opening))
+        }
+      }
     }
   }
 
-  count
+  blocked
 }
 
 // The smallest rectangle around the walls, if there are any.

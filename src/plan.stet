@@ -36,7 +36,7 @@ pub fn Plan.with_labels(self, labels: [(Name, Point)], former: [NamedFloor]) -> 
 
 pub fn Plan.with_layout(self, built: Layout, swept: [Rect] = []) -> Plan {
   // Layout doesn't refuse these itself, since a plan that was saved with one still has to open.
-  if built.count_blocked_by_corners() > @layout.count_blocked_by_corners() {
+  if not @layout.blocked_by_corners().has_all(built.blocked_by_corners()) {
     fail Refusal.opening_blocked
   }
 

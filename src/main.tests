@@ -131,6 +131,16 @@ test "a file that isn't a plan is left alone" with scenarios {
   })
 }
 
+test "a picture that was in the folder before any plan is left alone" with scenarios {
+  scenarios.run(main, autostart: false, () => {
+    write_file("home/plan.svg", "the architect's drawing")
+    editor = start_editor()
+    wait(1s)
+    expect read_file("home/plan.svg") == "the architect's drawing"
+    expect editor.wait_for_exit(1s) == 1
+  })
+}
+
 test "a plan that's cut short, or breaks a rule, is left alone" with scenarios {
   whole = plan_file.encode(Plan(samples.with_door(samples.house(), 100, 0), :metric))
   damaged = each("", whole.first_bytes(whole.size / 2), whole.replace(`"start":85`, `"start":185`))

@@ -141,6 +141,41 @@ test "a picture that was in the folder before any plan is left alone" with scena
   })
 }
 
+test "no file that the editor saves takes the place of one that it didn't" with scenarios {
+  scenarios.run(main, autostart: false, () => {
+    first = start_editor()
+    press(first, house, "228.14")
+    quit(first)
+    saved = scenarios.main_host().edit_disk(disk => disk.files.keys())
+    expect saved.size >= 3
+
+    for path in saved {
+      for other in saved { scenarios.remove_file(other) }
+      write_file(path, "mine")
+      editor = start_editor()
+      expect editor.wait_for_exit(1s) == 1 and read_file(path) == "mine"
+      expect screen(editor).contains(path.trim_prefix("home/"))
+      expect saved.count(other => read_file(other) is not none) == 1
+    }
+  })
+}
+
+test "whatever fails during the first save, the folder opens again" with scenarios {
+  scenarios.run(main, autostart: false, () => {
+    simulate(() => {
+      first = start_editor()
+      first.type_text("{house}q")
+      wait(2s)
+      first.signal(:kill)
+    })
+
+    wait(1s)
+    second = start_editor()
+    press(second, "", "Walls Into Rooms")
+    quit(second)
+  })
+}
+
 test "a plan that's cut short, or breaks a rule, is left alone" with scenarios {
   whole = plan_file.encode(Plan(samples.with_door(samples.house(), 100, 0), :metric))
   damaged = each("", whole.first_bytes(whole.size / 2), whole.replace(`"start":85`, `"start":185`))

@@ -51,6 +51,9 @@ fn open(folder: Path) -> Plan {
       io.Error(problem) => "{problem}"
       json.Error(problem) => "{problem}"
       Refusal(problem) => problem.message
+      storage.InTheWay(file) => fail Failure {
+        message: "rooms: a new plan would overwrite the folder's {file.name}",
+      }
     }
 
     fail Failure { message: "rooms: can't read plan.json: {reason}" }

@@ -38,7 +38,7 @@ test "an empty plan can be drawn" {
 
 // The picture, read back from its text.
 data Box { x: Int, y: Int, width: Int, height: Int, color: Text }
-data Label { at: Point, is_turned: Bool, text: Text }
+data Label { at: Point, is_turned: Bool, scale: F64, text: Text }
 data Seen { size: Point, boxes: List<Box> = [], labels: List<Label> = [] }
 
 fn between(text: Str, start: Str, end: Str) -> Str {
@@ -48,6 +48,11 @@ fn between(text: Str, start: Str, end: Str) -> Str {
 fn number(tag: Str, name: Str) -> Int {
   if not tag.contains(" {name}=") { return 0 }
   between(tag, " {name}=\"", `"`).to_int() else panic("{name} isn't a number in {tag}")
+}
+
+fn scale_of(tag: Str) -> F64 {
+  if not tag.contains("scale(") { return 1.0 }
+  between(tag, "scale(", ")").to_float() else panic("the scale isn't a number in {tag}")
 }
 
 fn look_at(picture: Str) -> Seen {
@@ -65,6 +70,7 @@ fn look_at(picture: Str) -> Seen {
       seen.labels.push(Label {
         at: Point { x, y },
         is_turned: tag.contains("rotate(-90)"),
+        scale: scale_of(tag),
         text: between(tag, ">", "<"),
       })
     }
@@ -237,4 +243,49 @@ test "the dimensions are between ticks that line up with the walls" (seed: u64, 
     [drawn.first.along(axis) * meter, (drawn.last.along(axis) + 1) * meter],
     35,
   )
+}
+
+// At full size, a character is taken to be 8 pixels wide and 13 high.
+fn Label.half_size(self, axis: Axis) -> F64 {
+  is_along = @is_turned == (axis is :north_south)
+  characters = @text.replace("&#39;", "'").replace("&quot;", `"`).char_count()
+  @scale * if is_along { 4.0 * F64(characters) } else { 6.5 }
+}
+
+fn Label.overlaps(self, other: Label) -> Bool {
+  Axis.all.all(axis => {
+    apart = F64((@at.along(axis) - other.at.along(axis)).abs())
+    apart + 0.001 < @half_size(axis) + other.half_size(axis)
+  })
+}
+
+// The labels above the tables.
+fn Seen.plan_labels(self) -> List<Label> {
+  @labels[..@labels.find_where(label => label.text == "Room") else panic("there's no list")]
+}
+
+fn overlapping(labels: [Label]) -> List<(Label, Label)> {
+  var pairs = List<(Label, Label)>()
+  for index, label in labels {
+    for other in labels[..index] {
+      if label.overlaps(other) { pairs.push((other, label)) }
+    }
+  }
+
+  pairs
+}
+
+// The house is 60 by 14 feet. It has two closets side by side, and then three narrow chases.
+test "the labels of narrow rooms, their doors and their dimensions can be read" {
+  (foot, thickness) = (geometry.foot, 9 * geometry.inch / 2)
+  long = [0, 14].map(y => east_west(y * foot, 0, 60 * foot, thickness))
+  short =
+    [0, 48, 56, 64, 68, 72, 76, 240].map(x => north_south(x * foot / 4, 0, 14 * foot, thickness))
+  var built = Layout(long + short, 8 * foot)
+  built = built.with_opening(spot(built, 12 * foot, 7 * foot), :door, 3 * foot, 7 * foot)
+  home = Plan(built, :imperial).with_name(1, "Walk-in closet").with_name(2, "Linen closet")
+
+  labels = look_at(svg(home)).plan_labels()
+  expect overlapping(labels).map(((a, b)) => "{a.text} / {b.text}") == []
+  expect labels.all(label => label.scale >= 0.9)
 }

@@ -289,3 +289,30 @@ test "the labels of narrow rooms, their doors and their dimensions can be read" 
   expect overlapping(labels).map(((a, b)) => "{a.text} / {b.text}") == []
   expect labels.all(label => label.scale >= 0.9)
 }
+
+// Two labels that are within a pixel or so of each other can't be told apart at any size.
+test "no label covers another or is cut off, and only a crowded one is small" (seed: u64) {
+  var home = draw_remodel(seed).home
+  for room in 0..home.survey.floors.size {
+    home =
+      home.with_name(room, ["Den", "Linen closet", "Grandma's sewing and music room"][room % 3])
+  }
+
+  seen = look_at(svg(home))
+  labels = seen.plan_labels()
+  expect overlapping(labels).all(((a, b)) => a.scale <= 0.05 and b.scale <= 0.05)
+  expect labels.all(label => seen.holds(label))
+
+  full_size = labels.map(label => Label { ..label, scale: 1.0 })
+  for index, label in full_size {
+    is_crowded = full_size.count(other => other.overlaps(label)) > 1 or not seen.holds(label)
+    expect is_crowded or labels[index].scale == 1.0
+  }
+}
+
+fn Seen.holds(self, label: Label) -> Bool {
+  Axis.all.all(axis => {
+    at = label.at.along(axis)
+    label.half_size(axis) <= F64(min(at, @size.along(axis) - at)) + 0.001
+  })
+}

@@ -28,6 +28,7 @@
 - Walls in an unbroken line are dragged as one. Doors and windows in a stretched wall stay where they are.
 - A drag is also refused if it would pass through a parallel wall, pull joined walls apart, or lose a room.
 - No edit may leave a door or window blocked by another wall or its corner, overlapping another, or taller than the ceiling. A saved plan that has one against a corner still opens, and can be edited, but an edit that moves or resizes that one has to clear it.
+- In plan.svg, a name that's too wide for its room is turned, a door's tag may change sides, and labels that would still overlap are made smaller.
 - Undo goes back to when the program started. A wall that's still being drawn or dragged isn't saved.
 - A new plan isn't started in a folder that already has a plan.svg or rooms.txt. Beside a plan.json, both are rewritten.
 - Only one editor can have a folder open. If the last save fails, the plan is printed, and the exit code is 1.

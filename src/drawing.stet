@@ -1,7 +1,7 @@
 // The dimensioned plan, as an SVG picture with the lists of rooms and openings below it.
 import markup
-import unicode
 import ./geometry { Axis, Point, Rect, Span }
+import ./labels { Label, Labels, char_width, font_size, text_width }
 import ./plan { Plan }
 import ./schedule { Row, Schedule }
 import ./units { Units }
@@ -11,28 +11,24 @@ import ./wall { Opening, OpeningKind, Wall }
 const plan_size = 900
 const margin = 110
 const line_height = 17
-const char_width = 8
 
 // `ground` is the part of the sheet that's drawn, and `extent` is how far the picture goes so far.
 type Picture {
   ground: Rect,
   units: Units,
   parts: List<Html> = [],
+  labels: Labels = Labels(),
   extent: Point = Point { x: 0, y: 0 },
 }
 
 pub fn svg(home: Plan) -> Text {
   blank = Rect { x: Span.between(0, 1), y: Span.between(0, 0) }
   var picture = Picture { ground: home.layout.bounds() else blank, units: home.units }
-  frame = picture.place(picture.ground)
-  picture.extent = Point { x: frame.x.high + margin, y: frame.y.high + margin / 2 }
-
   for floor in home.survey.floors {
     for tile in floor.tiles { picture.fill(picture.place(tile), "#f6f1e4") }
   }
 
   for solid in home.layout.solids() { picture.fill(picture.place(solid), "#30343b") }
-  openings = picture.draw_openings(home.layout.walls)
   listed = Schedule(home)
   for room, floor in home.survey.floors {
     picture.label_room(floor.largest_tile(), listed.rooms[room])
@@ -46,6 +42,10 @@ pub fn svg(home: Plan) -> Text {
     }
   }
 
+  // The tags come last, since they can keep out of the other labels' way.
+  openings = picture.draw_openings(home.layout.walls)
+  picture.end_plan()
+
   picture.add_table(listed.rows().map(row => row.cells()), 2)
   if openings.size > 1 { picture.add_table(openings, 4) }
   picture.add_table(
@@ -56,7 +56,7 @@ pub fn svg(home: Plan) -> Text {
   (width, height) = (picture.extent.x, picture.extent.y)
   whole: Html = """
     <svg xmlns="http://www.w3.org/2000/svg" width="{width}" height="{height}"
-      viewBox="0 0 {width} {height}" font-family="sans-serif" font-size="13">
+      viewBox="0 0 {width} {height}" font-family="sans-serif" font-size="{font_size}">
     <rect width="{width}" height="{height}" fill="white"/>
     {picture.parts}</svg>
 
@@ -86,35 +86,34 @@ fn Picture.fill(edit self, box: Rect, color: Str) {
     """)
 }
 
-fn Picture.write(
-  edit self,
-  at: Point,
-  text: Str,
-  axis: Axis = :east_west,
-  anchor: Str = "middle",
-  is_bold: Bool = false,
-) {
-  angle = if axis is :east_west { 0 } else { -90 }
-  weight = if is_bold { "bold" } else { "normal" }
-  @parts.push("""
-    <text transform="translate({at.x} {at.y}) rotate({angle})" y="4" text-anchor="{anchor}"
-      font-weight="{weight}">{text}</text>
-
-    """)
+// Writes the labels over the drawing, and leaves space around both.
+fn Picture.end_plan(edit self) {
+  @parts += @labels.svg()
+  frame = @place(@ground)
+  @extent = Point {
+    x: max(frame.x.high + margin, @labels.extent.x),
+    y: max(frame.y.high + margin / 2, @labels.extent.y + line_height),
+  }
 }
 
-// Details that don't fit in the room are left to the list below.
+// A name that's too wide is turned to run the room's longer way. Details that don't fit in the room
+// are left to the list below.
 fn Picture.label_room(edit self, tile: Rect, row: Row) {
   box = @place(tile)
+  is_turned = box.x.length() < min(text_width(row.name), box.y.length())
+  axis: Axis = if is_turned { :north_south } else { :east_west }
+  (along, across) = (box.along(axis), box.across(axis))
   var lines: List<Text> = [row.name]
   for detail in ["{row.floor} {@units.area_name()}", row.size] {
-    fits = text_width(detail) <= box.x.length() and (lines.size + 1) * line_height <= box.y.length()
+    fits =
+      text_width(detail) <= along.length() and (lines.size + 1) * line_height <= across.length()
     if fits and not detail.is_empty() { lines.push(detail) }
   }
 
-  top = box.y.middle() - (lines.size - 1) * line_height / 2
+  top = across.middle() - (lines.size - 1) * line_height / 2
   for index, line in lines {
-    @write(Point { x: box.x.middle(), y: top + index * line_height }, line, is_bold: index == 0)
+    at = Point.on(axis, along.middle(), top + index * line_height)
+    @labels.add(Label(at, line, axis, is_bold: index == 0))
   }
 }
 
@@ -150,7 +149,10 @@ fn Picture.draw_opening(edit self, wall: Wall, opening: Opening, tag: Str) {
     @fill(Rect.on(wall.axis, along, Span.around(across.middle(), 1)), "#30343b")
   }
 
-  @write(Point.on(wall.axis, along.middle(), across.high + 10), tag, wall.axis)
+  // The tag goes south or east of the wall, unless there's more space on the other side.
+  usual = Label(Point.on(wall.axis, along.middle(), across.high + 10), tag, wall.axis)
+  other = Label(Point.on(wall.axis, along.middle(), across.low - 10), tag, wall.axis)
+  @labels.add(if @labels.percent_for(other) > @labels.percent_for(usual) { other } else { usual })
 }
 
 // Draws a chain of dimensions, `across` pixels from the picture's edge. Labels that are wider than
@@ -167,7 +169,8 @@ fn Picture.draw_dimensions(edit self, axis: Axis, stations: [Int], across: Int) 
     label = @units.length_text(span.length())
     is_inside = not is_inside and text_width(label) > gap.length()
     @fill(Rect.on(axis, gap, Span.around(across, 1)), "#666666")
-    @write(Point.on(axis, gap.middle(), across + if is_inside { 14 } else { -12 }), label, axis)
+    at = Point.on(axis, gap.middle(), across + if is_inside { 14 } else { -12 })
+    @labels.add(Label(at, label, axis))
   }
 }
 
@@ -179,7 +182,7 @@ fn Picture.add_table(edit self, rows: [List<Text>], text_columns: Int) {
     (x, anchor) = if column < text_columns { (left, "start") } else { (left + width, "end") }
     for index, row in rows {
       at = Point { x, y: @extent.y + index * line_height }
-      @write(at, row[column], anchor: anchor, is_bold: index == 0 and rows.size > 1)
+      @parts.push(Label(at, row[column], is_bold: index == 0 and rows.size > 1).svg(anchor))
     }
 
     left += width + 4 * char_width
@@ -187,5 +190,3 @@ fn Picture.add_table(edit self, rows: [List<Text>], text_columns: Int) {
 
   @extent = Point { x: max(@extent.x, left), y: @extent.y + (rows.size + 1) * line_height }
 }
-
-fn text_width(text: Str) -> Int { unicode.display_width(text) * char_width }

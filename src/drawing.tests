@@ -38,8 +38,8 @@ test "an empty plan can be drawn" {
 
 // The picture, read back from its text.
 data Box { x: Int, y: Int, width: Int, height: Int, color: Text }
-data Label { at: Point, is_turned: Bool, scale: F64, text: Text }
-data Seen { size: Point, boxes: List<Box> = [], labels: List<Label> = [] }
+data SeenLabel { at: Point, is_turned: Bool, scale: F64, text: Text }
+data Seen { size: Point, boxes: List<Box> = [], labels: List<SeenLabel> = [] }
 
 fn between(text: Str, start: Str, end: Str) -> Str {
   (text.cut_text(start).1 else panic("there's no {start} in {text}")).cut_text(end).0
@@ -67,7 +67,7 @@ fn look_at(picture: Str) -> Seen {
     } else if tag.starts_with("text") {
       [x, y] = between(tag, "translate(", ")").words().filter_map(word => word.to_int())
         else panic("it has no place")
-      seen.labels.push(Label {
+      seen.labels.push(SeenLabel {
         at: Point { x, y },
         is_turned: tag.contains("rotate(-90)"),
         scale: scale_of(tag),
@@ -88,7 +88,7 @@ fn Seen.color_at(self, at: Point) -> Text {
 
 // The cells of each line of the tables, which are below `top`.
 fn Seen.table_rows(self, top: Int) -> List<Text> {
-  var rows = Map<Int, List<Label>>()
+  var rows = Map<Int, List<SeenLabel>>()
   for label in @labels {
     if label.at.y >= top and not label.text.is_empty() {
       rows.get_or_insert(label.at.y, []).push(label)
@@ -182,6 +182,12 @@ test "each room's name is written in it, and its row is listed below" (seed: u64
   expect drawn.table_rows().first_items(rows.size) == rows
 }
 
+// Whether a label would overlap another if it were moved to `place` along `axis`, at full size.
+fn Seen.is_taken(self, label: SeenLabel, axis: Axis, place: Int) -> Bool {
+  moved = SeenLabel { ..label, at: Point.on(axis, place, label.at.across(axis)), scale: 1.0 }
+  @plan_labels().any(other => other != label and moved.overlaps(SeenLabel { ..other, scale: 1.0 }))
+}
+
 test "each door and window has a tag beside it, which leads to its size and place" (seed: u64) {
   drawn = draw_remodel(seed)
   rows = drawn.table_rows()
@@ -192,12 +198,14 @@ test "each door and window has a tag beside it, which leads to its size and plac
       (Axis.east_west, "north")
     }
 
-    face = drawn.pixel(across, wall.center + wall.thickness / 2)
+    usual = drawn.pixel(across, wall.center + wall.thickness / 2) + 10
+    other_side = drawn.pixel(across, wall.center - wall.thickness / 2) - 10
     for opening in wall.openings {
       middle = drawn.pixel(wall.axis, opening.start + opening.width / 2)
       tags = drawn.seen.labels.filter(
         label => (label.at.along(wall.axis) - middle).abs() <= 1
-          and label.at.along(across) == face + 10
+          and (label.at.along(across) == usual
+            or (label.at.along(across) == other_side and drawn.seen.is_taken(label, across, usual)))
       )
       sizes = "{opening.width / 1000} mm|{opening.height / 1000} mm"
       place = "{(opening.start - wall.span.low) / meter}.00 m from its wall's {end} end"
@@ -246,13 +254,13 @@ test "the dimensions are between ticks that line up with the walls" (seed: u64, 
 }
 
 // At full size, a character is taken to be 8 pixels wide and 13 high.
-fn Label.half_size(self, axis: Axis) -> F64 {
+fn SeenLabel.half_size(self, axis: Axis) -> F64 {
   is_along = @is_turned == (axis is :north_south)
   characters = @text.replace("&#39;", "'").replace("&quot;", `"`).char_count()
   @scale * if is_along { 4.0 * F64(characters) } else { 6.5 }
 }
 
-fn Label.overlaps(self, other: Label) -> Bool {
+fn SeenLabel.overlaps(self, other: SeenLabel) -> Bool {
   Axis.all.all(axis => {
     apart = F64((@at.along(axis) - other.at.along(axis)).abs())
     apart + 0.001 < @half_size(axis) + other.half_size(axis)
@@ -260,12 +268,12 @@ fn Label.overlaps(self, other: Label) -> Bool {
 }
 
 // The labels above the tables.
-fn Seen.plan_labels(self) -> List<Label> {
+fn Seen.plan_labels(self) -> List<SeenLabel> {
   @labels[..@labels.find_where(label => label.text == "Room") else panic("there's no list")]
 }
 
-fn overlapping(labels: [Label]) -> List<(Label, Label)> {
-  var pairs = List<(Label, Label)>()
+fn overlapping(labels: [SeenLabel]) -> List<(SeenLabel, SeenLabel)> {
+  var pairs = List<(SeenLabel, SeenLabel)>()
   for index, label in labels {
     for other in labels[..index] {
       if label.overlaps(other) { pairs.push((other, label)) }
@@ -303,14 +311,14 @@ test "no label covers another or is cut off, and only a crowded one is small" (s
   expect overlapping(labels).all(((a, b)) => a.scale <= 0.05 and b.scale <= 0.05)
   expect labels.all(label => seen.holds(label))
 
-  full_size = labels.map(label => Label { ..label, scale: 1.0 })
+  full_size = labels.map(label => SeenLabel { ..label, scale: 1.0 })
   for index, label in full_size {
     is_crowded = full_size.count(other => other.overlaps(label)) > 1 or not seen.holds(label)
     expect is_crowded or labels[index].scale == 1.0
   }
 }
 
-fn Seen.holds(self, label: Label) -> Bool {
+fn Seen.holds(self, label: SeenLabel) -> Bool {
   Axis.all.all(axis => {
     at = label.at.along(axis)
     label.half_size(axis) <= F64(min(at, @size.along(axis) - at)) + 0.001

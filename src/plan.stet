@@ -15,6 +15,8 @@ pub type Plan {
 }
   // Every room has a name.
   claim @names.current.size == @survey.floors.size
+  // The rooms and areas are never out of date.
+  claim @survey == Survey(@layout.solids())
 
 pub fn Plan.new(built: Layout, shown_in: Units) -> Plan {
   found = Survey(built.solids())

@@ -118,6 +118,27 @@ test "names stay on their sides of a wall that's dragged from one stub to anothe
     == ["Pantry", "Kitchen"]
 }
 
+test "a drag is refused if most of the floor that a room keeps would join another room" {
+  stubs = kitchen().plus(north_south(14, 50, 100)).plus(north_south(180, 50, 100))
+  before = stubs.plus(north_south(10, 0, 50)).with_name(0, "Pantry")
+  expect before.with_wall_dragged(spot(before.layout, 10, 20).wall, 170) fails :room_lost
+}
+
+// The east wall has a jog, and its short part is dragged across to a stub on the west wall.
+test "a drag can open a room to the outside, if it leaves a part of it enclosed" {
+  walls: List<Wall> = [
+    east_west(0, 0, 200),
+    east_west(100, 0, 204),
+    north_south(0, 0, 100),
+    north_south(200, 0, 30),
+    north_south(204, 30, 100),
+    east_west(30, 0, 20),
+  ]
+  before = Plan(Layout(walls, 96), :metric).with_name(0, "Kitchen")
+  after = before.with_wall_dragged(3, -180)
+  expect after.texts() == ["Kitchen"] and after.survey.areas.rooms == [16 * 26]
+}
+
 test "a drag can't squeeze a room away" {
   before = pantry_and_kitchen()
   expect before.with_wall_dragged(spot(before.layout, 20, 50).wall, -16) fails :room_lost

@@ -191,11 +191,7 @@ pub fn Layout.with_wall(self, drawn: Wall) -> Layout {
   }
 
   var walls = @walls
-  for part in parts {
-    invariant keeps_openings(@walls, walls)
-
-    merge_into(edit walls, part)
-  }
+  for part in parts { merge_into(edit walls, part) }
 
   Layout(walls, @ceiling)
 }

@@ -5,7 +5,6 @@
 - Are two parallel walls attached if they butt end to end with different center lines, as when their faces are flush? Here they aren't, so a drag leaves one behind unless that would lose a room. The alternative is to refuse the drag, or to move both.
 - Should a drag be refused if it opens most of a room to the outside, but closes off a corner of it? Here it's allowed, and the corner keeps the name.
 - Should a drag be able to remove a wall, or leave a corner behind? Here it can't, so an L-shaped house can't be dragged square, and an addition that was dragged past the house's corner can't be dragged back past it. Undo, or knocking out and drawing, does both.
-- Should a door of `90x210cm` be 90 cm wide? Here each number has its own unit, and a bare one is in the prompt's, so it's 90 mm.
 
 ## Rules that must always hold
 1. My rooms' floors and my walls' footprints add up exactly to the building's footprint, and so do the figures that I'm shown.

@@ -4,7 +4,7 @@ import ./app { App }
 import ./geometry { Length }
 import ./layout { Layout, Spot }
 import ./refusal { Refusal }
-import ./units { parse_length }
+import ./units { parse_length, unit_of }
 import ./wall { OpeningKind }
 
 pub type Question =
@@ -54,13 +54,15 @@ pub fn answer(edit state: App, question: Question, typed: Str) {
   }
 }
 
-// A width or a height that's left out is the same as last time.
+// A width or a height that's left out is the same as last time. One that's a bare number takes the
+// other's unit, if that has one.
 fn add_opening(edit state: App, spot: Spot, kind: OpeningKind, text: Str) {
   var size = if kind is :door { state.sizes.door } else { state.sizes.window }
   plain = text.lower_ascii().replace("×", "x")
   (width, height) = plain.cut('x')
-  if not width.is_empty() { size.0 = length(width, state.home.units.small) }
-  if height is some(given) { size.1 = length(given, state.home.units.small) }
+  small = state.home.units.small
+  if not width.is_empty() { size.0 = length(width, unit_of(height else "") else small) }
+  if height is some(given) { size.1 = length(given, unit_of(width) else small) }
 
   state.rebuild(state.home.layout.with_opening(spot, kind, size.0, size.1))
   if kind is :door { state.sizes.door = size } else { state.sizes.window = size }

@@ -18,9 +18,25 @@ const suffixes: List<(Text, Int)> = [
 
 // Reads a length such as 12'6, 4 1/2", 3.6m or 90cm, to the nearest micrometer.
 pub fn parse_length(text: Str, bare_unit: Int) -> Length? {
-  micrometers = try parse_micrometers(text.lower_ascii().replace("ft", "'").trim(), bare_unit)
+  micrometers = try parse_micrometers(normalized(text), bare_unit)
   Length.of(try micrometers.round().to_int())
 }
+
+// The unit of a length such as 90cm or 4ft. A bare number has none, and nor do feet and inches.
+pub fn unit_of(text: Str) -> Int? {
+  plain = normalized(text)
+  if plain.cut('\'') is (_, some(inches)) {
+    return if inches.is_empty() { foot } else { none }
+  }
+
+  for (suffix, unit) in suffixes {
+    if plain.ends_with(suffix) { return unit }
+  }
+
+  none
+}
+
+fn normalized(text: Str) -> Text { text.lower_ascii().replace("ft", "'").trim() }
 
 fn parse_micrometers(text: Str, bare_unit: Int) -> F64? {
   if text.cut('\'') is (feet, some(rest)) {

@@ -125,7 +125,7 @@ test "a drag is refused if most of the floor that a room keeps would join anothe
 }
 
 // The east wall has a jog, and its short part is dragged across to a stub on the west wall.
-test "a drag can open a room to the outside, if it leaves a part of it enclosed" {
+test "a drag can't open a room to the outside, even if it leaves a part of it enclosed" {
   walls: List<Wall> = [
     east_west(0, 0, 200),
     east_west(100, 0, 204),
@@ -135,8 +135,7 @@ test "a drag can open a room to the outside, if it leaves a part of it enclosed"
     east_west(30, 0, 20),
   ]
   before = Plan(Layout(walls, 96), :metric).with_name(0, "Kitchen")
-  after = before.with_wall_dragged(3, -180)
-  expect after.texts() == ["Kitchen"] and after.survey.areas.rooms == [16 * 26]
+  expect before.with_wall_dragged(3, -180) fails _
 }
 
 test "a drag can't squeeze a room away" {

@@ -139,6 +139,18 @@ test "a drag that would leave a door hanging is refused, and changes nothing" {
   expect plan_after("{before}m5l\r") == plan_after(before)
 }
 
+fn expect_refused(before: Str, drag: Str, reason: Str) {
+  expect screen_after("{before}m{drag}").contains("Refused: {reason}")
+  expect plan_after("{before}m{drag}\r") == plan_after(before)
+}
+
+test "a drag that would leave only a corner of the kitchen enclosed is refused" {
+  thick = "UT200\rw6l2j\r6h2kw5j6.05l\r"
+  before = "{thick}T100\rw3k\r6.05hw1l\r1jnKitchen\r5.05l"
+  expect rooms_after(before) == ["Kitchen 28.04"]
+  expect_refused(before, "5.05h", "")
+}
+
 test "a door slides along its wall" {
   expect plan_after("{house}5ld\rm4l\r") == plan_after("{house}9ld\r")
 }

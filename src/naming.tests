@@ -72,16 +72,8 @@ fn Model.after(self, floors: [Set<Square>], swept: Set<Square>) -> Model {
 }
 
 fn swept_squares(built: Layout, change: Edit) -> Set<Square> {
-  var swept = Set<Square>()
-  :drag(grabbed, distance) = change else return swept
-  for wall in line_through(built.walls, grabbed) {
-    for step in min(distance, 0)..=max(distance, 0) {
-      swept.extend(paper.body(wall)
-        .map(((x, y)) => if wall.axis is :east_west { (x, y + step) } else { (x + step, y) }))
-    }
-  }
-
-  swept
+  :drag(grabbed, distance) = change else return Set()
+  paper.swept(line_through(built.walls, grabbed), distance)
 }
 
 fn edited(home: Plan, change: Edit) -> Plan {

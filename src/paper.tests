@@ -85,6 +85,25 @@ fn strip(wall: Wall, from: Int, to: Int) -> List<Square> {
 
 pub fn body(wall: Wall) -> List<Square> { strip(wall, wall.span.low, wall.span.high) }
 
+// The squares that walls pass over as they move sideways, from where they start to where they end.
+pub fn swept(walls: [Wall], distance: Int) -> Set<Square> {
+  var squares = Set<Square>()
+  for wall in walls {
+    for step in min(distance, 0)..=max(distance, 0) {
+      squares.extend(body(wall)
+        .map(((x, y)) => if wall.axis is :east_west { (x, y + step) } else { (x + step, y) }))
+    }
+  }
+
+  squares
+}
+
+// Whether any of these squares is neither wall nor floor.
+pub fn Paper.leaves_outside(self, squares: Set<Square>) -> Bool {
+  floor = Set.of(@rooms.join([]))
+  squares.any(square => not @walls.has(square) and not floor.has(square))
+}
+
 fn reaches(wall: Wall, other: Wall) -> Bool {
   wall.span.low <= last_face(other) and first_face(other) <= wall.span.high
 }

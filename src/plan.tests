@@ -1,8 +1,8 @@
 import random
 import ./geometry { Axis, Point, Span }
-import ./paper
+import ./paper { Paper }
 import ./plan_file
-import ./remodels { any_edit, apply, hut }
+import ./remodels { any_edit, apply, drags_to_stations, hut, jogged_hut }
 import ./samples { east_west, house, north_south, spot }
 import ./wall { Wall }
 
@@ -136,6 +136,27 @@ test "a drag can't open a room to the outside, even if it leaves a part of it en
   ]
   before = Plan(Layout(walls, 96), :metric).with_name(0, "Kitchen")
   expect before.with_wall_dragged(3, -180) fails _
+}
+
+test "a drag is refused just when it leaves floor outside that it didn't pass over" (seed: u64) {
+  var rng = random.new(seed), built = jogged_hut(edit rng)
+  for _ in 0..rng.below(6) {
+    built = apply(built, any_edit(edit rng, built)) catch _ { continue }
+  }
+
+  home = Plan(built, :metric)
+  floor = Set.of(Paper.of_walls(built.walls).rooms.join([]))
+  for (grabbed, distance) in drags_to_stations(built) {
+    moved = drag_wall(built, grabbed, distance) catch _ { continue }
+    after: Plan? = home.with_wall_dragged(grabbed, distance) catch reason {
+      // These two have their own tests on graph paper.
+      if reason is :room_lost | :opening_blocked { continue }
+      none
+    }
+
+    swept = paper.swept(drag.line_through(built.walls, grabbed), distance)
+    expect (after is none) == Paper.of_walls(moved.walls).leaves_outside(floor.difference(swept))
+  }
 }
 
 test "a drag can't squeeze a room away" {

@@ -28,6 +28,41 @@ pub fn hut() -> Layout {
   )
 }
 
+// A hut whose east wall is in two parts, off center. They butt, touch at a corner or lap. A stub on
+// the west wall is level with the jog.
+pub fn jogged_hut(edit rng: random.Rng) -> Layout {
+  (jog, offset) = (4 + rng.below(9), [-2, -1, 1, 2][rng.below(4)])
+  lap = if offset.abs() == 2 { rng.below(3) } else { 0 }
+  Layout(
+    [
+      east_west(0, 0, 24, 2),
+      east_west(16, 0, 24 + offset, 2),
+      north_south(0, 0, 16, 2),
+      north_south(24, 0, jog, 2),
+      north_south(24 + offset, jog - lap, 16, 2),
+      east_west(jog, 0, 4 + rng.below(17), 2),
+    ],
+    9,
+  )
+}
+
+// Each wall's position in the list, with each distance that lines it up with a wall or a wall's
+// end.
+pub fn drags_to_stations(built: Layout) -> List<(Size, Int)> {
+  var drags = List<(Size, Int)>()
+  for index, wall in built.walls {
+    for station in built.stations(other_axis(wall.axis)) {
+      if station != wall.center { drags.push((index, station - wall.center)) }
+    }
+  }
+
+  drags
+}
+
+fn other_axis(axis: Axis) -> Axis {
+  if axis is :east_west { :north_south } else { :east_west }
+}
+
 pub fn apply(built: Layout, change: Edit) -> Layout {
   match change {
     :build(drawn) => built.with_wall(drawn)
@@ -108,9 +143,8 @@ fn any_wall(edit rng: random.Rng, built: Layout) -> Wall {
       stations.last() else 0,
     )
   } else {
-    across: Axis = if axis is :east_west { :north_south } else { :east_west }
     (
-      any_place(edit rng, built, across),
+      any_place(edit rng, built, other_axis(axis)),
       any_place(edit rng, built, axis),
       any_place(edit rng, built, axis),
     )

@@ -3,7 +3,6 @@
 ## Open questions
 - Does "straight walls" include walls at an angle? Here every wall runs east-west or north-south, which is what arrow keys draw and a terminal shows, and it keeps every area exact. A bay window's slanted walls can't be drawn.
 - Are two parallel walls attached if they butt end to end with different center lines, as when their faces are flush? Here they aren't, so a drag leaves one behind unless that would lose a room. The alternative is to refuse the drag, or to move both.
-- Should a drag be refused if it opens most of a room to the outside, but closes off a corner of it? Here it's allowed, and the corner keeps the name.
 - Should a drag be able to remove a wall, or leave a corner behind? Here it can't, so an L-shaped house can't be dragged square, and an addition that was dragged past the house's corner can't be dragged back past it. Undo, or knocking out and drawing, does both.
 
 ## Rules that must always hold
@@ -13,6 +12,7 @@
 4. No door or window ever hangs beyond its wall. A move that would leave one so is refused, and changes nothing.
 5. When I drag a wall, the walls attached to it stay attached, and its doors and windows come along.
 6. The plan that I saved is the plan that I get back, and a file that can't be read is never overwritten.
+7. A drag never opens a room to the outside. It's refused if any floor would end up outside, other than what the dragged walls pass over, even if it closes off a corner.
 
 ## Other rules
 - The sheet is 1 km across. Lengths are kept to the micrometer, and shown to 1/8 inch or 1 mm.

@@ -85,6 +85,17 @@ pub fn Rect.shared(self, other: Rect) -> Rect {
   Rect { x: @x.shared(other.x), y: @y.shared(other.y) }
 }
 
+// The area that's in both `first` and `second`, and not in `skipped`. The rectangles within each of
+// the three don't overlap.
+pub fn common_area(first: [Rect], second: [Rect], skipped: [Rect]) -> Int {
+  first.sum(one => second.sum(other => one.shared(other).area_without(skipped)))
+}
+
+// The rectangles in `skipped` don't overlap.
+pub fn Rect.area_without(self, skipped: [Rect]) -> Int {
+  @area() - skipped.sum(rect => @shared(rect).area())
+}
+
 test "spans that meet at an end touch, but don't overlap" {
   left = Span.between(5, 0)
   right = Span.between(5, 9)

@@ -1,6 +1,6 @@
 // Decides which room has which name after an edit. Rooms are found afresh each time, so a name
 // follows the floor that it had.
-import ./geometry { Rect }
+import ./geometry { Rect, common_area }
 import ./refusal { Refusal }
 import ./survey { Floor }
 
@@ -143,10 +143,7 @@ fn returning_areas(former: [NamedFloor], after: [Floor]) -> List<List<Int>> {
 }
 
 fn shared_area(before: NamedFloor, after: Floor, swept: [Rect]) -> Int {
-  before.tiles.sum(old_tile => after.tiles.sum(new_tile => {
-    common = old_tile.shared(new_tile)
-    common.area() - swept.sum(rect => rect.shared(common).area())
-  }))
+  common_area(before.tiles, after.tiles, swept)
 }
 
 // `shares[claimant][room]` is how large a part of an old room a new one is. Returns whose name each

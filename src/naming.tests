@@ -98,14 +98,17 @@ test "names go where they do on graph paper, and are saved, through any remodel"
     if not paper.blocked_openings(built.walls).is_empty() { continue }
     floors = floors_of(built)
     swept = swept_squares(home.layout, change)
-    after: Plan? = edited(home, change) catch :room_lost { none }
+    after: Plan? = edited(home, change) catch :room_lost | :room_opened { none }
     if change is :drag(..) {
       // The rules don't say whose a part is that two rooms gave floor to, so that drag is left out.
       parts = model.rooms.flat_map(room => model.parts(room, floors, swept))
       if Set.of(parts).size < parts.size { continue }
-      expect (after is not none) == model.rooms.all(
-        room => floors.any(floor => floor.has_any(room.squares.difference(swept)))
-      )
+      drawn = Paper.of_walls(built.walls)
+      expect (after is not none) == model.rooms.all(room => {
+        kept = room.squares.difference(swept)
+        floors.any(floor => floor.has_any(kept)) and not drawn.leaves_outside(kept)
+      })
+
       if after is none { continue }
     }
 

@@ -53,10 +53,14 @@ pub fn Plan.with_wall_dragged(self, grabbed: Size, distance: Int) -> Plan {
     every name in @names.current { result.names.current.has(name) }
   }
 
-  @with_layout(
-    drag_wall(@layout, grabbed, distance).merged(),
-    swept_by(@layout.walls, grabbed, distance),
-  )
+  built = drag_wall(@layout, grabbed, distance).merged()
+  swept = swept_by(@layout.walls, grabbed, distance)
+  after = @with_layout(built, swept)
+  if @survey.floors.any(floor => after.survey.leaves_outside(floor, swept)) {
+    fail Refusal.room_opened
+  }
+
+  after
 }
 
 // A name that the user has put somewhere new no longer waits for its former room.

@@ -135,7 +135,7 @@ test "a drag can't open a room to the outside, even if it leaves a part of it en
     east_west(30, 0, 20),
   ]
   before = Plan(Layout(walls, 96), :metric).with_name(0, "Kitchen")
-  expect before.with_wall_dragged(3, -180) fails _
+  expect before.with_wall_dragged(3, -180) fails :room_opened
 }
 
 test "a drag is refused just when it leaves floor outside that it didn't pass over" (seed: u64) {

@@ -10,6 +10,7 @@ pub table Refusal  | message: LogLine {
   no_wall          | "there's no wall under the cursor"
   pulled_apart     | "that would pull two joined walls apart"
   room_lost        | "a room would be squeezed away or broken open"
+  room_opened      | "part of a room would be left open to the outside"
   bad_name         | "a name can't be blank, or have control characters"
   stray_name       | "a name isn't in a room of its own"
   not_a_length     | "that isn't a length such as 12'6, 30in or 3.6m, up to 1 km"

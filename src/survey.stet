@@ -1,5 +1,5 @@
 // Measures the rooms, the walls and the whole building.
-import ./geometry { Point, Rect }
+import ./geometry { Point, Rect, common_area }
 import ./grid { Grid, Ground }
 
 // The shape of one room's floor, as rectangles that don't overlap. A rectangular room has just one.
@@ -72,16 +72,27 @@ spec fn accounts_for(parts: [Int], counts: [Int], losses: [Int], step: Int) -> B
     }
 }
 
-// A room has the same position in `floors` and in `areas.rooms`.
-pub type Survey { pub readonly floors: List<Floor>, pub readonly areas: Areas }
+// A room has the same position in `floors` and in `areas.rooms`. `footprint` is all the ground that
+// isn't outside, as rectangles that don't overlap.
+pub type Survey {
+  pub readonly floors: List<Floor>,
+  pub readonly areas: Areas,
+  footprint: List<Rect>,
+}
 
 // `solids` is the ground that each wall stands on. Where they overlap, it's counted once.
 pub fn Survey.new(solids: [Rect]) -> Survey {
   cells = Grid(solids)
-  Survey { floors: trace_floors(cells), areas: measure(cells) }
+  Survey { floors: trace_floors(cells), areas: measure(cells), footprint: trace_footprint(cells) }
 }
 
 pub fn Survey.room_at(self, point: Point) -> Size? { @floors.find_where(floor => floor.has(point)) }
+
+// Whether any of `floor` is outside the building, other than what's in `skipped`.
+pub fn Survey.leaves_outside(self, floor: Floor, skipped: [Rect]) -> Bool {
+  common_area(floor.tiles, @footprint, skipped)
+    < floor.tiles.sum(tile => tile.area_without(skipped))
+}
 
 // The footprint is measured from the outside, and not by adding up its parts, so the claim on Areas
 // says that no ground is missed or counted twice.
@@ -126,7 +137,7 @@ fn trace_floors(cells: Grid) -> List<Floor> {
 
       if cells.ground(column - 1, row) is :wall { strip_start = column }
       if cells.ground(column + 1, row) is :wall {
-        floor.add_strip(cell.hull(cells.rect(strip_start, row)))
+        add_strip(edit floor.tiles, cell.hull(cells.rect(strip_start, row)))
       }
     }
   }
@@ -134,11 +145,29 @@ fn trace_floors(cells: Grid) -> List<Floor> {
   floors
 }
 
-// Adds a strip that runs from wall to wall, as part of the tile above it if they line up.
-fn Floor.add_strip(edit self, strip: Rect) {
-  if @tiles.find_last_where(tile => tile.x == strip.x and tile.y.high == strip.y.low) is some(at) {
-    @tiles[at].y.high = strip.y.high
+fn trace_footprint(cells: Grid) -> List<Rect> {
+  var tiles = List<Rect>()
+  for row in 0..cells.rows() {
+    // Every row starts and ends outside.
+    var strip_start = 0
+    for column in 0..cells.columns() {
+      if cells.ground(column, row) is not :outside { continue }
+      if strip_start < column {
+        add_strip(edit tiles, cells.rect(strip_start, row).hull(cells.rect(column - 1, row)))
+      }
+
+      strip_start = column + 1
+    }
+  }
+
+  tiles
+}
+
+// Adds a strip of one row, as part of the tile above it if they line up.
+fn add_strip(edit tiles: List<Rect>, strip: Rect) {
+  if tiles.find_last_where(tile => tile.x == strip.x and tile.y.high == strip.y.low) is some(at) {
+    tiles[at].y.high = strip.y.high
   } else {
-    @tiles.push(strip)
+    tiles.push(strip)
   }
 }

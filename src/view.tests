@@ -151,6 +151,18 @@ test "a drag that would leave only a corner of the kitchen enclosed is refused" 
   expect_refused(before, "5.05h", "part of a room would be left open")
 }
 
+test "walls that butt end to end off center can't be dragged apart, and don't move as one" {
+  first = "{house}10lw4j\r"
+  before = "{first}1inlw3j\r1k"
+  expect_refused(before, "3l", "that would pull two joined walls apart")
+  expect plan_after("{before}m1inl\r") == plan_after("{first}2inlw3j\r")
+}
+
+test "partitions on opposite sides of a wall can be dragged apart" {
+  rooms = Schedule(plan_after("{house}6jw20l\r10h6kw6j\r1inlw6j\r3km3l\r")).rooms
+  expect rooms[2..].map(row => row.floor) == ["71.48", "36.80"]
+}
+
 test "a door slides along its wall" {
   expect plan_after("{house}5ld\rm4l\r") == plan_after("{house}9ld\r")
 }

@@ -1,7 +1,7 @@
 // Drags a wall sideways, or slides an opening along its wall.
 import ./drag_rules {
-  ends_on, ends_up, follows, is_built, is_dragged, is_in_line, is_path_clear, keeps_joints,
-  lines_meet, moves_with,
+  are_bridged, are_end_to_end, ends_on, ends_up, follows, is_built, is_dragged, is_in_line,
+  is_path_clear, keeps_joints, lines_meet, moves_with,
 }
 import ./geometry { Coordinate, Rect, Span }
 import ./layout { Layout, is_sound, keeps_other_openings }
@@ -45,6 +45,17 @@ pub fn drag_wall(before: Layout, grabbed: Size, distance: Int) -> Layout {
     every index, wall in before.walls {
       every next_index, next in before.walls {
         if wall.continues(next) { result.walls[index].continues(result.walls[next_index]) }
+      }
+    }
+  }
+
+  // Nor do two that butt off center come apart, unless a wall at right angles meets both.
+  claim if succeeds {
+    every index, wall in before.walls {
+      every next_index, next in before.walls {
+        if are_end_to_end(wall, next) and not are_bridged(before.walls, wall, next) {
+          are_end_to_end(result.walls[index], result.walls[next_index])
+        }
       }
     }
   }

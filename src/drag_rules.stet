@@ -5,6 +5,18 @@ pub spec fn ends_on(wall: Wall, other: Wall) -> Bool {
   wall.meets(other) and (other.faces().has(wall.span.low) or other.faces().has(wall.span.high))
 }
 
+// The walls are parallel, and their ends touch over some width.
+pub spec fn are_end_to_end(wall: Wall, other: Wall) -> Bool {
+  wall.axis == other.axis
+    and (wall.span.high == other.span.low or other.span.high == wall.span.low)
+    and max(wall.faces().low, other.faces().low) < min(wall.faces().high, other.faces().high)
+}
+
+// A wall at right angles meets both.
+pub spec fn are_bridged(walls: [Wall], wall: Wall, other: Wall) -> Bool {
+  any across in walls { across.meets(wall) and across.meets(other) }
+}
+
 // Only the line moves sideways, and only the walls that meet it change their length.
 pub spec fn moves_with(before: Wall, after: Wall, line: [Wall], distance: Int) -> Bool {
   if after.axis != before.axis or after.thickness != before.thickness { return false }

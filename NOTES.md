@@ -2,7 +2,6 @@
 
 ## Open questions
 - Does "straight walls" include walls at an angle? Here every wall runs east-west or north-south, which is what arrow keys draw and a terminal shows, and it keeps every area exact. A bay window's slanted walls can't be drawn.
-- Are two parallel walls attached if they butt end to end with different center lines, as when their faces are flush? Here they aren't, so a drag leaves one behind unless that would lose a room. The alternative is to refuse the drag, or to move both.
 - Should a drag be able to remove a wall, or leave a corner behind? Here it can't, so an L-shaped house can't be dragged square, and an addition that was dragged past the house's corner can't be dragged back past it. Undo, or knocking out and drawing, does both.
 
 ## Rules that must always hold
@@ -29,7 +28,8 @@
 - Parallel walls may touch, but not overlap.
 - Knocking out takes the stretch between two junctions, with its doors and windows.
 - Walls in an unbroken line are dragged as one. Doors and windows in a stretched wall stay where they are.
-- A drag is also refused if it would pass through a parallel wall, pull joined walls apart, or lose a room, as when most of the floor that one keeps would join another. Walls are joined if they meet at right angles, or end to end on one center line.
+- A drag is also refused if it would pass through a parallel wall, pull joined walls apart, or lose a room, as when most of the floor that one keeps would join another. Walls are joined if they meet at right angles, or if they're parallel and their ends touch over some width.
+- Walls that butt off center aren't dragged as one. A drag may part them only if a wall at right angles meets both at that joint before it starts.
 - No edit may leave a door or window blocked by another wall or its corner, overlapping another, or taller than the ceiling. A saved plan that has one against a corner still opens, and can be edited, but an edit that moves or resizes that one has to clear it.
 - In plan.svg, a name that's too wide for its room is turned, a door's tag may change sides, and labels that would still overlap are made smaller.
 - Switching units, even by undo, resets the sizes for new walls, doors and windows.

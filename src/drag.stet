@@ -1,7 +1,7 @@
 // Drags a wall sideways, or slides an opening along its wall.
 import ./drag_rules {
   are_bridged, are_end_to_end, ends_on, ends_up, follows, is_built, is_dragged, is_in_line,
-  is_path_clear, keeps_joints, lines_meet, moves_with,
+  is_path_clear, keeps_joint, keeps_joints, lines_meet, moves_with,
 }
 import ./geometry { Coordinate, Rect, Span }
 import ./layout { Layout, is_sound, keeps_other_openings }
@@ -202,29 +202,35 @@ fn check_path(walls: [Wall], line: [Wall], distance: Int) {
   }
 }
 
-// A joint may slide from one wall to the next in its line, but it can't come undone.
 fn check_joints(before: [Wall], after: [Wall]) {
   require after.size == before.size
   claim succeeds == keeps_joints(before, after)
 
   for a in 0..before.size {
     for b in 0..a {
-      invariant every earlier in 0..b {
-        (if before[a].meets(before[earlier]) { lines_meet(after, a, earlier) })
-          and (if before[a].continues(before[earlier]) { after[a].continues(after[earlier]) })
-      }
+      invariant every earlier in 0..b { keeps_joint(before, after, a, earlier) }
 
-      if before[a].continues(before[b]) and not after[a].continues(after[b]) {
-        fail Refusal.pulled_apart
-      }
-
-      if not before[a].meets(before[b]) or after[a].meets(after[b]) { continue }
-      other_line = line_through(after, b)
-      if not line_through(after, a).any(wall => other_line.any(other => wall.meets(other))) {
+      if parts_ends(before, after, a, b) or parts_corner(before, after, a, b) {
         fail Refusal.pulled_apart
       }
     }
   }
+}
+
+// Walls that butt off center may part if a wall at right angles meets both.
+fn parts_ends(before: [Wall], after: [Wall], a: Size, b: Size) -> Bool {
+  if not before[a].butts(before[b]) or after[a].butts(after[b]) { return false }
+  before[a].continues(before[b])
+    or not before.any(across => across.meets(before[a]) and across.meets(before[b]))
+}
+
+// A joint at right angles may slide from one wall to the next in its line.
+fn parts_corner(before: [Wall], after: [Wall], a: Size, b: Size) -> Bool {
+  claim result == (before[a].meets(before[b]) and not lines_meet(after, a, b))
+
+  if not before[a].meets(before[b]) or after[a].meets(after[b]) { return false }
+  other_line = line_through(after, b)
+  not line_through(after, a).any(wall => other_line.any(other => wall.meets(other)))
 }
 
 pub fn slide_opening(

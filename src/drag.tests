@@ -57,6 +57,23 @@ test "a drag can't open a gap between two walls in a line" {
   expect dragged(house(line + [north_south(80, 0, 44)]), 80, 20, -20) fails :pulled_apart
 }
 
+test "walls that butt off center stay joined over some width" {
+  built = house([north_south(60, 0, 40), north_south(61, 40, 70, 6)])
+  expect dragged(built, 61, 60, each(-5, 3)) succeeds
+  expect dragged(built, 61, 60, each(-6, 4)) fails :pulled_apart
+  expect dragged(built, 60, 20, 6) fails :pulled_apart
+}
+
+test "walls that only touch at a corner, or side by side, aren't joined" {
+  built = house([north_south(60, 0, 40), north_south(64, each(30, 40), 70)])
+  expect dragged(built, 64, 60, 20) succeeds
+}
+
+test "a drag can't shorten a wall away from one that butts it off center" {
+  line: List<Wall> = [east_west(50, 0, 80), east_west(53, 80, 140)]
+  expect dragged(house(line + [north_south(80, 0, 50)]), 80, 20, -20) fails :pulled_apart
+}
+
 test "a door slides along its wall, but not off it" {
   built = with_door(house(), 150, 0)
   expect slide_opening(built, 0, 0, -100) == with_door(house(), 50, 0)

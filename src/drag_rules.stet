@@ -72,15 +72,20 @@ pub spec fn is_path_clear(walls: [Wall], line: [Wall], distance: Int) -> Bool {
   }
 }
 
-// Walls that met at right angles still do, or else others in their lines do. Walls that were end to
-// end still are.
 pub spec fn keeps_joints(before: [Wall], after: [Wall]) -> Bool {
   after.size == before.size and every a in 0..before.size {
-    every b in 0..a {
-      (if before[a].meets(before[b]) { lines_meet(after, a, b) })
-        and (if before[a].continues(before[b]) { after[a].continues(after[b]) })
-    }
+    every b in 0..a { keeps_joint(before, after, a, b) }
   }
+}
+
+// Walls that met at right angles still do, or else others in their lines do. Walls that butted
+// still do, unless they were off center with a wall across the joint.
+pub spec fn keeps_joint(before: [Wall], after: [Wall], a: Int, b: Int) -> Bool {
+  if not (0 <= b < a < before.size and after.size == before.size) { return false }
+  (wall, other) = (before[a], before[b])
+  is_held = wall.center == other.center or not are_bridged(before, wall, other)
+  (if wall.meets(other) { lines_meet(after, a, b) })
+    and (if wall.butts(other) and is_held { after[a].butts(after[b]) })
 }
 
 pub spec fn lines_meet(walls: [Wall], a: Int, b: Int) -> Bool {

@@ -148,7 +148,9 @@ test "a drag that would leave only a corner of the kitchen enclosed is refused" 
   thick = "UT200\rw6l2j\r6h2kw5j6.05l\r"
   before = "{thick}T100\rw3k\r6.05hw1l\r1jnKitchen\r5.05l"
   expect rooms_after(before) == ["Kitchen 28.04"]
-  expect_refused(before, "5.05h", "part of a room would be left open")
+
+  // The two parts of the east wall butt, and that's found first.
+  expect_refused(before, "5.05h", "that would pull two joined walls apart")
 }
 
 test "walls that butt end to end off center can't be dragged apart, and don't move as one" {

@@ -62,6 +62,12 @@ pub fn Wall.continues(self, other: Wall) -> Bool {
   @axis == other.axis and @center == other.center and @span.touches(other.span)
 }
 
+// Whether the walls are end to end over some width, on one center line or not. That takes in
+// parallel walls that overlap, which no Layout has.
+pub fn Wall.butts(self, other: Wall) -> Bool {
+  @axis == other.axis and @span.touches(other.span) and @faces().overlaps(other.faces())
+}
+
 // Returns what's left on either side of `gap`, with the openings that are wholly there.
 pub fn Wall.without(self, gap: Span) -> List<Wall> {
   before = Span { low: @span.low, high: min(gap.low, @span.high) }

@@ -1,26 +1,26 @@
 # Notes
 
 ## Open questions
-- Does "straight walls" include walls at an angle? Here every wall runs east-west or north-south, which is what arrow keys draw and a terminal shows, and it keeps every area exact. A bay window's slanted walls can't be drawn.
-- Should a drag be able to remove a wall, or leave a corner behind? Here it can't, so an L-shaped house can't be dragged square, and an addition that was dragged past the house's corner can't be dragged back past it. Undo, or knocking out and drawing, does both.
+- When an attached wall's end has stopped at a corner, and the drag goes on past its other end, should that end grow to follow? Here it doesn't, so the drag is refused unless another wall carries on from there. Two drags do it.
 
 ## Rules that must always hold
 1. My rooms' floors and my walls' footprints add up exactly to the building's footprint, and so do the figures that I'm shown.
 2. Every space that my walls enclose is one room, with the floor, paint and baseboard that a tape measure would give.
 3. When I split a room, its name stays with the larger part. Moving a wall never loses or swaps a name.
 4. No door or window ever hangs beyond its wall. A move that would leave one so is refused, and changes nothing.
-5. When I drag a wall, the walls attached to it stay attached, and its doors and windows come along.
+5. When I drag a wall, its doors and windows come along. A drag never leaves joined walls apart, or loses a door or window. One that's refused changes nothing, and says why.
 6. The plan that I saved is the plan that I get back, and a file that can't be read is never overwritten.
 7. A drag never opens a room to the outside. It's refused if any floor would end up outside, other than what the dragged walls pass over, even if it closes off a corner.
 
 ## Other rules
+- Every wall runs east-west or north-south.
 - The sheet is 1 km across. Lengths are kept to the micrometer, and shown to 1/8 inch or 1 mm.
 - The footprint is everything within the walls' outside faces. A freestanding wall counts, and an enclosed courtyard is a room.
 - The ground in a doorway is wall, and not floor. Ground where walls cross counts once.
 - Floor areas are shown to 0.01, and rounded so that they add up, so two equal rooms may differ by 0.01. The totals of paint and baseboard are rounded from their exact sums.
 - Paint is every wall face in the room, up to the one ceiling height, less doors and windows. Baseboard stops for doors, but runs under windows.
 - In an even split, the name stays with the part that begins furthest north, and then west.
-- When a drag splits a room, the parts are measured as they are afterward, with any floor that the drag gave them.
+- When a drag splits a room, the parts are measured as they are afterward, with any floor that the drag gave them. A new room that gets floor from several is a part of the one that gave it most.
 - Merged rooms take the larger one's name, but a name that the user gave beats a number.
 - A given name whose room was merged away or opened to the outside comes back when a new, nameless room has over half of its floor, unless the user has given that name again since. If several could, the one with the most floor there does, or the latest on a tie.
 - Two rooms may have the same name.
@@ -28,6 +28,8 @@
 - Parallel walls may touch, but not overlap.
 - Knocking out takes the stretch between two junctions, with its doors and windows.
 - Walls in an unbroken line are dragged as one. Doors and windows in a stretched wall stay where they are.
+- An attached wall that a drag shortens to exactly nothing goes, unless it holds a door or window, which refuses the drag. So does going past that point. The walls at its two ends must then all touch: at right angles, end to end or side by side, and not just corner to corner.
+- If shortening an attached wall would part it from a wall at right angles, its end stops at the center line of the first such wall, or stays put if it's already short of that line. The dragged wall slides on along it. A joint that only passes to the next wall in the same line isn't parted, and stops nothing.
 - A drag is also refused if it would pass through a parallel wall, pull joined walls apart, or lose a room, as when most of the floor that one keeps would join another. Walls are joined if they meet at right angles, or if they're parallel and their ends touch over some width.
 - Walls that butt off center aren't dragged as one. A drag may part them only if a wall at right angles meets both at that joint before it starts.
 - No edit may leave a door or window blocked by another wall or its corner, overlapping another, or taller than the ceiling. A saved plan that has one against a corner still opens, and can be edited, but an edit that moves or resizes that one has to clear it.

@@ -1,7 +1,7 @@
 // Drags a wall sideways, or slides an opening along its wall.
 import ./drag_rules {
-  are_bridged, are_end_to_end, ends_on, ends_up, follows, is_built, is_dragged, is_in_line,
-  is_path_clear, keeps_joint, keeps_joints, lines_meet, moves_with,
+  are_bridged, are_end_to_end, ends_on, ends_up, follows, is_allowed, is_built, is_dragged,
+  is_in_line, is_path_clear, keeps_joint, keeps_joints, leaves_no_gap, lines_meet, moves_with,
 }
 import ./geometry { Coordinate, Rect, Span }
 import ./layout { Layout, is_sound, keeps_other_openings }
@@ -9,94 +9,119 @@ import ./refusal { Refusal }
 import ./wall { Wall }
 
 // Moves a wall, with any that are in an unbroken line with it, and stretches those attached to
-// them. A positive distance is southward or eastward. Each wall keeps its position in the list.
+// them. One that's shortened to nothing goes. A positive distance is southward or eastward.
 pub fn drag_wall(before: Layout, grabbed: Size, distance: Int) -> Layout {
   require grabbed < before.walls.size
   spec held = line_through(before.walls, grabbed)
-  claim if succeeds {
-    result.walls.size == before.walls.size
-      and result.walls[grabbed].center == before.walls[grabbed].center + distance
-      and result.walls[grabbed].span == before.walls[grabbed].span
-  }
 
   // No door or window is lost, resized or slid along its wall.
   claim if succeeds {
-    every index, wall in before.walls { result.walls[index].openings == wall.openings }
+    every wall in before.walls {
+      wall.openings.is_empty() or any after in result.walls {
+        after.openings == wall.openings and moves_with(wall, after, held, distance)
+      }
+    }
+  }
+
+  // A drag that breaks no rule is allowed. A Wall isn't inside out, is on the sheet and holds its
+  // openings, so there's no such `after` if the drag would break one of those rules.
+  claim every after: List<Wall> {
+    if is_allowed(before.walls, after, held, distance)
+        and is_sound(after.filter(wall => wall.has_length()), before.ceiling) {
+      succeeds and result.walls == after.filter(wall => wall.has_length())
+    }
+  }
+
+  // Any other is refused.
+  claim if succeeds {
+    any after: List<Wall> {
+      is_allowed(before.walls, after, held, distance)
+        and result.walls == after.filter(wall => wall.has_length())
+    }
+  }
+
+  walls = move_walls(before.walls, grabbed, distance)
+  prove every wall in walls { wall.openings.is_empty() or wall.has_length() } by {
+    prove if wall.openings.first() is some(opening) { wall.span.covers(opening.span()) }
+  }
+
+  Layout(walls.filter(wall => wall.has_length()), before.ceiling)
+}
+
+// Each wall keeps its position in the list, even if it has no length left.
+fn move_walls(before: [Wall], grabbed: Size, distance: Int) -> List<Wall> {
+  require grabbed < before.size
+  spec held = line_through(before, grabbed)
+  claim if succeeds {
+    result.size == before.size
+      and result[grabbed].center == before[grabbed].center + distance
+      and result[grabbed].span == before[grabbed].span
+  }
+
+  claim if succeeds {
+    every index, wall in before { result[index].openings == wall.openings }
   }
 
   // The whole line moves, and no other wall moves sideways. One that isn't attached doesn't change.
   claim if succeeds {
-    every index, wall in before.walls { moves_with(wall, result.walls[index], held, distance) }
+    every index, wall in before { moves_with(wall, result[index], held, distance) }
   }
 
   // A wall that ended on any wall in the line still does.
   claim if succeeds {
-    every moved_index, moved in before.walls {
-      every index, wall in before.walls {
-        if held.has(moved) and ends_on(wall, moved) {
-          ends_on(result.walls[index], result.walls[moved_index])
-        }
+    every moved_index, moved in before {
+      every index, wall in before {
+        if held.has(moved) and ends_on(wall, moved) { ends_on(result[index], result[moved_index]) }
       }
     }
   }
 
   // No gap opens between two walls in a line.
   claim if succeeds {
-    every index, wall in before.walls {
-      every next_index, next in before.walls {
-        if wall.continues(next) { result.walls[index].continues(result.walls[next_index]) }
+    every index, wall in before {
+      every next_index, next in before {
+        if wall.continues(next) { result[index].continues(result[next_index]) }
       }
     }
   }
 
   // Nor do two that butt off center come apart, unless a wall at right angles meets both.
   claim if succeeds {
-    every index, wall in before.walls {
-      every next_index, next in before.walls {
-        if are_end_to_end(wall, next) and not are_bridged(before.walls, wall, next) {
-          are_end_to_end(result.walls[index], result.walls[next_index])
+    every index, wall in before {
+      every next_index, next in before {
+        if are_end_to_end(wall, next) and not are_bridged(before, wall, next) {
+          result[index].butts(result[next_index])
         }
       }
     }
   }
 
-  // A drag that breaks no rule is allowed. A Wall has a length, is on the sheet and holds its
-  // openings, so there's no such `after` if the drag would break one of those rules.
   claim every after: List<Wall> {
-    if is_dragged(before.walls, after, held, distance)
-        and is_path_clear(before.walls, held, distance)
-        and keeps_joints(before.walls, after)
-        and is_sound(after, before.ceiling) {
-      succeeds and result.walls == after
-    }
+    if is_allowed(before, after, held, distance) { succeeds and result == after }
   }
 
-  // Any other is refused.
-  claim if succeeds {
-    is_dragged(before.walls, result.walls, held, distance)
-      and is_path_clear(before.walls, held, distance)
-      and keeps_joints(before.walls, result.walls)
-  }
+  claim if succeeds { is_allowed(before, result, held, distance) }
 
-  line = line_through(before.walls, grabbed)
+  line = line_through(before, grabbed)
   var walls = List<Wall>()
-  for done, wall in before.walls {
+  for done, wall in before {
     invariant walls.size == done and every index in 0..done {
-      moves_with(before.walls[index], walls[index], line, distance)
-        and ends_up(before.walls[index], walls[index], before.walls, line, distance)
-        and every moved in line { follows(before.walls[index], walls[index], moved, distance) }
+      moves_with(before[index], walls[index], line, distance)
+        and ends_up(before[index], walls[index], before, line, distance)
+        and every moved in line { follows(before[index], walls[index], moved, distance) }
     }
 
-    walls.push(after_drag(wall, before.walls, line, distance))
+    walls.push(after_drag(wall, before, line, distance))
   }
 
   prove every after: List<Wall> {
-    if is_dragged(before.walls, after, line, distance) { after == walls }
+    if is_dragged(before, after, line, distance) { after == walls }
   }
 
-  check_path(before.walls, line, distance)
-  check_joints(before.walls, walls)
-  Layout(walls, before.ceiling)
+  check_path(before, line, distance)
+  check_joints(before, walls)
+  check_gaps(walls)
+  walls
 }
 
 // Returns the walls that are in an unbroken line with one of them, including itself.
@@ -231,6 +256,19 @@ fn parts_corner(before: [Wall], after: [Wall], a: Size, b: Size) -> Bool {
   if not before[a].meets(before[b]) or after[a].meets(after[b]) { return false }
   other_line = line_through(after, b)
   not line_through(after, a).any(wall => other_line.any(other => wall.meets(other)))
+}
+
+// Where a wall has no length left, those that it joins have to touch without it.
+fn check_gaps(walls: [Wall]) {
+  claim succeeds == leaves_no_gap(walls)
+
+  for gone in walls {
+    if gone.has_length() { continue }
+    joined = walls.filter(wall => wall.joins(gone))
+    if not joined.all(wall => joined.all(other => wall.touches(other))) {
+      fail Refusal.pulled_apart
+    }
+  }
 }
 
 pub fn slide_opening(

@@ -74,6 +74,49 @@ test "a drag can't shorten a wall away from one that butts it off center" {
   expect dragged(house(line + [north_south(80, 0, 50)]), 80, 20, -20) fails :pulled_apart
 }
 
+// The house without its southeast corner, and then the `extra` walls.
+fn ell(extra: [Wall] = []) -> Layout {
+  shell: List<Wall> = [
+    east_west(0, 0, 200),
+    east_west(100, 0, 120),
+    north_south(0, 0, 100),
+    north_south(200, 0, 50),
+    east_west(50, 120, 200),
+    north_south(120, 50, 100),
+  ]
+  Layout(shell + extra, 96)
+}
+
+test "a wall that's shortened to nothing goes, from either end" {
+  expect dragged(ell(), 120, 70, 80).merged() == house()
+  expect dragged(ell(), 200, 20, -80).merged() == dragged(house(), 200, 20, -80)
+  expect dragged(house([east_west(30, 200, 220)]), 200, 70, 20) == dragged(house(), 200, 70, 20)
+}
+
+test "the walls in line with one that goes close up, and take over its joints" {
+  (partition, fence) = (north_south(160, 0, 50), east_west(50, 200, 240, 2))
+  after = dragged(ell([east_west(50, 0, 120, 2), fence, partition]), 120, 70, 80)
+  expect after.merged() == house([east_west(50, 0, 240, 2), partition])
+}
+
+// Drags the south wall of a step, which starts at y = `start`, to the middle wall's `end`.
+fn closed_step(end: Int, start: Int) -> List<Wall> {
+  walls: List<Wall> = [north_south(0, start, 50), east_west(0, 0, end), north_south(30, -50, 0)]
+  drag_wall(Layout(walls, 96), 0, end).walls
+}
+
+test "a wall only goes if those that it joined touch" {
+  expect closed_step(28, 0) == [north_south(28, 0, 50), north_south(30, -50, 0)]
+  expect closed_step(30, 2) fails :pulled_apart
+  expect closed_step(30, -2) fails :walls_overlap
+}
+
+test "the walls that it joined may end up side by side, but not corner to corner" {
+  link: List<Wall> = [north_south(0, 0, 50), east_west(0, 2, 28)]
+  expect drag_wall(Layout(link + [north_south(30, 0, 50)], 96), 0, 26).walls.size == 2
+  expect drag_wall(Layout(link + [north_south(30, -50, 0)], 96), 0, 26) fails :pulled_apart
+}
+
 test "a door slides along its wall, but not off it" {
   built = with_door(house(), 150, 0)
   expect slide_opening(built, 0, 0, -100) == with_door(house(), 50, 0)

@@ -31,6 +31,14 @@ pub spec fn moves_with(before: Wall, after: Wall, line: [Wall], distance: Int) -
   }
 }
 
+// `after` has every wall in `before`, in order, including any that has no length left.
+pub spec fn is_allowed(before: [Wall], after: [Wall], line: [Wall], distance: Int) -> Bool {
+  is_dragged(before, after, line, distance)
+    and is_path_clear(before, line, distance)
+    and keeps_joints(before, after)
+    and leaves_no_gap(after)
+}
+
 pub spec fn is_dragged(before: [Wall], after: [Wall], line: [Wall], distance: Int) -> Bool {
   after.size == before.size
     and every index, wall in before { ends_up(wall, after[index], before, line, distance) }
@@ -86,6 +94,17 @@ pub spec fn keeps_joint(before: [Wall], after: [Wall], a: Int, b: Int) -> Bool {
   is_held = wall.center == other.center or not are_bridged(before, wall, other)
   (if wall.meets(other) { lines_meet(after, a, b) })
     and (if wall.butts(other) and is_held { after[a].butts(after[b]) })
+}
+
+// Any two walls that are joined to one with no length touch each other.
+pub spec fn leaves_no_gap(walls: [Wall]) -> Bool {
+  every gone in walls {
+    gone.has_length() or every wall in walls {
+      every other in walls {
+        if wall.joins(gone) and other.joins(gone) { wall.touches(other) }
+      }
+    }
+  }
 }
 
 pub spec fn lines_meet(walls: [Wall], a: Int, b: Int) -> Bool {

@@ -13,7 +13,8 @@ pub spec fn is_sound(walls: [Wall], ceiling: Int) -> Bool {
 
 spec fn fits_in(walls: [Wall], index: Int, ceiling: Int) -> Bool {
   wall = walls.get(index) else return false
-  (every opening in wall.openings { opening.height <= ceiling })
+  wall.has_length()
+    and (every opening in wall.openings { opening.height <= ceiling })
     and every other_index, other in walls { other_index == index or is_clear_of(wall, other) }
 }
 
@@ -42,6 +43,7 @@ fn check_wall(walls: [Wall], index: Size, ceiling: Length) {
   claim succeeds == fits_in(walls, index, ceiling)
 
   wall = walls[index]
+  if not wall.has_length() { fail Refusal.no_length }
   if wall.openings.any(opening => opening.height > ceiling) { fail Refusal.opening_too_tall }
   for other_index, other in walls {
     if other_index == index or not other.rect().touches(wall.rect()) { continue }

@@ -165,6 +165,31 @@ test "partitions on opposite sides of a wall can be dragged apart" {
   expect rooms[2..].map(row => row.floor) == ["71.48", "36.80"]
 }
 
+// This leaves the cursor at (12, 9), on the short north-south wall.
+const ell = "w20l6j8h6j12h12k\r1l9jnLiving\r11l"
+
+fn totals_after(typed: Str) -> List<Text> {
+  Schedule(plan_after(typed)).totals.map(row => row.floor)
+}
+
+test "an L is dragged square" {
+  square = "{ell}m8l\r"
+  expect rooms_after(ell) == ["Living 180.14"] and rooms_after(square) == ["Living 228.14"]
+  expect plan_after(square).layout.walls.size == 4
+  expect totals_after(square) == ["228.14", "24.00", "252.14"]
+  expect plan_after("{ell}mllllllll\r") == plan_after(square)
+}
+
+test "moving back, Esc and undo each bring back a wall that a drag removed" {
+  expect plan_after("{ell}m8l{each("8h\r", escape, "\ru")}") == plan_after(ell)
+  expect plan_after("{ell}m8l2h\r") == plan_after("{ell}m6l\r")
+}
+
+test "an L can't be dragged past square, or lose a window" {
+  expect_refused(ell, each("9l", "8'1l"), "a wall would have no length left")
+  expect_refused("{ell}3k4lo\r4h3j", "8l", "a door or window would hang")
+}
+
 test "a door slides along its wall" {
   expect plan_after("{house}5ld\rm4l\r") == plan_after("{house}9ld\r")
 }

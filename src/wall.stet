@@ -10,7 +10,8 @@ pub data Opening { kind: OpeningKind, start: Coordinate, width: Length, height: 
 
 pub fn Opening.span(self) -> Span { Span { low: @start, high: @start + @width } }
 
-// The wall's center line runs over `span` along `axis`, and is at `center` across it.
+// The wall's center line runs over `span` along `axis`, and is at `center` across it. A drag may
+// shorten a wall to nothing, but no Layout has such a wall.
 pub type Wall {
   pub readonly axis: Axis,
   pub readonly center: Coordinate,
@@ -18,7 +19,7 @@ pub type Wall {
   pub thickness: Length,
   pub readonly openings: List<Opening> = [],
 }
-  claim @span.low < @span.high and @span.is_on_sheet()
+  claim @span.low <= @span.high and @span.is_on_sheet()
   // No door or window hangs beyond its wall.
   claim every opening in @openings {
     @span.low <= opening.start and opening.start + opening.width <= @span.high
@@ -33,6 +34,8 @@ pub fn Wall.new(axis: Axis, center: Int, span: Span, thickness: Length) -> Wall 
   if not span.is_on_sheet() { fail Refusal.off_sheet }
   Wall { axis, center: Coordinate.of(center) else fail Refusal.off_sheet, span, thickness }
 }
+
+pub fn Wall.has_length(self) -> Bool { @span.low < @span.high }
 
 // From one face of the wall to the other.
 pub fn Wall.faces(self) -> Span {
@@ -68,6 +71,14 @@ pub fn Wall.butts(self, other: Wall) -> Bool {
   @axis == other.axis and @span.touches(other.span) and @faces().overlaps(other.faces())
 }
 
+pub fn Wall.joins(self, other: Wall) -> Bool { @meets(other) or @butts(other) }
+
+// Whether the walls are joined, or side by side. Corner to corner doesn't count.
+pub fn Wall.touches(self, other: Wall) -> Bool {
+  @joins(other)
+    or (@axis == other.axis and @span.overlaps(other.span) and @faces().touches(other.faces()))
+}
+
 // Returns what's left on either side of `gap`, with the openings that are wholly there.
 pub fn Wall.without(self, gap: Span) -> List<Wall> {
   before = Span { low: @span.low, high: min(gap.low, @span.high) }
@@ -85,7 +96,7 @@ pub fn Wall.without(self, gap: Span) -> List<Wall> {
 // Moves the wall's ends.
 pub fn Wall.stretch(edit self, span: Span) {
   claim succeeds
-    == (span.low < span.high
+    == (span.low <= span.high
       and span.is_on_sheet()
       and (old @openings).all(opening => span.covers(opening.span())))
   claim @span == if succeeds { span } else { old @span }
@@ -93,7 +104,7 @@ pub fn Wall.stretch(edit self, span: Span) {
   claim @openings == old @openings
 
   if not @openings.all(opening => span.covers(opening.span())) { fail Refusal.opening_hangs }
-  if span.low >= span.high { fail Refusal.no_length }
+  if span.low > span.high { fail Refusal.no_length }
   if not span.is_on_sheet() { fail Refusal.off_sheet }
   @span = span
 }

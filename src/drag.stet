@@ -1,7 +1,8 @@
 // Drags a wall sideways, or slides an opening along its wall.
 import ./drag_rules {
   are_bridged, are_end_to_end, ends_on, ends_up, follows, is_allowed, is_built, is_dragged,
-  is_in_line, is_path_clear, keeps_joint, keeps_joints, leaves_no_gap, lines_meet, moves_with,
+  is_first_stop, is_held_back, is_in_line, is_one_line, is_path_clear, is_sketch, is_sketched,
+  is_stop, keeps_joint, keeps_joints, leaves_no_gap, lines_meet, moves_with, pulled_ends,
 }
 import ./geometry { Coordinate, Rect, Span }
 import ./layout { Layout, is_sound, keeps_other_openings }
@@ -67,11 +68,14 @@ fn move_walls(before: [Wall], grabbed: Size, distance: Int) -> List<Wall> {
     every index, wall in before { moves_with(wall, result[index], held, distance) }
   }
 
-  // A wall that ended on any wall in the line still does.
+  // A wall that ended on any wall in the line still does, or else on one that it would have left.
   claim if succeeds {
     every moved_index, moved in before {
       every index, wall in before {
-        if held.has(moved) and ends_on(wall, moved) { ends_on(result[index], result[moved_index]) }
+        if held.has(moved) and ends_on(wall, moved) {
+          ends_on(result[index], result[moved_index])
+            or is_held_back(wall, result[index], before, held, distance)
+        }
       }
     }
   }
@@ -103,15 +107,17 @@ fn move_walls(before: [Wall], grabbed: Size, distance: Int) -> List<Wall> {
   claim if succeeds { is_allowed(before, result, held, distance) }
 
   line = line_through(before, grabbed)
+  sketch = sketch_drag(before, line, distance)
   var walls = List<Wall>()
-  for done, wall in before {
+  for done in 0..before.size {
     invariant walls.size == done and every index in 0..done {
       moves_with(before[index], walls[index], line, distance)
-        and ends_up(before[index], walls[index], before, line, distance)
-        and every moved in line { follows(before[index], walls[index], moved, distance) }
+        and ends_up(before, index, walls[index], sketch, line, distance)
+        and (is_held_back(before[index], walls[index], before, line, distance)
+          or every moved in line { follows(before[index], walls[index], moved, distance) })
     }
 
-    walls.push(after_drag(wall, before, line, distance))
+    walls.push(after_drag(before, done, sketch, line, distance))
   }
 
   prove every after: List<Wall> {
@@ -157,32 +163,106 @@ pub fn line_through(walls: [Wall], index: Size) -> List<Wall> {
   in_line.filter(wall => span.covers(wall.span))
 }
 
-fn after_drag(wall: Wall, walls: [Wall], line: [Wall], distance: Int) -> Wall {
-  proved require line.all(moved => moved.axis == line[0].axis and moved.center == line[0].center)
-  claim if succeeds { ends_up(wall, result, walls, line, distance) }
+// Where the walls would be if no corner stopped them, which shows the joints that would come
+// undone.
+fn sketch_drag(walls: [Wall], line: [Wall], distance: Int) -> List<Wall> {
+  proved require is_one_line(line)
+  claim if succeeds { is_sketch(walls, result, line, distance) }
+  claim every sketch: List<Wall> {
+    if is_sketch(walls, sketch, line, distance) { succeeds and result == sketch }
+  }
+
+  var sketched = List<Wall>()
+  for done, wall in walls {
+    invariant sketched.size == done and every index in 0..done {
+      is_sketched(walls[index], sketched[index], walls, line, distance)
+    }
+
+    sketched.push(sketch_wall(wall, walls, line, distance))
+  }
+
+  sketched
+}
+
+// A corner may yet stop the wall short of its openings or its other end, so neither refuses it
+// here.
+fn sketch_wall(wall: Wall, walls: [Wall], line: [Wall], distance: Int) -> Wall {
+  proved require is_one_line(line)
+  claim if succeeds { is_sketched(wall, result, walls, line, distance) }
   claim every after: Wall {
-    if ends_up(wall, after, walls, line, distance) { succeeds and result == after }
+    if is_sketched(wall, after, walls, line, distance) { succeeds and result == after }
+  }
+
+  var span = pulled_span(wall, walls, line, distance)
+  if span.low > span.high {
+    span = Span { low: min(span.low, wall.span.high), high: max(span.high, wall.span.low) }
+  }
+
+  var bare = wall.without_openings()
+  if line.has(wall) { bare.shift(distance) } else { bare.stretch(span) }
+  bare
+}
+
+fn after_drag(walls: [Wall], index: Size, sketch: [Wall], line: [Wall], distance: Int) -> Wall {
+  proved require index < walls.size
+    and is_one_line(line)
+    and is_sketch(walls, sketch, line, distance)
+  claim if succeeds { ends_up(walls, index, result, sketch, line, distance) }
+  claim every after: Wall {
+    if ends_up(walls, index, after, sketch, line, distance) { succeeds and result == after }
   }
 
   claim if succeeds {
-    result.openings == wall.openings and moves_with(wall, result, line, distance)
+    result.openings == walls[index].openings and moves_with(walls[index], result, line, distance)
   }
 
   claim if succeeds {
-    every moved in line { follows(wall, result, moved, distance) }
+    is_held_back(walls[index], result, walls, line, distance)
+      or every moved in line { follows(walls[index], result, moved, distance) }
+  }
+
+  wall = walls[index]
+  var span = pulled_span(wall, walls, line, distance)
+  if span.length() < wall.span.length()
+      and first_stop(walls, index, sketch, line, distance) is some(stop) {
+    end = walls[stop].center.clamp(wall.span.low, wall.span.high)
+    if distance > 0 { span.low = end } else { span.high = end }
   }
 
   var changed = wall
-  if line.has(wall) {
-    changed.shift(distance)
-  } else if line.first_where(moved => wall.meets(moved)) is some(moved) {
-    changed.stretch(
-      span_with_ends_moved(wall, line, distance)
-        else span_reaching(wall, walls, moved.center + distance)
-    )
+  if line.has(wall) { changed.shift(distance) } else { changed.stretch(span) }
+  changed
+}
+
+// Finds the first wall at right angles that the one at `index` would leave, as it's shortened.
+fn first_stop(walls: [Wall], index: Size, sketch: [Wall], line: [Wall], distance: Int) -> Size? {
+  claim if result is some(stop) {
+    is_first_stop(walls, index, stop, sketch, line, distance)
+  } else {
+    every other in 0..walls.size { not is_stop(walls, index, other, sketch, line) }
   }
 
-  changed
+  var stops = List<Size>()
+  for other, wall in walls {
+    invariant every stop in stops { is_stop(walls, index, stop, sketch, line) }
+    invariant every earlier in 0..other {
+      if is_stop(walls, index, earlier, sketch, line) { stops.has(earlier) }
+    }
+
+    if parts_corner(walls, sketch, index, other) and not line.has(wall) { stops.push(other) }
+  }
+
+  stops.min_by(stop => distance.sign() * walls[stop].center)
+}
+
+// Where the line takes a wall's ends. The span is inside out if one end passes the other.
+fn pulled_span(wall: Wall, walls: [Wall], line: [Wall], distance: Int) -> Span {
+  proved require is_one_line(line)
+  claim (result.low, result.high) == pulled_ends(wall, walls, line, distance)
+
+  moved = line.first_where(other => wall.meets(other)) else return wall.span
+  span_with_ends_moved(wall, line, distance)
+    else span_reaching(wall, walls, moved.center + distance)
 }
 
 // Returns none if neither end of the wall is on the line.

@@ -48,7 +48,7 @@ test "a wall can't jump over another, turn one inside out, or strand one" {
     60,
   ) fails :walls_overlap
   expect dragged(house(), 200, 50, -300) fails :no_length
-  expect dragged(house([north_south(180, -40, 0)]), 200, 50, -50) fails :pulled_apart
+  expect dragged(ell([north_south(160, 20, 50)]), 120, 70, 90) fails :pulled_apart
 }
 
 // The partition stops at the thick wall's face, so the thin one doesn't follow it.
@@ -115,6 +115,52 @@ test "the walls that it joined may end up side by side, but not corner to corner
   link: List<Wall> = [north_south(0, 0, 50), east_west(0, 2, 28)]
   expect drag_wall(Layout(link + [north_south(30, 0, 50)], 96), 0, 26).walls.size == 2
   expect drag_wall(Layout(link + [north_south(30, -50, 0)], 96), 0, 26) fails :pulled_apart
+}
+
+test "a shortened wall stops at the first wall that it would leave, from either end" {
+  built = house([20, 40, 160, 180].map(x => north_south(x, -40, 0)))
+  expect dragged(built, 200, 50, each(-23, -50, -190)).walls[0] == east_west(0, 0, 180)
+  expect dragged(built, 0, 50, each(23, 50, 190)).walls[0] == east_west(0, 20, 200)
+}
+
+test "a wall doesn't stop at one that it still touches" {
+  expect dragged(house([north_south(180, -40, 0)]), 200, 50, -22).walls[0] == east_west(0, 0, 178)
+}
+
+test "an end that's already short of the corner's center line stays put" {
+  built = house([north_south(201, -40, 0), north_south(-1, -40, 0)])
+  expect dragged(built, 200, 50, -50).walls[0] == east_west(0, 0, 200)
+  expect dragged(built, 0, 50, 50).walls[0] == east_west(0, 0, 200)
+}
+
+test "a wall that has stopped keeps its door, which the dragged wall may pass but not block" {
+  built = with_door(house([north_south(180, -40, 0)]), 150, 0)
+  expect spot(dragged(built, 200, 50, -100), 150, 0).opening is not none
+  expect dragged(built, 200, 50, -50) fails :opening_blocked
+}
+
+test "a joint that passes to the next wall in the line stops nothing" {
+  (stub, partition) = (north_south(100, 50, 70), north_south(80, 0, 50))
+  built = house([east_west(50, 0, 80, 8), east_west(50, 80, 200), stub, partition])
+  expect dragged(built, 80, 20, 40)
+    == house([east_west(50, 0, 120, 8), east_west(50, 120, 200), stub, north_south(120, 0, 50)])
+}
+
+test "an L that's dragged square keeps as much of its inner wall as a partition needs" {
+  partition = north_south(160, 0, 50)
+  after = dragged(ell([partition]), 120, 70, 80).merged()
+  expect after.walls.size == 6
+  expect house([partition, east_west(50, 160, 200)]).walls.all(wall => after.walls.has(wall))
+}
+
+test "a dragged wall slides on past one that has stopped, if another carries on" {
+  built = ell([north_south(160, 0, 50), east_west(50, 200, 240, 2)])
+  expect dragged(built, 120, 70, 100).walls[4] == east_west(50, 160, 200)
+}
+
+test "the corner at a wall's far end doesn't let a drag go past where the wall would go" {
+  built = ell([east_west(50, 200, 202), east_west(50, 202, 240, 2)])
+  expect dragged(built, 120, 70, each(83, 100)) fails :no_length
 }
 
 test "a door slides along its wall, but not off it" {

@@ -39,18 +39,50 @@ pub spec fn is_allowed(before: [Wall], after: [Wall], line: [Wall], distance: In
     and leaves_no_gap(after)
 }
 
-pub spec fn is_dragged(before: [Wall], after: [Wall], line: [Wall], distance: Int) -> Bool {
-  after.size == before.size
-    and every index, wall in before { ends_up(wall, after[index], before, line, distance) }
+pub spec fn is_one_line(line: [Wall]) -> Bool {
+  every moved in line {
+    moved.axis == line[0].axis and moved.center == line[0].center
+  }
 }
 
-// Just where a drag puts one of the walls. An end that's on the line goes with it. Otherwise a wall
-// that the line slides off grows to follow it, unless another carries on from that end.
-pub spec fn ends_up(wall: Wall, after: Wall, walls: [Wall], line: [Wall], distance: Int) -> Bool {
-  if after.openings != wall.openings or not moves_with(wall, after, line, distance) { return false }
-  if line.has(wall) or not line.any(moved => wall.meets(moved)) { return true }
+pub spec fn is_dragged(before: [Wall], after: [Wall], line: [Wall], distance: Int) -> Bool {
+  after.size == before.size and any sketch: List<Wall> {
+    is_sketch(before, sketch, line, distance)
+      and every index, wall in after { ends_up(before, index, wall, sketch, line, distance) }
+  }
+}
 
+// Just where a drag puts the wall at `index`. If it's shortened, its end stops at the center line
+// of the first wall that it would leave, or stays put if it's already short of that line.
+pub spec fn ends_up(
+  walls: [Wall],
+  index: Int,
+  after: Wall,
+  sketch: [Wall],
+  line: [Wall],
+  distance: Int,
+) -> Bool {
+  wall = walls.get(index) else return false
+  if after.openings != wall.openings or not moves_with(wall, after, line, distance) { return false }
+
+  (low, high) = pulled_ends(wall, walls, line, distance)
+  is_stopped = high - low < wall.span.high - wall.span.low
+    and any other in 0..walls.size { is_stop(walls, index, other, sketch, line) }
+  if not is_stopped { return after.span.low == low and after.span.high == high }
+
+  any stop, corner in walls {
+    is_first_stop(walls, index, stop, sketch, line, distance)
+      and after.span.low == (if distance > 0 { max(corner.center, wall.span.low) } else { low })
+      and after.span.high == (if distance < 0 { min(corner.center, wall.span.high) } else { high })
+  }
+}
+
+// Where a wall's ends go if nothing stops them. An end that's on the line goes with it. Otherwise a
+// wall that the line slides off grows to follow it, unless another carries on from that end.
+pub spec fn pulled_ends(wall: Wall, walls: [Wall], line: [Wall], distance: Int) -> (Int, Int) {
   (low, high) = (wall.span.low, wall.span.high)
+  if not line.any(moved => wall.meets(moved)) { return (low, high) }
+
   is_low_held = any moved in line { wall.meets(moved) and moved.faces().has(low) }
   is_high_held = any moved in line { wall.meets(moved) and moved.faces().has(high) }
   target = line[0].center + distance
@@ -59,11 +91,75 @@ pub spec fn ends_up(wall: Wall, after: Wall, walls: [Wall], line: [Wall], distan
   grows_high = target > high
     and not any other in walls { other.continues(wall) and other.span.high > high }
   if is_low_held or is_high_held {
-    after.span.low == low + (if is_low_held { distance } else { 0 })
-      and after.span.high == high + (if is_high_held { distance } else { 0 })
+    (
+      low + (if is_low_held { distance } else { 0 }),
+      high + (if is_high_held { distance } else { 0 }),
+    )
   } else {
-    after.span.low == (if grows_low { target } else { low })
-      and after.span.high == (if grows_high { target } else { high })
+    (if grows_low { target } else { low }, if grows_high { target } else { high })
+  }
+}
+
+pub spec fn is_sketch(before: [Wall], sketch: [Wall], line: [Wall], distance: Int) -> Bool {
+  sketch.size == before.size
+    and every index, wall in before { is_sketched(wall, sketch[index], before, line, distance) }
+}
+
+// In a sketch, a wall has no openings, and only its other end stops one that's pulled.
+pub spec fn is_sketched(
+  wall: Wall,
+  bare: Wall,
+  walls: [Wall],
+  line: [Wall],
+  distance: Int,
+) -> Bool {
+  (low, high) = pulled_ends(wall, walls, line, distance)
+  bare.axis == wall.axis
+    and bare.center == wall.center + (if line.has(wall) { distance } else { 0 })
+    and bare.span.low == (if distance > 0 { min(low, high) } else { low })
+    and bare.span.high == (if distance < 0 { max(low, high) } else { high })
+    and bare.thickness == wall.thickness
+    and bare.openings.is_empty()
+}
+
+// Whether `other` isn't being dragged, and the wall at `index` has left it in the sketch.
+pub spec fn is_stop(walls: [Wall], index: Int, other: Int, sketch: [Wall], line: [Wall]) -> Bool {
+  0 <= index < walls.size
+    and 0 <= other < walls.size
+    and not line.has(walls[other])
+    and walls[index].meets(walls[other])
+    and not lines_meet(sketch, index, other)
+}
+
+pub spec fn is_first_stop(
+  walls: [Wall],
+  index: Int,
+  stop: Int,
+  sketch: [Wall],
+  line: [Wall],
+  distance: Int,
+) -> Bool {
+  is_stop(walls, index, stop, sketch, line) and every other, wall in walls {
+    if is_stop(walls, index, other, sketch, line) {
+      distance.sign() * (wall.center - walls[stop].center) >= 0
+    }
+  }
+}
+
+// The wall now ends on one that it would have left behind, if it had followed the line.
+pub spec fn is_held_back(
+  before: Wall,
+  after: Wall,
+  walls: [Wall],
+  line: [Wall],
+  distance: Int,
+) -> Bool {
+  any corner in walls {
+    not line.has(corner)
+      and before.meets(corner)
+      and ends_on(after, corner)
+      and (before.span.low + distance > corner.faces().high
+        or before.span.high + distance < corner.faces().low)
   }
 }
 

@@ -190,6 +190,25 @@ test "an L can't be dragged past square, or lose a window" {
   expect_refused("{ell}3k4lo\r4h3j", "8l", "a door or window would hang")
 }
 
+// This leaves the cursor at (24, 8), on the study's south wall.
+const study = "{house}20l2jw8l6j8h\r4l1knStudy\r1j"
+
+test "an addition is dragged out past the house's corner, and back" {
+  out = "{study}m6j\r"
+  back = "{out}m{each("6k", "kkkkkk")}\r"
+  expect rooms_after(study)[1] == "Study 42.89" and rooms_after(out)[1] == "Study 88.64"
+  expect rooms_after(back)[1] == "Study 42.89" and totals_after(back)[2] == "303.14"
+  east = plan_after(back).layout.walls.filter(wall => wall.center == 20 * foot)
+  expect east.map(wall => wall.span) == [geometry.Span { low: 0, high: 12 * foot }]
+  expect plan_after(back) == plan_after(study)
+}
+
+test "an addition isn't dragged back if a window beyond the corner would hang" {
+  before = "{study}m6j\r4h1ko12x24\r1j4l"
+  expect_refused(before, "6k", "a door or window would hang beyond its wall")
+  expect rooms_after(before)[1] == "Study 88.64"
+}
+
 test "a door slides along its wall" {
   expect plan_after("{house}5ld\rm4l\r") == plan_after("{house}9ld\r")
 }

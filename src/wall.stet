@@ -93,6 +93,8 @@ pub fn Wall.without(self, gap: Span) -> List<Wall> {
   parts
 }
 
+pub fn Wall.without_openings(self) -> Wall { Wall { ..self, openings: [] } }
+
 // Moves the wall's ends.
 pub fn Wall.stretch(edit self, span: Span) {
   claim succeeds

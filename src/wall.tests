@@ -1,4 +1,5 @@
 import ./geometry { reach }
+import ./paper
 
 fn door(start: Coordinate) -> Opening { Opening { kind: :door, start, width: 30, height: 80 } }
 
@@ -33,4 +34,24 @@ test "a wall has a length, and stays on the sheet" {
   wall.shift(reach)
   expect wall.shift(1) fails :off_sheet
   expect wall.rect() == Rect { x: Span.between(0, 100), y: Span.between(reach - 2, reach + 2) }
+}
+
+// The drag's claims call these two, so they'd share a mistake in either.
+test "parallel walls butt and touch as their squares do on graph paper" {
+  (axis, thickness) = (each(Axis.all), each(1, 2, 3))
+  wall = Wall(axis, 0, Span.between(0, 3), each(1, 2, 3))
+  squares = paper.body(wall)
+  (east, south) = if axis is :east_west { (1, 0) } else { (0, 1) }
+  in_line = squares.flat_map(((x, y)) => [-1, 1].map(step => (x + step * east, y + step * south)))
+  for center in -4..=4 {
+    for start in -3..=4 {
+      other = Wall(axis, center, Span.between(start, start + 2), thickness)
+      others = Set.of(paper.body(other))
+      if squares.any(square => others.has(square)) { continue }
+
+      expect wall.butts(other) == in_line.any(square => others.has(square))
+      expect wall.touches(other)
+        == squares.any(square => paper.neighbors(square).any(next => others.has(next)))
+    }
+  }
 }

@@ -10,7 +10,7 @@
 4. No door or window ever hangs beyond its wall. A move that would leave one so is refused, and changes nothing.
 5. When I drag a wall, its doors and windows come along. A drag never leaves joined walls apart, or loses a door or window. One that's refused changes nothing, and says why.
 6. The plan that I saved is the plan that I get back, and a file that can't be read is never overwritten.
-7. A drag never opens a room to the outside. It's refused if any floor would end up outside, other than what the dragged walls pass over, even if it closes off a corner.
+7. A drag never opens a room to the outside. It's refused if any floor would end up outside, other than what the dragged walls and the corners that they fill pass over. Closing off a part of the room makes no difference.
 
 ## Other rules
 - Every wall runs east-west or north-south.

@@ -290,6 +290,11 @@ pub fn swept_by(walls: [Wall], grabbed: Size, distance: Int) -> List<Rect> {
   line_through(walls, grabbed).map(moved => path_of(moved, distance))
 }
 
+// The same, with the corners that the dragged walls fill. These rectangles may overlap.
+pub fn swept_with_corners(built: Layout, grabbed: Size, distance: Int) -> List<Rect> {
+  line_through(built.walls, grabbed).map(moved => path_of(moved, distance).hull(built.solid(moved)))
+}
+
 fn path_of(moved: Wall, distance: Int) -> Rect {
   arrival = Span.around(moved.center + distance, moved.thickness)
   Rect.on(moved.axis, moved.span, moved.faces().hull(arrival))

@@ -99,14 +99,15 @@ test "names go where they do on graph paper, and are saved, through any remodel"
     floors = floors_of(built)
     swept = swept_squares(home.layout, change)
     after: Plan? = edited(home, change) catch :room_lost | :room_opened { none }
-    if change is :drag(..) {
+    if change is :drag(grabbed, distance) {
       // The rules don't say whose a part is that two rooms gave floor to, so that drag is left out.
       parts = model.rooms.flat_map(room => model.parts(room, floors, swept))
       if Set.of(parts).size < parts.size { continue }
-      drawn = Paper.of_walls(built.walls)
+      (drawn, walls) = (Paper.of_walls(built.walls), home.layout.walls)
+      with_corners = paper.swept(line_through(walls, grabbed), distance, walls)
       expect (after is not none) == model.rooms.all(room => {
-        kept = room.squares.difference(swept)
-        floors.any(floor => floor.has_any(kept)) and not drawn.leaves_outside(kept)
+        floors.any(floor => floor.has_any(room.squares.difference(swept)))
+          and not drawn.leaves_outside(room.squares.difference(with_corners))
       })
 
       if after is none { continue }

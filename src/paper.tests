@@ -86,12 +86,17 @@ fn strip(wall: Wall, from: Int, to: Int) -> List<Square> {
 pub fn body(wall: Wall) -> List<Square> { strip(wall, wall.span.low, wall.span.high) }
 
 // The squares that walls pass over as they move sideways, from where they start to where they end.
-pub fn swept(walls: [Wall], distance: Int) -> Set<Square> {
+// That includes the corners where they join any of `others`.
+pub fn swept(walls: [Wall], distance: Int, others: [Wall] = []) -> Set<Square> {
   var squares = Set<Square>()
   for wall in walls {
+    ground = body(wall) + others.flat_map(other => corner(wall, other))
     for step in min(distance, 0)..=max(distance, 0) {
-      squares.extend(body(wall)
-        .map(((x, y)) => if wall.axis is :east_west { (x, y + step) } else { (x + step, y) }))
+      squares.extend(ground.map(((x, y)) => if wall.axis is :east_west {
+        (x, y + step)
+      } else {
+        (x + step, y)
+      }))
     }
   }
 

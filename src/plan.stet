@@ -1,5 +1,5 @@
 // A home's walls, with the named rooms that they enclose.
-import ./drag { drag_wall, swept_by }
+import ./drag { drag_wall, swept_by, swept_with_corners }
 import ./layout { Layout }
 import ./naming { Name, NamedFloor, Names, Title, number_the_rest }
 import ./refusal { Refusal }
@@ -54,9 +54,8 @@ pub fn Plan.with_wall_dragged(self, grabbed: Size, distance: Int) -> Plan {
   }
 
   built = drag_wall(@layout, grabbed, distance).merged()
-  swept = swept_by(@layout.walls, grabbed, distance)
-  after = @with_layout(built, swept)
-  if @survey.floors.any(floor => after.survey.leaves_outside(floor, swept)) {
+  after = @with_layout(built, swept_by(@layout.walls, grabbed, distance))
+  if after.survey.leaves_outside(@survey.floors, swept_with_corners(@layout, grabbed, distance)) {
     fail Refusal.room_opened
   }
 

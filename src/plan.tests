@@ -138,6 +138,20 @@ test "a drag can't open a room to the outside, even if it leaves a part of it en
   expect before.with_wall_dragged(3, -180) fails :room_opened
 }
 
+// The east wall stops at the north wall's face, and its corner passes along a niche in that wall.
+test "floor that a dragged wall's corner passes over may end up outside" {
+  walls: List<Wall> = [
+    east_west(0, 0, 120, 12),
+    east_west(0, 120, 160),
+    east_west(0, 160, 240, 12),
+    east_west(100, 0, 200),
+    north_south(0, 0, 100),
+    north_south(200, 6, 100),
+  ]
+  after = Plan(Layout(walls, 96), :metric).with_wall_dragged(5, -100)
+  expect after.survey.areas.rooms == [96 * 92]
+}
+
 test "a drag is refused just when it leaves floor outside that it didn't pass over" (seed: u64) {
   var rng = random.new(seed), built = jogged_hut(edit rng)
   for _ in 0..rng.below(6) {
@@ -154,7 +168,7 @@ test "a drag is refused just when it leaves floor outside that it didn't pass ov
       none
     }
 
-    swept = paper.swept(drag.line_through(built.walls, grabbed), distance)
+    swept = paper.swept(drag.line_through(built.walls, grabbed), distance, built.walls)
     expect (after is none) == Paper.of_walls(moved.walls).leaves_outside(floor.difference(swept))
   }
 }

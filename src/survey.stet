@@ -88,10 +88,13 @@ pub fn Survey.new(solids: [Rect]) -> Survey {
 
 pub fn Survey.room_at(self, point: Point) -> Size? { @floors.find_where(floor => floor.has(point)) }
 
-// Whether any of `floor` is outside the building, other than what's in `skipped`.
-pub fn Survey.leaves_outside(self, floor: Floor, skipped: [Rect]) -> Bool {
-  common_area(floor.tiles, @footprint, skipped)
-    < floor.tiles.sum(tile => tile.area_without(skipped))
+// Whether any part of `floors` is outside the building, other than what's in `skipped`.
+pub fn Survey.leaves_outside(self, floors: [Floor], skipped: [Rect]) -> Bool {
+  // This is the same ground, with no overlaps to count twice.
+  tiles = trace_footprint(Grid(skipped))
+  floors.any(floor => {
+    common_area(floor.tiles, @footprint, tiles) < floor.tiles.sum(tile => tile.area_without(tiles))
+  })
 }
 
 // The footprint is measured from the outside, and not by adding up its parts, so the claim on Areas

@@ -172,16 +172,7 @@ fn sketch_drag(walls: [Wall], line: [Wall], distance: Int) -> List<Wall> {
     if is_sketch(walls, sketch, line, distance) { succeeds and result == sketch }
   }
 
-  var sketched = List<Wall>()
-  for done, wall in walls {
-    invariant sketched.size == done and every index in 0..done {
-      is_sketched(walls[index], sketched[index], walls, line, distance)
-    }
-
-    sketched.push(sketch_wall(wall, walls, line, distance))
-  }
-
-  sketched
+  walls.map(wall => sketch_wall(wall, walls, line, distance))
 }
 
 // A corner may yet stop the wall short of its openings or its other end, so neither refuses it

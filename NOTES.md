@@ -1,7 +1,8 @@
 # Notes
 
 ## Open questions
-- When an attached wall's end has stopped at a corner, and the drag goes on past its other end, should that end grow to follow? Here it doesn't, so the drag is refused unless another wall carries on from there. Two drags do it.
+- Should an undo or redo that brings a mark back be refused if a work.txt or work.svg of the user's has appeared since? Here it is, as `b` would be, so earlier steps can't be undone until the file is moved.
+- Is a sliver of floor that rounds to 0.00 a part "with no area"? Here it isn't, so the work list shows it as 0.00.
 
 ## Rules that must always hold
 1. My rooms' floors and my walls' footprints add up exactly to the building's footprint, and so do the figures that I'm shown.
@@ -11,6 +12,11 @@
 5. When I drag a wall, its doors and windows come along. A drag never leaves joined walls apart, or loses a door or window. One that's refused changes nothing, and says why.
 6. The plan that I saved is the plan that I get back, and a file that can't be read is never overwritten.
 7. A drag never opens a room to the outside. It's refused if any floor would end up outside, other than what the dragged walls and the corners that they fill pass over. Closing off a part of the room makes no difference.
+8. Doing the listed jobs to the marked house gives exactly the remodel's walls, doors and windows. Nothing is missed or listed twice, and nothing that's kept is listed.
+9. The work depends only on the two plans, and never on the edits between them.
+10. A mark never changes what an edit does, or any room's name or figures.
+11. The figures for what a room's floor was are each within 0.01 of exact, and add up to its figure in the room list.
+12. A work.txt or work.svg that I put in the folder while there was no mark is never overwritten or removed.
 
 ## Other rules
 - Every wall runs east-west or north-south.
@@ -30,6 +36,7 @@
 - Walls in an unbroken line are dragged as one. Doors and windows in a stretched wall stay where they are.
 - An attached wall that a drag shortens to exactly nothing goes, unless it holds a door or window, which refuses the drag. So does going past that point. The walls at its two ends must then all touch: at right angles, end to end or side by side, and not just corner to corner.
 - If shortening an attached wall would part it from a wall at right angles, its end stops at the center line of the first such wall, or stays put if it's already short of that line. The dragged wall slides on along it. A joint that only passes to the next wall in the same line isn't parted, and stops nothing.
+- If a drag goes on past the other end of a wall that has stopped at a corner, that end doesn't grow. The drag is refused unless another wall carries on from there.
 - A drag is also refused if it would pass through a parallel wall, pull joined walls apart, or lose a room, as when most of the floor that one keeps would join another. Walls are joined if they meet at right angles, or if they're parallel and their ends touch over some width.
 - Walls that butt off center aren't dragged as one. A drag may part them only if a wall at right angles meets both at that joint before it starts.
 - No edit may leave a door or window blocked by another wall or its corner, overlapping another, or taller than the ceiling. A saved plan that has one against a corner still opens, and can be edited, but an edit that moves or resizes that one has to clear it.
@@ -38,3 +45,11 @@
 - Undo goes back to when the program started. A wall that's still being drawn or dragged isn't saved.
 - A new plan isn't started in a folder that already has a plan.svg or rooms.txt. Beside a plan.json, both are rewritten.
 - Only one editor can have a folder open. If the last save fails, the plan is printed, and the exit code is 1.
+- A mark holds the walls, doors, windows and room names as they were. `b` is refused with no walls, and `B` and `v` with no mark. Marking a plan that hasn't been edited since its mark adds no step to undo.
+- A stretch of wall is kept where both plans have one with the same center line and thickness. A door or window is kept if both have it with the same kind, place and size, wholly in kept wall. The ceiling's height is no job.
+- In the work list, total lengths are rounded from their exact sums, and are left out if there's no work. Marked rooms that share a name are listed apart, and those that give equal floor are in the marked room list's order.
+- The work view is on at the start and after `b`. Which view is on isn't saved or undone.
+- In the work view, a cell that a job shares with a kept wall shows the kept wall, but a job that would be wholly hidden gets one cell. A room's label moves clear of walls that are going. The legend is under the totals if there's space.
+- The cursor doesn't stop at walls that are going. `f` moves it as it would with no mark, unless only the marked house has walls.
+- In work.svg, no label is made smaller. A job's number, or a name that doesn't fit in its room, goes in clear space nearby with a line to its place. The picture grows with the number of jobs and rooms, and lists the jobs below.
+- While the saved plan has a mark, work.txt and work.svg are the program's, and are rewritten. If another appears between marking and the save, nothing is saved until it's moved or the mark is forgotten.

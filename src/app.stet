@@ -1,6 +1,6 @@
 // The editor's state, and what the user can do to it. An action that's refused fails with a
 // Refusal, and leaves the plan as it was.
-import ./canvas { Mark }
+import ./canvas { Highlight }
 import ./drag { line_through, slide_opening }
 import ./geometry { Axis, Coordinate, Length, Point, Span, inch, millimeter }
 import ./layout { Layout, Spot }
@@ -83,7 +83,7 @@ pub fn App.chosen_spot(self) -> Spot { @spot() else fail Refusal.no_wall }
 pub fn App.chosen_room(self) -> Size { @home.survey.room_at(@cursor) else fail Refusal.no_room }
 
 // What the next key would act on.
-pub fn App.marks(self) -> List<Mark> {
+pub fn App.highlights(self) -> List<Highlight> {
   match @mode {
     :drawing(start) => [stroke(start, @cursor)]
     :moving(grab) => {
@@ -97,7 +97,7 @@ pub fn App.marks(self) -> List<Mark> {
           .filter(span => span.has(@cursor.along(held.axis)))
       }
 
-      spans.map(span => Mark { axis: held.axis, center: @cursor.across(held.axis), span })
+      spans.map(span => Highlight { axis: held.axis, center: @cursor.across(held.axis), span })
     }
     :browsing | :asking(_) => {
       spot = @spot() else return []
@@ -108,14 +108,18 @@ pub fn App.marks(self) -> List<Mark> {
         @home.layout.section(spot)
       }
 
-      [Mark { axis: under.axis, center: under.center, span }]
+      [Highlight { axis: under.axis, center: under.center, span }]
     }
   }
 }
 
-fn stroke(start: Point, end: Point) -> Mark {
+fn stroke(start: Point, end: Point) -> Highlight {
   axis: Axis = if start.y == end.y { :east_west } else { :north_south }
-  Mark { axis, center: start.across(axis), span: Span.between(start.along(axis), end.along(axis)) }
+  Highlight {
+    axis,
+    center: start.across(axis),
+    span: Span.between(start.along(axis), end.along(axis)),
+  }
 }
 
 pub fn App.go(edit self, direction: Direction) {

@@ -9,7 +9,7 @@ import ./viewport { Viewport }
 import ./wall { OpeningKind, Wall }
 
 // A stretch of center line to highlight.
-pub data Mark { axis: Axis, center: Int, span: Span }
+pub data Highlight { axis: Axis, center: Int, span: Span }
 
 // The directions in which a wall leaves a cell are bits, which add up to a position in `joints`.
 const west = 1
@@ -30,16 +30,16 @@ data Cell {
   is_solid: Bool = false,
   opening: (OpeningKind, Axis)? = none,
   is_loose_end: Bool = false,
-  is_marked: Bool = false,
+  is_highlighted: Bool = false,
 }
 
 type Canvas { port: Viewport, units: Units, cells: Map<Point, Cell> = Map() }
 
-pub fn draw(edit frame: Frame, home: Plan, rooms: [Row], port: Viewport, marks: [Mark]) {
+pub fn draw(edit frame: Frame, home: Plan, rooms: [Row], port: Viewport, highlights: [Highlight]) {
   var canvas = Canvas { port, units: home.units }
   canvas.draw_dots(edit frame, home)
   for wall in home.layout.walls { canvas.add_wall(wall, home.layout) }
-  for mark in marks { canvas.add_line(mark, is_marked: true) }
+  for line in highlights { canvas.add_line(line, is_highlighted: true) }
   for at, cell in canvas.cells { frame.put(at.x, at.y, cell.glyph(), cell.style()) }
   for room, floor in home.survey.floors {
     canvas.draw_label(edit frame, floor.largest_tile(), rooms[room])
@@ -53,7 +53,7 @@ fn Cell.glyph(self) -> Str {
 
 fn Cell.style(self) -> Style {
   if @is_loose_end { return Style { color: :red } }
-  if @is_marked { return Style { color: :green, bold: true } }
+  if @is_highlighted { return Style { color: :green, bold: true } }
   (kind, _) = @opening else return Style {}
   Style { color: if kind is :door { :yellow } else { :cyan } }
 }
@@ -71,7 +71,7 @@ fn Canvas.line_cells(self, axis: Axis, center: Int, span: Span) -> Rect {
   @port.cells(Rect.on(axis, span, Span.between(center, center)), @units)
 }
 
-fn Canvas.add_line(edit self, line: Mark, is_marked: Bool) {
+fn Canvas.add_line(edit self, line: Highlight, is_highlighted: Bool) {
   area = @line_cells(line.axis, line.center, line.span)
   (back, forward) = if line.axis is :east_west { (west, east) } else { (north, south) }
   @change(area, (at, edit cell) => {
@@ -79,12 +79,15 @@ fn Canvas.add_line(edit self, line: Mark, is_marked: Bool) {
     if at.along(line.axis) > area.along(line.axis).low { arms |= back }
     if at.along(line.axis) < area.along(line.axis).high { arms |= forward }
     cell.arms = arms
-    cell.is_marked = is_marked
+    cell.is_highlighted = is_highlighted
   })
 }
 
 fn Canvas.add_wall(edit self, wall: Wall, built: Layout) {
-  @add_line(Mark { axis: wall.axis, center: wall.center, span: wall.span }, is_marked: false)
+  @add_line(
+    Highlight { axis: wall.axis, center: wall.center, span: wall.span },
+    is_highlighted: false,
+  )
 
   // A wall is a line until the zoom is close enough to show its thickness.
   is_thick = wall.thickness > 2 * @port.step(@units)

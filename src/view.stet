@@ -96,7 +96,7 @@ fn show_plan(edit state: App) {
 
   ui.row(height: :fill, () => {
     ui.canvas((edit frame) => {
-      canvas.draw(edit frame, home, listed.rooms, state.port, state.marks())
+      canvas.draw(edit frame, home, listed.rooms, state.port, state.highlights())
       cursor = state.port.cell(state.cursor, home.units)
       frame.cursor = (cursor.x, cursor.y)
     })

@@ -110,7 +110,7 @@ test "a wall that's dragged end to end with another becomes one with it" {
 test "only the walls that are being dragged are highlighted, where they are now" {
   (state, _) = run_keys("{house}8lw9j\r3lw3j\r3h8km3l")
   span = geometry.Span { low: 0, high: 9 * foot }
-  expect state.marks() == [canvas.Mark { axis: :north_south, center: 11 * foot, span }]
+  expect state.highlights() == [canvas.Highlight { axis: :north_south, center: 11 * foot, span }]
 }
 
 test "doors, windows and the ceiling change the paint and baseboard" {

@@ -218,6 +218,13 @@ pub fn App.switch_units(edit self) {
   @commit(changed)
 }
 
+pub fn App.mark(edit self) { @commit(@home.with_mark(@home)) }
+
+pub fn App.forget_mark(edit self) {
+  if @home.mark is none { fail Refusal.no_mark }
+  @commit(@home.without_mark())
+}
+
 pub fn App.rebuild(edit self, built: Layout) { @commit(@home.with_layout(built)) }
 
 pub fn App.commit(edit self, take changed: Plan) {

@@ -50,6 +50,8 @@ fn act(edit state: App, key: Key, has_shift: Bool) {
     :char('T') => state.mode = :asking(:new_thickness)
     :char('c') => state.mode = :asking(:ceiling_height)
     :char('U') => state.switch_units()
+    :char('b') => state.mark()
+    :char('B') => state.forget_mark()
     :tab => state.page = :room_list
     :char('?') => state.page = :help
     :char('u') => state.undo()

@@ -11,12 +11,22 @@ pub type Plan {
   pub readonly layout: Layout,
   pub readonly survey: Survey,
   pub readonly names: Names,
+  pub readonly mark: Frozen<MarkedHouse>? = none,
   pub units: Units,
 }
   // Every room has a name.
   claim @names.current.size == @survey.floors.size
   // The rooms and areas are never out of date.
   claim @survey == Survey(@layout.solids())
+
+// The house as it stood when the user marked it. No edit looks at it, or changes it.
+pub type MarkedHouse {
+  pub readonly layout: Layout,
+  pub readonly survey: Survey,
+  pub readonly names: List<Name>,
+}
+  claim not @layout.walls.is_empty()
+  claim @names.size == @survey.floors.size and @survey == Survey(@layout.solids())
 
 pub fn Plan.new(built: Layout, shown_in: Units) -> Plan {
   found = Survey(built.solids())
@@ -44,7 +54,7 @@ pub fn Plan.with_layout(self, built: Layout, swept: [Rect] = []) -> Plan {
 
   found = Survey(built.solids())
   names = @names.carried(@survey.floors, found.floors, swept)
-  Plan { layout: built, survey: found, names, units: @units }
+  Plan { layout: built, survey: found, names, mark: @mark, units: @units }
 }
 
 pub fn Plan.with_wall_dragged(self, grabbed: Size, distance: Int) -> Plan {
@@ -70,3 +80,12 @@ pub fn Plan.with_name(self, room: Size, text: Str) -> Plan {
   names.former.retain(former => former.name != name)
   Plan { ..self, names }
 }
+
+// Takes `house` as the house as it stands, in place of any earlier mark.
+pub fn Plan.with_mark(self, house: Plan) -> Plan {
+  if house.layout.walls.is_empty() { fail Refusal.nothing_to_mark }
+  mark = MarkedHouse { layout: house.layout, survey: house.survey, names: house.names.current }
+  Plan { ..self, mark: Frozen.of(mark) }
+}
+
+pub fn Plan.without_mark(self) -> Plan { Plan { ..self, mark: none } }

@@ -5,6 +5,7 @@ import ./geometry { Axis, Coordinate, Length, Point, Rect, Span, reach }
 import ./layout { Layout }
 import ./naming { Name, NamedFloor }
 import ./plan { Plan }
+import ./survey { Floor }
 import ./units { Units }
 import ./wall { Opening, Wall }
 
@@ -14,7 +15,10 @@ data SavedPlan {
   walls: List<SavedWall>,
   rooms: List<SavedRoom>,
   former_rooms: List<FormerRoom>,
+  mark: SavedMark? = none,
 }
+
+data SavedMark { ceiling: Length, walls: List<SavedWall>, rooms: List<SavedRoom> }
 
 data SavedWall {
   axis: Axis,
@@ -47,37 +51,62 @@ pub fn encode(home: Plan) -> Text {
   saved = SavedPlan {
     units: home.units,
     ceiling: home.layout.ceiling,
-    walls: home.layout.walls.map(wall => SavedWall {
-      axis: wall.axis,
-      center: wall.center,
-      from: wall.span.low,
-      to: wall.span.high,
-      thickness: wall.thickness,
-      openings: wall.openings,
-    }),
-    rooms: List.filled_by(home.survey.floors.size, room => SavedRoom {
-      name: home.names.current[room],
-      inside: home.survey.floors[room].largest_tile().middle(),
-    }),
+    walls: saved_walls(home.layout),
+    rooms: saved_rooms(home.names.current, home.survey.floors),
     former_rooms: home.names.former.map(room => FormerRoom { name: room.name, tiles: room.tiles }),
+    mark: home.mark.map(mark => SavedMark {
+      ceiling: mark.layout.ceiling,
+      walls: saved_walls(mark.layout),
+      rooms: saved_rooms(mark.names, mark.survey.floors),
+    }),
   }
 
   json.encode(saved) + "\n"
 }
 
+fn saved_walls(built: Layout) -> List<SavedWall> {
+  built.walls.map(wall => SavedWall {
+    axis: wall.axis,
+    center: wall.center,
+    from: wall.span.low,
+    to: wall.span.high,
+    thickness: wall.thickness,
+    openings: wall.openings,
+  })
+}
+
+fn saved_rooms(names: [Name], floors: [Floor]) -> List<SavedRoom> {
+  List.filled_by(floors.size, room => SavedRoom {
+    name: names[room],
+    inside: floors[room].largest_tile().middle(),
+  })
+}
+
 // A file has to pass the same checks as an edit.
 pub fn decode(contents: [u8]) -> Plan {
   saved = json.decode_saved<SavedPlan>(contents)
+  home = Plan(layout_of(saved.walls, saved.ceiling), saved.units).with_labels(
+    labels_of(saved.rooms),
+    saved.former_rooms.map(room => NamedFloor { name: room.name, tiles: room.tiles }),
+  )
+
+  mark = saved.mark else return home
+  house = Plan(layout_of(mark.walls, mark.ceiling), saved.units)
+  home.with_mark(house.with_labels(labels_of(mark.rooms), []))
+}
+
+fn layout_of(entries: [SavedWall], ceiling: Length) -> Layout {
   var walls = List<Wall>()
-  for entry in saved.walls {
+  for entry in entries {
     var wall =
       Wall(entry.axis, entry.center, Span { low: entry.from, high: entry.to }, entry.thickness)
     for opening in entry.openings { wall.add_opening(opening) }
     walls.push(wall)
   }
 
-  Plan(Layout(walls, saved.ceiling), saved.units).with_labels(
-    saved.rooms.map(room => (room.name, room.inside)),
-    saved.former_rooms.map(room => NamedFloor { name: room.name, tiles: room.tiles }),
-  )
+  Layout(walls, ceiling)
+}
+
+fn labels_of(rooms: [SavedRoom]) -> List<(Name, Point)> {
+  rooms.map(room => (room.name, room.inside))
 }

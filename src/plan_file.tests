@@ -22,3 +22,18 @@ test "a file that breaks a rule is refused" {
   expect decode(text.replace(`"high":18`, `"high":9000000000000000000`)) fails json.Error { .. }
   expect decode(text.replace("Zoë", `\u001b`)) fails json.Error { .. }
 }
+
+test "a mark reads back the same, and a plan with none is written as it always was" {
+  home = Plan(house(), :imperial).with_mark(remodeled())
+  expect decode(encode(home)) == home
+  expect not encode(remodeled()).contains("mark")
+}
+
+test "a mark that breaks a rule is refused" {
+  text = encode(Plan(house(), :metric).with_mark(remodeled()))
+  expect decode(text.replace(`"start":135`, `"start":190`)) fails Refusal.opening_hangs
+  expect decode(text.replace(`"x":160`, `"x":900`)) fails Refusal.stray_name
+
+  empty = `"mark":{"ceiling":96,"walls":[],"rooms":[]},"units"`
+  expect decode(encode(remodeled()).replace(`"units"`, empty)) fails Refusal.nothing_to_mark
+}

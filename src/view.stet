@@ -16,7 +16,7 @@ const muted = Style { dim: true }
 const strong = Style { bold: true }
 
 table hints(mode: Mode) -> List<Str> {
-  :browsing   => ["w wall  d door  o window  m move  x knock out  n name  t thickness", "u undo  r redo  + - zoom  f fit  Tab room list  ? help  q quit"]
+  :browsing   => ["w wall  d door  o window  m move  x knock out  n name  t thickness  b mark", "u undo  r redo  + - zoom  f fit  Tab room list  ? help  q quit"]
   :moving(_)  => ["Arrows drag it. For an exact move, or to pass a door, type the distance first.", "Enter drop  Esc put back"]
   :asking(_)  => ["Enter accept  Esc cancel"]
   :drawing(_) => ["Arrows draw and turn corners. For an exact wall, type its length first.", "Enter finish  Esc cancel"]
@@ -35,6 +35,7 @@ const help = """
   t T  Set this wall's thickness, or that of new walls.
   c    Set the ceiling's height.
   U    Switch between feet and meters.
+  b B  Mark the plan as the house as it stands, or forget the mark.
   u r  Undo, or redo.
   + -  Zoom, which also changes the cursor's step. f fits the whole plan.
   Tab  List each room's floor, paint and baseboard.

@@ -244,6 +244,33 @@ test "Tab lists the rooms, and ? explains the keys" {
   expect plan_after("{house}?x{escape}") == plan_after(house)
 }
 
+// A house with a partition, a door and a window. This leaves the cursor at (8, 3), on the
+// partition.
+const measured = "{house}8lw12j\r6kd\r1hnKitchen\r2lnDining\r5l6ko\r6h3j"
+const marked = "{measured}b"
+
+test "b marks the house, and later edits change only the remodel" {
+  change = each("x", "m2l\r", "t6\r", "c9\r", "1hnDen\r", "w4l\r", "o12\r", "U")
+  after = plan_after("{marked}{change}")
+  expect after == plan_after("{measured}{change}").with_mark(plan_after(measured))
+  expect plan_after("{marked}{change}b") == after.with_mark(after)
+  expect plan_after("{marked}{change}B") == plan_after("{measured}{change}")
+}
+
+test "marking and forgetting can be undone and redone" {
+  (before, key) = each((measured, "b"), ("{marked}x", "b"), ("{marked}x", "B"))
+  expect plan_after("{before}{key}") != plan_after(before)
+  expect plan_after("{before}{key}u") == plan_after(before)
+  expect plan_after("{before}{key}ur") == plan_after("{before}{key}")
+}
+
+test "there have to be walls to mark, and a mark to forget" {
+  before = each("", "w5l\rbx")
+  expect screen_after("{before}b").contains("Refused: there are no walls to mark.")
+  expect plan_after("{before}b") == plan_after(before)
+  expect screen_after("{house}B").contains("Refused: there's no mark.")
+}
+
 // These bounds only keep the test quick, since every key redraws the whole window.
 type Choices = List<u8> where it.size <= 150
 type Columns = u8 where it <= 100
@@ -255,8 +282,9 @@ test "any keys, in any window, leave a plan that can be saved and undone" (
   rows: Rows,
 ) {
   set_time_limit(120s)
-  groups =
-    "h|j|k|l|3h|4j|2k|7l|w|\r|{escape}|m|x|d\r|o\r|nA\r|t|T|c|9|u|r|U|+|-|f|\t|?".split('|').list()
+  groups = "h|j|k|l|3h|4j|2k|7l|w|\r|{escape}|m|x|d\r|o\r|nA\r|t|T|c|9|u|r|U|b|B|+|-|f|\t|?".split(
+    '|'
+  ).list()
   var state = App(plan_after(divided)), session = ui.Session.new((columns, rows))
   first = copy state.home
   for choice in choices {

@@ -199,7 +199,7 @@ pub fn Layout.with_wall(self, drawn: Wall) -> Layout {
 }
 
 // Adds a wall, as one with any of the same thickness that it continues.
-fn merge_into(edit walls: List<Wall>, take wall: Wall) {
+pub fn merge_into(edit walls: List<Wall>, take wall: Wall) {
   claim if succeeds {
     keeps_openings(old walls, walls) and keeps_openings([old wall], walls)
   }

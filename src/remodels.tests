@@ -76,7 +76,18 @@ pub fn apply(built: Layout, change: Edit) -> Layout {
 
 // Tries some edits on the hut, and returns it with those that were allowed.
 pub fn remodeled(seed: u64, edits: Int = 40) -> Layout {
-  var rng = random.new(seed), built = hut()
+  var rng = random.new(seed)
+  edited(edit rng, hut(), edits)
+}
+
+// A house that has some walls, and a remodel of it.
+pub fn before_and_after(seed: u64) -> (Layout, Layout) {
+  var rng = random.new(seed), before = edited(edit rng, hut(), 30)
+  if before.walls.is_empty() { before = hut() }
+  (before, edited(edit rng, before, 30))
+}
+
+fn edited(edit rng: random.Rng, take built: Layout, edits: Int) -> Layout {
   for _ in 0..edits {
     built = apply(built, any_edit(edit rng, built)) catch _ { continue }
   }

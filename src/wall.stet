@@ -65,6 +65,11 @@ pub fn Wall.continues(self, other: Wall) -> Bool {
   @axis == other.axis and @center == other.center and @span.touches(other.span)
 }
 
+// Whether the walls have the same center line and thickness, wherever they are along it.
+pub fn Wall.is_like(self, other: Wall) -> Bool {
+  @axis == other.axis and @center == other.center and @thickness == other.thickness
+}
+
 // Whether the walls are end to end over some width, on one center line or not. That takes in
 // parallel walls that overlap, which no Layout has.
 pub fn Wall.butts(self, other: Wall) -> Bool {
@@ -94,6 +99,13 @@ pub fn Wall.without(self, gap: Span) -> List<Wall> {
 }
 
 pub fn Wall.without_openings(self) -> Wall { Wall { ..self, openings: [] } }
+
+// The stretch of this wall that one of its doors or windows takes up.
+pub fn Wall.part_around(self, opening: Opening) -> Wall {
+  require @span.covers(opening.span())
+
+  Wall { ..self, span: opening.span(), openings: [] }
+}
 
 // Moves the wall's ends.
 pub fn Wall.stretch(edit self, span: Span) {

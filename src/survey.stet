@@ -34,15 +34,16 @@ pub fn Areas.rounded(self, step: Int) -> Areas {
   claim (result.walls * step - @walls).abs() < step
   claim 2 * (result.footprint * step - @footprint).abs() <= step
 
-  counts = apportion(@rooms + [@walls], step)
+  counts = apportion(@rooms + [@walls], step, (@footprint + step / 2).floor_div(step))
   Areas { rooms: counts[..@rooms.size], walls: counts[@rooms.size], footprint: counts.sum() }
 }
 
-fn apportion(parts: [Int], step: Int) -> List<Int> {
-  require step > 0
+// Counts the parts in whole steps that add up to `total`, which is their sum rounded up or down.
+pub fn apportion(parts: [Int], step: Int, total: Int) -> List<Int> {
+  require step > 0 and -step < parts.sum() - total * step < step
   claim result.size == parts.size
   claim every index, part in parts { -step < part - result[index] * step < step }
-  claim -step <= 2 * (parts.sum() - result.sum() * step) < step
+  claim result.sum() == total
 
   var counts = List<Int>(), losses = List<Int>()
   for done, part in parts {
@@ -52,8 +53,8 @@ fn apportion(parts: [Int], step: Int) -> List<Int> {
     losses.push(part.floor_mod(step))
   }
 
-  while 2 * losses.sum() >= step {
-    invariant accounts_for(parts, counts, losses, step) and 2 * losses.sum() >= -step
+  while counts.sum() < total {
+    invariant accounts_for(parts, counts, losses, step) and counts.sum() <= total
 
     worst = losses.find_max_by(loss => loss) else panic("something was lost")
     counts[worst] += 1
@@ -87,6 +88,13 @@ pub fn Survey.new(solids: [Rect]) -> Survey {
 }
 
 pub fn Survey.room_at(self, point: Point) -> Size? { @floors.find_where(floor => floor.has(point)) }
+
+// How much of another plan's floor lies on each of these rooms, on the walls and on the footprint.
+pub fn Survey.areas_under(self, floor: Floor) -> Areas {
+  rooms = @floors.map(room => common_area(floor.tiles, room.tiles, []))
+  footprint = common_area(floor.tiles, @footprint, [])
+  Areas { rooms, walls: footprint - rooms.sum(), footprint }
+}
 
 // Whether any part of `floors` is outside the building, other than what's in `skipped`.
 pub fn Survey.leaves_outside(self, floors: [Floor], skipped: [Rect]) -> Bool {

@@ -93,3 +93,7 @@ test "rounded areas still add up, and those that lost the most go up" {
   exact = Areas { rooms: [14, 24, 33], walls: 12, footprint: 83 }
   expect exact.rounded(10) == Areas { rooms: [2, 2, 3], walls: 1, footprint: 8 }
 }
+
+test "parts are rounded to match a total that was rounded either way" {
+  expect apportion([14, 27], 10, 4) == [1, 3] and apportion([14, 27], 10, 5) == [2, 3]
+}

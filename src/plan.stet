@@ -28,6 +28,11 @@ pub type MarkedHouse {
   claim not @layout.walls.is_empty()
   claim @names.size == @survey.floors.size and @survey == Survey(@layout.solids())
 
+// The northwest corner of the box around the center lines, which jobs are measured from.
+pub fn MarkedHouse.corner(self) -> Point {
+  Point { x: @layout.stations(:east_west)[0], y: @layout.stations(:north_south)[0] }
+}
+
 pub fn Plan.new(built: Layout, shown_in: Units) -> Plan {
   found = Survey(built.solids())
   names = Names { current: number_the_rest(List.filled(found.floors.size, none), []) }

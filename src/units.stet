@@ -92,6 +92,12 @@ pub fn Units.length_text(self, length: Int) -> Text {
   }
 }
 
+// Like `length_text`, but the distance may be negative. One that rounds to nothing has no sign.
+pub fn Units.signed_text(self, distance: Int) -> Text {
+  text = @length_text(distance.abs())
+  if distance < 0 and text != @length_text(0) { "-{text}" } else { text }
+}
+
 // Like `length_text`, but in inches or millimeters, as doors and lumber are sold.
 pub fn Units.size_text(self, length: Length) -> Text {
   match self {

@@ -27,3 +27,9 @@ test "a length that's written reads back" (units: Units, count: u16) {
   expect parse_length(units.length_text(length), 1) == length
   expect parse_length(units.size_text(length), 1) == length
 }
+
+test "a negative distance has a sign, unless it rounds to nothing" {
+  expect [-54 * inch, -inch / 2, -1, inch].map(distance => Units.imperial.signed_text(distance))
+    == [`-4'6"`, `-0 1/2"`, `0"`, `1"`]
+  expect Units.metric.signed_text(-250 * millimeter) == "-0.25 m"
+}

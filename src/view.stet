@@ -7,6 +7,7 @@ import ./geometry { Point }
 import ./keys
 import ./questions { Question }
 import ./schedule { Row, Schedule }
+import ./work_list
 
 const sidebar_width = 24
 
@@ -38,7 +39,7 @@ const help = """
   b B  Mark the plan as the house as it stands, or forget the mark.
   u r  Undo, or redo.
   + -  Zoom, which also changes the cursor's step. f fits the whole plan.
-  Tab  List each room's floor, paint and baseboard.
+  Tab  List each room's floor, paint and baseboard, and the work.
   q    Quit. The plan is saved as you go.
 
   A wall's length is along its center line, and a room's size is inside.
@@ -51,9 +52,15 @@ pub fn show(edit state: App) {
 
   match state.page {
     :floor_plan => show_editor(edit state)
-    :room_list => show_text(edit state, "Rooms", Schedule(state.home).text())
+    :room_list => show_lists(edit state)
     :help => show_text(edit state, "Help", help)
   }
+}
+
+fn show_lists(edit state: App) {
+  rooms = Schedule(state.home).text()
+  mark = state.home.mark else return show_text(edit state, "Rooms", rooms)
+  show_text(edit state, "Rooms and work", "{rooms}\n{work_list.text(state.home, mark)}")
 }
 
 fn show_text(edit state: App, caption: Str, text: Str) {

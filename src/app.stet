@@ -2,7 +2,7 @@
 // Refusal, and leaves the plan as it was.
 import ./canvas { Highlight }
 import ./drag { line_through, slide_opening }
-import ./geometry { Axis, Coordinate, Length, Point, Span, inch, millimeter }
+import ./geometry { Axis, Coordinate, Length, Point, Rect, Span, inch, millimeter }
 import ./layout { Layout, Spot }
 import ./plan { Plan }
 import ./questions { Question }
@@ -49,6 +49,7 @@ pub data App {
   page: Page = :floor_plan,
   port: Viewport = Viewport {},
   wants_fit: Bool = true,
+  wants_plain_view: Bool = false,
   // What's been typed for the next arrow key, and in reply to a question.
   distance: Text = "",
   answer: Text = "",
@@ -64,14 +65,21 @@ pub fn App.new(take home: Plan) -> App {
 // Keeps the cursor in view on a canvas of this size. Calling it again changes nothing.
 pub fn App.settle_view(edit self, size: Point) {
   @port.size = size
-  if @wants_fit and @home.layout.bounds() is some(bounds) {
-    @port.fit(bounds, @home.units)
+  if @wants_fit and @shown_bounds() is some(shown) {
+    @port.fit(shown, @home.units)
+    bounds = @home.layout.bounds() else shown
     if not bounds.has(@cursor) and @mode is :browsing { @cursor = bounds.middle() }
   }
 
   @wants_fit = false
   @port.follow(@cursor, @home.units)
 }
+
+fn App.shown_bounds(self) -> Rect? {
+  if @shows_work() { @shown().bounds_with_mark() } else { @home.layout.bounds() }
+}
+
+pub fn App.shows_work(self) -> Bool { @home.mark is not none and not @wants_plain_view }
 
 pub fn App.shown(self) -> Frozen<Plan> {
   if @mode is :moving(grab) { grab.preview } else { @home }
@@ -218,11 +226,19 @@ pub fn App.switch_units(edit self) {
   @commit(changed)
 }
 
-pub fn App.mark(edit self) { @commit(@home.with_mark(@home)) }
+pub fn App.mark(edit self) {
+  @commit(@home.with_mark(@home))
+  @wants_plain_view = false
+}
 
 pub fn App.forget_mark(edit self) {
   if @home.mark is none { fail Refusal.no_mark }
   @commit(@home.without_mark())
+}
+
+pub fn App.switch_view(edit self) {
+  if @home.mark is none { fail Refusal.no_mark }
+  @wants_plain_view = not @wants_plain_view
 }
 
 pub fn App.rebuild(edit self, built: Layout) { @commit(@home.with_layout(built)) }

@@ -1,12 +1,14 @@
 // Draws the plan in a terminal's cells.
 import extra/tui { Frame, Style }
 import ./geometry { Axis, Point, Rect, Span }
+import ./jobs { Change, Job }
 import ./layout { Layout }
 import ./plan { Plan }
 import ./schedule { Row }
 import ./units { Units }
 import ./viewport { Viewport }
 import ./wall { OpeningKind, Wall }
+import ./work { Work }
 
 // A stretch of center line to highlight.
 pub data Highlight { axis: Axis, center: Int, span: Span }
@@ -25,20 +27,72 @@ table opening_glyph(kind: OpeningKind, axis: Axis) -> Str {
   :window | :north_south => "║"
 }
 
+// What a job shows in a cell. A swap is where one thing is going and another is new.
+table Sign     | glyph: Str | color: tui.Color {
+  going_wall   | "x"        | :magenta
+  going_door   | "d"        | :magenta
+  going_window | "w"        | :magenta
+  new_wall     | "▒"        | :usual
+  new_door     | "D"        | :yellow
+  new_window   | "W"        | :cyan
+  wall_swap    | "▚"        | :magenta
+  opening_swap | "*"        | :magenta
+}
+
+pub const legend = """
+       wall door window
+  kept   ━    ┄    ═
+  going  x    d    w
+  new    ▒    D    W
+  both   ▚    *    *
+  """
+
+// What's going from a cell, or what's new there.
+type Content = nothing | wall | door | window
+
+table sign_for(going: Content, new: Content) -> Sign? {
+  :door or :window | :door or :window => :opening_swap
+  :door            | _                => :going_door
+  :window          | _                => :going_window
+  _                | :door            => :new_door
+  _                | :window          => :new_window
+  :wall            | :wall            => :wall_swap
+  :wall            | :nothing         => :going_wall
+  :nothing         | :wall            => :new_wall
+  :nothing         | :nothing         => none
+}
+
 data Cell {
   arms: Int? = none,
   is_solid: Bool = false,
   opening: (OpeningKind, Axis)? = none,
   is_loose_end: Bool = false,
   is_highlighted: Bool = false,
+  is_kept: Bool = false,
+  going: Content = :nothing,
+  new: Content = :nothing,
 }
 
-type Canvas { port: Viewport, units: Units, cells: Map<Point, Cell> = Map() }
+// `going_walls` is the cells of each wall that's going, which labels keep clear of.
+type Canvas {
+  port: Viewport,
+  units: Units,
+  cells: Map<Point, Cell> = Map(),
+  going_walls: List<Rect> = [],
+}
 
-pub fn draw(edit frame: Frame, home: Plan, rooms: [Row], port: Viewport, highlights: [Highlight]) {
+pub fn draw(
+  edit frame: Frame,
+  home: Plan,
+  rooms: [Row],
+  port: Viewport,
+  highlights: [Highlight],
+  shows_work: Bool = false,
+) {
   var canvas = Canvas { port, units: home.units }
   canvas.draw_dots(edit frame, home)
   for wall in home.layout.walls { canvas.add_wall(wall, home.layout) }
+  if shows_work and home.mark is some(mark) { canvas.add_work(Work(mark.layout, home.layout)) }
   for line in highlights { canvas.add_line(line, is_highlighted: true) }
   for at, cell in canvas.cells { frame.put(at.x, at.y, cell.glyph(), cell.style()) }
   for room, floor in home.survey.floors {
@@ -46,7 +100,13 @@ pub fn draw(edit frame: Frame, home: Plan, rooms: [Row], port: Viewport, highlig
   }
 }
 
+fn Cell.sign(self) -> Sign? {
+  // A wall that's being drawn shows over one that's going.
+  if @is_highlighted and not @is_kept and @new is :nothing { none } else { sign_for(@going, @new) }
+}
+
 fn Cell.glyph(self) -> Str {
+  if @sign() is some(sign) { return sign.glyph }
   if @opening is some((kind, axis)) { return opening_glyph(kind, axis) }
   if not @is_solid and @arms is some(arms) { joints[arms] } else { "█" }
 }
@@ -54,6 +114,7 @@ fn Cell.glyph(self) -> Str {
 fn Cell.style(self) -> Style {
   if @is_loose_end { return Style { color: :red } }
   if @is_highlighted { return Style { color: :green, bold: true } }
+  if @sign() is some(sign) { return Style { color: sign.color } }
   (kind, _) = @opening else return Style {}
   Style { color: if kind is :door { :yellow } else { :cyan } }
 }
@@ -83,14 +144,16 @@ fn Canvas.add_line(edit self, line: Highlight, is_highlighted: Bool) {
   })
 }
 
+// A wall is a line until the zoom is close enough to show its thickness.
+fn Canvas.is_thick(self, wall: Wall) -> Bool { wall.thickness > 2 * @port.step(@units) }
+
 fn Canvas.add_wall(edit self, wall: Wall, built: Layout) {
   @add_line(
     Highlight { axis: wall.axis, center: wall.center, span: wall.span },
     is_highlighted: false,
   )
 
-  // A wall is a line until the zoom is close enough to show its thickness.
-  is_thick = wall.thickness > 2 * @port.step(@units)
+  is_thick = @is_thick(wall)
   across = if is_thick { wall.faces() } else { Span.between(wall.center, wall.center) }
   if is_thick {
     @change(@port.cells(built.solid(wall), @units), (_, edit cell) => cell.is_solid = true)
@@ -114,6 +177,50 @@ fn Canvas.add_wall(edit self, wall: Wall, built: Layout) {
   }
 }
 
+fn Canvas.add_work(edit self, planned: Work) {
+  for wall in planned.kept {
+    @change(@wall_cells(wall, () => wall.rect()), (_, edit cell) => cell.is_kept = true)
+  }
+
+  // Doors and windows come after walls in the list, and so are drawn over them.
+  for job in planned.jobs {
+    area = @wall_cells(job.wall, () => planned.ground(job))
+    @add_job(job, area)
+    if job.task is :take_out { @going_walls.push(area) }
+  }
+}
+
+fn Canvas.wall_cells(self, wall: Wall, ground: fn() -> Rect) -> Rect {
+  if @is_thick(wall) {
+    @port.cells(ground(), @units)
+  } else {
+    @line_cells(wall.axis, wall.center, wall.span)
+  }
+}
+
+// A wall's job gives way to kept walls, but takes one cell if it would be wholly hidden.
+fn Canvas.add_job(edit self, job: Job, area: Rect) {
+  var is_hidden = true
+  @change(area, (_, edit cell) => if job.opening is not none or not cell.is_kept {
+    cell.add(job)
+    is_hidden = false
+  })
+
+  if is_hidden {
+    @change(area, (at, edit cell) => if at == area.middle() { cell.add(job) })
+  }
+}
+
+fn Cell.add(edit self, job: Job) {
+  content: Content = match job.opening?.kind {
+    none => :wall
+    some(:door) => :door
+    some(:window) => :window
+  }
+
+  if job.task.change is :going { @going = content } else { @new = content }
+}
+
 fn Cell.is_junction(self) -> Bool {
   @arms is some(arms) and (arms & (west | east)) != 0 and (arms & (north | south)) != 0
 }
@@ -133,7 +240,7 @@ fn Canvas.draw_dots(self, edit frame: Frame, home: Plan) {
 // Centers as much of the label as fits in the visible part of the tile.
 fn Canvas.draw_label(self, edit frame: Frame, tile: Rect, row: Row) {
   screen = Rect { x: Span { low: -1, high: @port.size.x }, y: Span { low: -1, high: @port.size.y } }
-  box = @port.cells(tile, @units).shared(screen)
+  box = @port.cells(tile, @units).shared(screen).clear_of(@going_walls)
   (width, height) = (box.x.length() - 1, box.y.length() - 1)
   if width < 1 or height < 1 { return }
 

@@ -96,6 +96,29 @@ pub fn Rect.area_without(self, skipped: [Rect]) -> Int {
   @area() - skipped.sum(rect => @shared(rect).area())
 }
 
+// Cuts this down to the largest side of each obstacle in turn. One that would leave nothing is
+// passed over.
+pub fn Rect.clear_of(self, obstacles: [Rect]) -> Rect {
+  var clear = self
+  for obstacle in obstacles {
+    if not clear.overlaps(obstacle) { continue }
+    var sides = List<Rect>()
+    for axis in Axis.all {
+      (whole, gap) = (clear.along(axis), obstacle.along(axis))
+      for side in [
+        Span { low: whole.low, high: gap.low },
+        Span { low: gap.high, high: whole.high },
+      ] {
+        if side.length() > 0 { sides.push(Rect.on(axis, side, clear.across(axis))) }
+      }
+    }
+
+    clear = sides.max_by(side => side.area()) else continue
+  }
+
+  clear
+}
+
 test "spans that meet at an end touch, but don't overlap" {
   left = Span.between(5, 0)
   right = Span.between(5, 9)

@@ -52,6 +52,7 @@ fn act(edit state: App, key: Key, has_shift: Bool) {
     :char('U') => state.switch_units()
     :char('b') => state.mark()
     :char('B') => state.forget_mark()
+    :char('v') => state.switch_view()
     :tab => state.page = :room_list
     :char('?') => state.page = :help
     :char('u') => state.undo()

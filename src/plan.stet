@@ -94,3 +94,9 @@ pub fn Plan.with_mark(self, house: Plan) -> Plan {
 }
 
 pub fn Plan.without_mark(self) -> Plan { Plan { ..self, mark: none } }
+
+// The smallest rectangle around the walls and the marked walls, if there are any.
+pub fn Plan.bounds_with_mark(self) -> Rect? {
+  marked = @mark?.layout.bounds() else return @layout.bounds()
+  marked.hull(@layout.bounds() else marked)
+}

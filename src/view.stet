@@ -17,7 +17,7 @@ const muted = Style { dim: true }
 const strong = Style { bold: true }
 
 table hints(mode: Mode) -> List<Str> {
-  :browsing   => ["w wall  d door  o window  m move  x knock out  n name  t thickness  b mark", "u undo  r redo  + - zoom  f fit  Tab room list  ? help  q quit"]
+  :browsing   => ["w wall  d door  o window  m move  x knock out  n name  t thickness  b mark", "u undo  r redo  + - zoom  f fit  v view  Tab room list  ? help  q quit"]
   :moving(_)  => ["Arrows drag it. For an exact move, or to pass a door, type the distance first.", "Enter drop  Esc put back"]
   :asking(_)  => ["Enter accept  Esc cancel"]
   :drawing(_) => ["Arrows draw and turn corners. For an exact wall, type its length first.", "Enter finish  Esc cancel"]
@@ -37,8 +37,9 @@ const help = """
   c    Set the ceiling's height.
   U    Switch between feet and meters.
   b B  Mark the plan as the house as it stands, or forget the mark.
+  v    Switch the plain and work views: x d w going, ▒ D W new, ▚ * both.
   u r  Undo, or redo.
-  + -  Zoom, which also changes the cursor's step. f fits the whole plan.
+  + -  Zoom, which also changes the cursor's step. f fits all that's shown.
   Tab  List each room's floor, paint and baseboard, and the work.
   q    Quit. The plan is saved as you go.
 
@@ -104,12 +105,19 @@ fn show_plan(edit state: App) {
 
   ui.row(height: :fill, () => {
     ui.canvas((edit frame) => {
-      canvas.draw(edit frame, home, listed.rooms, state.port, state.highlights())
+      canvas.draw(
+        edit frame,
+        home,
+        listed.rooms,
+        state.port,
+        state.highlights(),
+        state.shows_work(),
+      )
       cursor = state.port.cell(state.cursor, home.units)
       frame.cursor = (cursor.x, cursor.y)
     })
 
-    sidebar(listed, home.survey.room_at(state.cursor), state.port.size.y)
+    sidebar(listed, home.survey.room_at(state.cursor), state.port.size.y, state.shows_work())
   })
 
   if state.warning.is_empty() {
@@ -137,11 +145,12 @@ fn title(state: App) -> Text {
   step = shown_in.length_text(state.port.step(shown_in))
   thickness = shown_in.size_text(state.sizes.thickness)
   ceiling = shown_in.length_text(state.home.layout.ceiling)
-  " Walls Into Rooms   step {step}   new walls {thickness}   ceiling {ceiling}"
+  view = if state.shows_work() { "   work view" } else { "" }
+  " Walls Into Rooms   step {step}   new walls {thickness}   ceiling {ceiling}{view}"
 }
 
-// If there's no space for every room, the totals still show.
-fn sidebar(listed: Schedule, current: Size?, height: Int) {
+// If there's no space for every room, the totals still show. The legend only takes spare space.
+fn sidebar(listed: Schedule, current: Size?, height: Int, wants_legend: Bool) {
   space = height - listed.totals.size - 3
   shown = if listed.rooms.size <= space { listed.rooms.size } else { max(space - 1, 0) }
   ui.panel(listed.heading.floor, width: :fixed(sidebar_width), () => {
@@ -152,6 +161,11 @@ fn sidebar(listed: Schedule, current: Size?, height: Int) {
 
     ui.separator()
     for row in listed.totals { area_line(row, strong) }
+    legend = canvas.legend.lines()
+    if wants_legend and listed.rooms.size + legend.size < space {
+      ui.separator()
+      for line in legend { ui.label(line) }
+    }
   })
 }
 

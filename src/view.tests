@@ -376,6 +376,67 @@ test "Tab shows the work list under the room list" {
   expect below.contains("1  Take out") and below.contains("was wall")
 }
 
+// What the screen shows along a straight line between two points, which are in feet.
+fn glyphs_after(typed: Str, from: (Int, Int), to: (Int, Int)) -> Text {
+  (state, screen) = run_keys(typed)
+  first = state.port.cell(Point { x: from.0 * foot, y: from.1 * foot }, :imperial)
+  last = state.port.cell(Point { x: to.0 * foot, y: to.1 * foot }, :imperial)
+  expect first.x >= 0 and first.y >= 0 and last.x < state.port.size.x and last.y < state.port.size.y
+
+  var seen = ""
+  for line in screen.lines()[first.y + 1..last.y + 2] {
+    for char in line.char_list()[first.x..last.x + 1] { seen.push_char(char) }
+  }
+
+  seen
+}
+
+test "kept, going and new are told apart without color, and follow a drag" {
+  expect glyphs_after("{marked}f", (8, 0), (8, 12)) == "┳┃┃┃┃┆┆┆┃┃┃┃┻"
+  dragged = "{marked}fm2l{each("", "\r")}"
+  expect glyphs_after(dragged, (8, 0), (8, 12)) == "━xxxxdddxxxx━"
+  expect glyphs_after(dragged, (10, 0), (10, 12)) == "┳▒▒▒▒DDD▒▒▒▒┻"
+  expect canvas.legend.lines().all(line => screen_after(dragged).contains(line))
+}
+
+test "what's going isn't hidden by what's new in the same place" {
+  expect glyphs_after("{marked}ft6\r", (8, 0), (8, 12)) == "┳▚▚▚▚***▚▚▚▚┻"
+  expect glyphs_after("{marked}f3k6lm1l", (12, 0), (17, 0)) == "━ww*****WW━"
+}
+
+test "what's going isn't hidden by a label, nor a short job by a kept wall" {
+  expect glyphs_after("{marked}fx", (8, 0), (8, 12)) == "━xxxxdddxxxx━"
+  expect glyphs_after("{marked}fx", (8, 5), (20, 5)).contains("Dining")
+  expect glyphs_after("{marked}fw2inl\r", (8, 2), (8, 4)) == "┃▒┃"
+}
+
+test "a close zoom shows the thickness of what's going and what's new" {
+  expect glyphs_after("{marked}fm1l\r+++1h", (8, 3), (9, 3)) == "xxxxxx              ▒▒▒▒▒"
+}
+
+test "a wall that's going encloses nothing, blocks nothing and can't be picked" {
+  gone = "{marked}fx"
+  expect rooms_after(gone) == ["Dining 228.14"]
+  expect screen_after("{gone}{each("m", "x", "d", "t")}").contains("no wall under the cursor")
+  expect plan_after("{gone}3j8hw20l\r").survey.floors.size == 2
+  expect glyphs_after("{gone}w2j", (8, 2), (8, 6)) == "x╻┃╹d"
+}
+
+test "v switches to the plain view and back" {
+  expect screen_after("{marked}m2l\rv") == screen_after("{measured}m2l\r")
+  expect screen_after("{marked}m2l\rvv") == screen_after("{marked}m2l\r")
+  expect screen_after("{marked}vb") == screen_after(marked)
+  expect screen_after("{measured}v").contains("Refused: there's no mark.")
+}
+
+test "f fits the walls that are going too, if they're shown" {
+  shed = "60lw5j\r2k"
+  expect glyphs_after("{measured}{shed}bxf", (0, 6), (68, 6)).ends_with("x")
+  expect screen_after("{measured}{shed}bxvf") == screen_after("{measured}{shed}xf")
+  expect run_keys("{measured}{shed}bxf").0.cursor == run_keys("{measured}{shed}xf").0.cursor
+  expect glyphs_after("w4l\rbx90lf", (0, 0), (4, 0)).chars.all(char => char == 'x')
+}
+
 // These bounds only keep the test quick, since every key redraws the whole window.
 type Choices = List<u8> where it.size <= 150
 type Columns = u8 where it <= 100
@@ -387,9 +448,9 @@ test "any keys, in any window, leave a plan that can be saved and undone" (
   rows: Rows,
 ) {
   set_time_limit(120s)
-  groups = "h|j|k|l|3h|4j|2k|7l|w|\r|{escape}|m|x|d\r|o\r|nA\r|t|T|c|9|u|r|U|b|B|+|-|f|\t|?".split(
-    '|'
-  ).list()
+  groups =
+    "h|j|k|l|3h|4j|2k|7l|w|\r|{escape}|m|x|d\r|o\r|nA\r|t|T|c|9|u|r|U|b|B|v|+|-|f|\t|?".split('|')
+      .list()
   var state = App(plan_after(divided)), session = ui.Session.new((columns, rows))
   first = copy state.home
   for choice in choices {

@@ -7,8 +7,7 @@ import ./origins { origins_of }
 import ./plan { MarkedHouse, Plan }
 import ./units { Units, hundredths_text }
 
-pub const corner_note =
-  "Ends are (east, south) from the northwest corner of the marked center lines."
+pub const corner_note = "Ends are (east, south) from the marked center lines' northwest corner."
 
 pub fn text(home: Plan, mark: MarkedHouse) -> Text {
   found = jobs_between(mark.layout.walls, home.layout.walls)

@@ -8,13 +8,15 @@ import ./units { Units }
 import ./wall { Opening, OpeningKind, Wall }
 
 // These are in pixels. `plan_size` is for the building's longer side.
-const plan_size = 900
-const margin = 110
+pub const plan_size = 900
+pub const margin = 110
 const line_height = 17
 
-// `ground` is the part of the sheet that's drawn, and `extent` is how far the picture goes so far.
-type Picture {
+// `ground` is the part of the sheet that's drawn, and its longer side takes `size` pixels. `extent`
+// is how far the picture goes so far.
+pub data Picture {
   ground: Rect,
+  size: Int = plan_size,
   units: Units,
   parts: List<Html> = [],
   labels: Labels = Labels(),
@@ -53,12 +55,16 @@ pub fn svg(home: Plan) -> Text {
     1,
   )
 
-  (width, height) = (picture.extent.x, picture.extent.y)
+  picture.svg()
+}
+
+pub fn Picture.svg(self) -> Text {
+  (width, height) = (@extent.x, @extent.y)
   whole: Html = """
     <svg xmlns="http://www.w3.org/2000/svg" width="{width}" height="{height}"
       viewBox="0 0 {width} {height}" font-family="sans-serif" font-size="{font_size}">
     <rect width="{width}" height="{height}" fill="white"/>
-    {picture.parts}</svg>
+    {@parts}</svg>
 
     """
   whole.xml()
@@ -66,14 +72,14 @@ pub fn svg(home: Plan) -> Text {
 
 // Converts a coordinate on the sheet to pixels.
 fn Picture.pixel(self, axis: Axis, at: Int) -> Int {
-  margin + (at - @ground.along(axis).low) * plan_size / max(@ground.x.length(), @ground.y.length())
+  margin + (at - @ground.along(axis).low) * @size / max(@ground.x.length(), @ground.y.length())
 }
 
 fn Picture.pixels(self, axis: Axis, span: Span) -> Span {
   Span { low: @pixel(axis, span.low), high: @pixel(axis, span.high) }
 }
 
-fn Picture.place(self, rect: Rect) -> Rect {
+pub fn Picture.place(self, rect: Rect) -> Rect {
   Rect { x: @pixels(:east_west, rect.x), y: @pixels(:north_south, rect.y) }
 }
 
@@ -87,7 +93,7 @@ fn Picture.fill(edit self, box: Rect, color: Str) {
 }
 
 // Writes the labels over the drawing, and leaves space around both.
-fn Picture.end_plan(edit self) {
+pub fn Picture.end_plan(edit self) {
   @parts += @labels.svg()
   frame = @place(@ground)
   @extent = Point {
@@ -175,7 +181,7 @@ fn Picture.draw_dimensions(edit self, axis: Axis, stations: [Int], across: Int) 
 }
 
 // Adds a table at the bottom. The columns after the first `text_columns` are aligned right.
-fn Picture.add_table(edit self, rows: [List<Text>], text_columns: Int) {
+pub fn Picture.add_table(edit self, rows: [List<Text>], text_columns: Int) {
   var left = margin
   for column in 0..rows[0].size {
     width = rows.map(row => text_width(row[column])).max() else panic("there's a first row")

@@ -66,6 +66,10 @@ pub fn Rect.on(axis: Axis, along: Span, across: Span) -> Rect {
   if axis is :east_west { Rect { x: along, y: across } } else { Rect { x: across, y: along } }
 }
 
+pub fn Rect.around(middle: Point, size: Point) -> Rect {
+  Rect { x: Span.around(middle.x, size.x), y: Span.around(middle.y, size.y) }
+}
+
 pub fn Rect.along(self, axis: Axis) -> Span {
   if axis is :east_west { @x } else { @y }
 }

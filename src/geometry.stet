@@ -85,6 +85,13 @@ pub fn Rect.touches(self, other: Rect) -> Bool { @x.touches(other.x) and @y.touc
 pub fn Rect.overlaps(self, other: Rect) -> Bool { @x.overlaps(other.x) and @y.overlaps(other.y) }
 pub fn Rect.hull(self, other: Rect) -> Rect { Rect { x: @x.hull(other.x), y: @y.hull(other.y) } }
 
+pub fn Rect.grown(self, by: Int) -> Rect {
+  Rect {
+    x: Span { low: @x.low - by, high: @x.high + by },
+    y: Span { low: @y.low - by, high: @y.high + by },
+  }
+}
+
 pub fn Rect.shared(self, other: Rect) -> Rect {
   Rect { x: @x.shared(other.x), y: @y.shared(other.y) }
 }

@@ -2,7 +2,7 @@
 import ./geometry { Rect }
 import ./jobs { Job, jobs_between, stretches_outside }
 import ./layout { Layout }
-import ./wall { Wall }
+import ./wall { OpeningKind, Wall }
 
 // `kept` is the stretches of wall that both plans have.
 pub data Work { marked: read Layout, remodel: read Layout, jobs: List<Job>, kept: List<Wall> }
@@ -20,4 +20,17 @@ pub fn Work.ground(self, job: Job) -> Rect {
     :build => @remodel.solid(job.wall)
     :remove | :wall_up | :cut | :frame => job.wall.rect()
   }
+}
+
+// A kept wall's corner is only kept if it's filled in both plans.
+pub fn Work.kept_ground(self, wall: Wall) -> Rect {
+  @marked.solid(wall).shared(@remodel.solid(wall))
+}
+
+// The remodel's doors and windows that are in no job, each with the stretch that it takes up.
+pub fn Work.kept_openings(self) -> List<(Wall, OpeningKind)> {
+  new = Set.of(@jobs.filter(job => job.task is :cut | :frame).map(job => job.wall.rect()))
+  @remodel.walls
+    .flat_map(wall => wall.openings.map(opening => (wall.part_around(opening), opening.kind)))
+    .filter(((part, _)) => not new.has(part.rect()))
 }

@@ -1,0 +1,137 @@
+import ./geometry { meter }
+import ./layout { Layout }
+import ./remodels { before_and_after, enlarged, hut }
+import ./samples { east_west, north_south }
+
+// A marked plan, and the tags of its picture.
+data Drawn { home: Plan, text: Text, tags: List<Text> }
+
+fn draw(before: Layout, after: Layout) -> Drawn {
+  var home = Plan(after, :metric).with_mark(Plan(before, :metric))
+  for room in 0..home.survey.floors.size {
+    home = home.with_name(room, "{["Den", "Sewing and music room"][room % 2]} {room}")
+  }
+
+  text = svg(home, home.mark else panic("it's marked"))
+  Drawn { home, text, tags: text.split('<').map(tag => "{tag}") }
+}
+
+fn draw_remodel(seed: u64) -> (Drawn, Layout, Layout) {
+  (small_before, small_after) = before_and_after(seed)
+  (before, after) = (enlarged(small_before, meter), enlarged(small_after, meter))
+  (draw(before, after), before, after)
+}
+
+fn attribute(tag: Str, name: Str) -> Text { (tag.cut_text(" {name}=\"").1 else "").cut('"').0 }
+fn number(tag: Str, name: Str) -> Int { attribute(tag, name).to_int() else 0 }
+fn point(tag: Str, x: Str, y: Str) -> Point { Point { x: number(tag, x), y: number(tag, y) } }
+
+fn box_of(tag: Str) -> Rect {
+  (at, size) = (point(tag, "x", "y"), point(tag, "width", "height"))
+  Rect { x: Span.between(at.x, at.x + size.x), y: Span.between(at.y, at.y + size.y) }
+}
+
+fn Drawn.all(self, name: Str) -> List<Text> { @tags.filter(tag => tag.starts_with("{name} ")) }
+
+// The labels above the legend. A character is taken to be 8 pixels wide and 13 high.
+fn Drawn.labels(self) -> List<(Text, Rect)> {
+  texts = @all("text")
+  legend = texts.find_where(tag => tag.ends_with(">Kept wall")) else panic("there's no legend")
+  texts[..legend].map(tag => {
+    [x, y] = attribute(tag, "transform")
+        .trim_prefix("translate(")
+        .cut(')').0
+        .words()
+        .filter_map(word => word.to_int())
+      else panic("it has no place")
+    text: Text = tag.cut('>').1 else ""
+    axis: Axis = if tag.contains("rotate(-90)") { :north_south } else { :east_west }
+    (text, Rect.around(Point { x, y }, Point.on(axis, 8 * text.size, 13)))
+  })
+}
+
+// Where a label's line leads, or else where the label is.
+fn Drawn.target_of(self, text: Str) -> Point {
+  [(_, box)] = @labels().filter(label => label.0 == text) else panic("{text} isn't there once")
+  card = @all("rect").last_where(tag => box_of(tag).has(box.middle())) else panic("it has no card")
+  line = @all("line").first_where(tag => box_of(card).has(point(tag, "x1", "y1")))
+    else return box.middle()
+  point(line, "x2", "y2")
+}
+
+fn Drawn.pixels(self, rect: Rect) -> Rect {
+  Picture { ground: @home.bounds_with_mark() else panic("it's marked"), units: :metric }.place(rect)
+}
+
+// How each outline around a point looks in black and white.
+fn Drawn.looks_at(self, at: Point) -> List<Look> {
+  outlines = @all("rect").filter(tag => attribute(tag, "stroke") == "black" and box_of(tag).has(at))
+  outlines.map(tag => if attribute(tag, "stroke-dasharray") != "none" {
+    Look.going
+  } else if number(tag, "stroke-width") == 1 {
+    Look.kept
+  } else {
+    Look.new
+  })
+}
+
+fn Drawn.expect_legible(self) {
+  expect @all("text").all(tag => tag.contains("scale(1.00)"))
+  (page, boxes) = (box_of(@all("svg")[0]), @labels().map(label => label.1))
+  for index, box in boxes {
+    expect page.hull(box) == page and not boxes[..index].any(other => other.overlaps(box))
+  }
+
+  expect @tags.all(
+    tag => ["fill", "stroke"].all(ink => attribute(tag, ink) is "" | "none" | "black" | "white")
+  )
+}
+
+test "each job's number leads to it, and each name to its room" (seed: u64) {
+  (drawn, before, after) = draw_remodel(seed)
+  drawn.expect_legible()
+  for index, job in Work(before, after).jobs {
+    target = drawn.target_of("{index + 1}")
+    expect drawn.pixels(job.wall.rect()).has(target)
+    expect drawn.looks_at(target)
+      .has(if job.task is :take_out | :remove | :wall_up { :going } else { :new })
+  }
+
+  for room, floor in drawn.home.survey.floors {
+    target = drawn.target_of(drawn.home.names.current[room].text())
+    expect floor.tiles.any(tile => drawn.pixels(tile).has(target))
+  }
+}
+
+test "what's in no job is drawn as kept, whatever order the walls are in" (seed: u64) {
+  (drawn, before, after) = draw_remodel(seed)
+  new = Work(before, after).jobs.filter(job => job.task.change is :new)
+  for wall in after.walls {
+    middle = wall.rect().middle()
+    expect new.any(job => job.wall.rect().has(middle))
+      or drawn.looks_at(drawn.pixels(wall.rect()).middle()).has(:kept)
+  }
+
+  // Each kept or new opening has one solid line, as do four in the legend, and each dot.
+  solid_lines = drawn.all("line").count(tag => attribute(tag, "stroke-dasharray") == "none")
+  expect solid_lines - drawn.all("circle").size == after.walls.sum(wall => wall.openings.size) + 4
+
+  reversed = [before, after].map(built => Layout(built.walls.reversed(), built.ceiling))
+  expect draw(reversed[0], reversed[1]).text == drawn.text
+}
+
+test "numbers stay legible when the jobs are all within a few pixels" {
+  far = [east_west(400 * meter, 0, 400 * meter, 100)]
+  close = List.filled_by(40, x => north_south(x * 1000, 0, meter, 100))
+  drawn = draw(Layout(far + close, meter), Layout(copy far[..], meter))
+  drawn.expect_legible()
+  expect drawn.labels().map(label => label.0) == List.filled_by(40, index => "{index + 1}")
+}
+
+test "the legend and the jobs are below the drawing" {
+  built = enlarged(hut(), meter)
+  expect draw(built, Layout.empty(meter)).text.count(">Take out<") == 4
+  for text in ["No work", "Kept window", "Going door", "New wall"] {
+    expect draw(built, built).text.contains(">{text}<")
+  }
+}

@@ -6,10 +6,15 @@ import ./geometry { Axis, Coordinate, Length, Point, Rect, Span, inch, millimete
 import ./layout { Layout, Spot }
 import ./plan { Plan }
 import ./questions { Question }
-import ./refusal { Refusal }
+import ./refusal { InTheWay, Refusal }
 import ./units { Units, parse_length }
 import ./viewport { Viewport }
 import ./wall { Wall }
+
+// Where the plan is saved.
+pub port Folder {
+  check_room_for_work() fails InTheWay
+}
 
 pub table Direction | axis: Axis   | sign: Int {
   west              | :east_west   | -1
@@ -227,7 +232,9 @@ pub fn App.switch_units(edit self) {
 }
 
 pub fn App.mark(edit self) {
-  @commit(@home.with_mark(@home))
+  marked = @home.with_mark(@home)
+  @check_folder(marked)
+  @commit(marked)
   @wants_plain_view = false
 }
 
@@ -251,13 +258,20 @@ pub fn App.commit(edit self, take changed: Plan) {
 }
 
 pub fn App.undo(edit self) {
+  if @past.last() is some(next) { @check_folder(next) }
   earlier = @past.pop() else fail Refusal.nothing_to_undo
   @future.push(@swap_plan(earlier))
 }
 
 pub fn App.redo(edit self) {
+  if @future.last() is some(next) { @check_folder(next) }
   later = @future.pop() else fail Refusal.nothing_to_redo
   @past.push(@swap_plan(later))
+}
+
+// A mark mustn't appear, even by undo or redo, while the user has files where its own would go.
+fn App.check_folder(self, next: Plan) {
+  if @home.mark is none and next.mark is not none { Folder.check_room_for_work() }
 }
 
 // Returns the plan that was there.

@@ -2,7 +2,7 @@
 import extra/tui { Key }
 import ./app { App, Direction }
 import ./questions
-import ./refusal { Refusal }
+import ./refusal { InTheWay, Refusal }
 
 table direction_of(key: Key) -> Direction? {
   :left or :char('h') or :char('H')  => :west
@@ -14,7 +14,12 @@ table direction_of(key: Key) -> Direction? {
 
 pub fn press(edit state: App, key: Key, has_shift: Bool = false) {
   state.warning.clear()
-  act(edit state, key, has_shift) catch reason { state.warning = "Refused: {reason.message}." }
+  act(edit state, key, has_shift) catch e {
+    state.warning = match e {
+      Refusal(reason) => "Refused: {reason.message}."
+      InTheWay(file) => "Refused: {file.of_mark()}."
+    }
+  }
 }
 
 fn act(edit state: App, key: Key, has_shift: Bool) {

@@ -5,16 +5,18 @@ import cli
 import io
 import json
 import screen_io { ScreenIo }
+import system
 import terminal
 import extra/term_ui as ui
-import ./app { App, blank_plan }
+import ./app { App, Folder, blank_plan }
 import ./plan { Plan }
 import ./plan_file
-import ./refusal { Refusal }
+import ./refusal { InTheWay, Refusal }
 import ./storage
 import ./view
 
-// Draws a home's walls and finds its rooms. FOLDER gets plan.json, plan.svg and rooms.txt.
+// Draws a home's walls and finds its rooms. FOLDER gets plan.json, plan.svg and rooms.txt, and
+// work.txt and work.svg while the house is marked.
 data Options { folder: cli.File }
 
 Options is cli.Cli { folder as "FOLDER" }
@@ -26,14 +28,26 @@ const save_delay = 500ms
 type Failure { message: LogLine }
 
 // `saved` starts as none, so that every run rewrites a picture that a crash left out of date.
-type State { editor: App, saved: Frozen<Plan>? = none }
+type State { editor: App, saved: Frozen<Plan>? = none, owns_work_files: Bool }
+
+type OpenFolder { path: Path, owns_work_files: Bool }
+
+OpenFolder is Folder {
+  fn check_room_for_work(self) {
+    // The files of a mark that was just forgotten may not have been removed yet.
+    if @owns_work_files { return }
+
+    // If the folder can't be read, the save looks again and reports it.
+    storage.check_no_work_files(@path) catch io.Error(_) {}
+  }
+}
 
 fn save_changes(folder: Path, edit state: State) {
   if state.saved == state.editor.home { return }
 
   // A save that fails partway leaves files that match neither plan.
   state.saved = none
-  storage.save(folder, state.editor.home)
+  storage.save(folder, state.editor.home, edit state.owns_work_files)
   state.saved = state.editor.home
 }
 
@@ -41,7 +55,12 @@ fn save_changes(folder: Path, edit state: State) {
 fn autosave(folder: Path, edit state: State) {
   if state.saved != state.editor.home and ui.every("save", save_delay) {
     state.editor.save_problem = none
-    save_changes(folder, edit state) catch e { state.editor.save_problem = "{e}" }
+    save_changes(folder, edit state) catch e {
+      state.editor.save_problem = match e {
+        io.Error(problem) => "{problem}"
+        InTheWay(file) => file.of_mark()
+      }
+    }
   }
 }
 
@@ -51,7 +70,7 @@ fn open(folder: Path) -> Plan {
       io.Error(problem) => "{problem}"
       json.Error(problem) => "{problem}"
       Refusal(problem) => problem.message
-      storage.InTheWay(file) => fail Failure {
+      InTheWay(file) => fail Failure {
         message: "rooms: a new plan would overwrite the folder's {file.name}",
       }
     }
@@ -64,7 +83,7 @@ fn open(folder: Path) -> Plan {
 
 fn run(folder: Path) -> ui.Ending {
   // A plan that can't be read is never overwritten.
-  claim before storage.save(_, _) { storage.load returned _ }
+  claim before storage.save(_, _, _) { storage.load returned _ }
   claim never uses files except [storage.lock, files.read, storage.save]
 
   _lock = storage.lock(folder) catch e {
@@ -75,11 +94,15 @@ fn run(folder: Path) -> ui.Ending {
     fail Failure { message: "rooms: can't use the folder: {e}" }
   }
 
-  var state = State { editor: App(open(folder)) }
+  home = open(folder)
+  var state = State { owns_work_files: home.mark is not none, editor: App(home) }
   options = ui.Options { uses_mouse: false, uses_alt: false }
   (ending, received) = terminal.full_screen(time_to_stop, screen => with ScreenIo = screen.io() {
     ui.run(edit state, options, (edit draft, edit provider) => with ui.View = edit provider {
-      view.show(edit draft.editor)
+      with Folder = OpenFolder { path: folder, owns_work_files: draft.owns_work_files } {
+        view.show(edit draft.editor)
+      }
+
       autosave(folder, edit draft)
     })
   }) catch e {
@@ -91,7 +114,12 @@ fn run(folder: Path) -> ui.Ending {
 
   save_changes(folder, edit state) catch e {
     Console.print(plan_file.encode(state.editor.home))
-    fail Failure { message: "rooms: can't save, so plan.json is printed above: {e}" }
+    reason: LogLine = match e {
+      io.Error(problem) => "{problem}"
+      InTheWay(file) => "{system.unquoted_line(file.of_mark())}"
+    }
+
+    fail Failure { message: "rooms: can't save, so plan.json is printed above: {reason}" }
   }
 
   ending

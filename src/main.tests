@@ -188,6 +188,129 @@ test "a plan that's cut short, or breaks a rule, is left alone" with scenarios {
   })
 }
 
+// This leaves the cursor on the partition, at 8 feet.
+const measured = "{house}8lw12j\r6kd\r1hnKitchen\r2lnDining\r5l6ko\r6h3j"
+
+fn work_files() -> (Text?, Text?) { (read_file("home/work.txt"), read_file("home/work.svg")) }
+
+// Types the keys, and waits for the save.
+fn work_files_after(editor: HostProcess, keys: Str) -> (Text?, Text?) {
+  editor.type_text(keys)
+  wait(2s)
+  work_files()
+}
+
+test "the work files come and go with the mark" with scenarios {
+  scenarios.run(main, autostart: false, () => {
+    first = start_editor()
+    press(first, "{measured}bm2l\r", "111.89")
+    quit(first)
+    saved = work_files()
+    expect file_has("work.txt", "4  Frame") and file_has("work.svg", ">Kitchen<")
+
+    second = start_editor()
+    press(second, "\t", "4  Frame")
+    expect work_files_after(second, "\t") == saved
+    expect work_files_after(second, "b") != saved and file_has("work.txt", "No work")
+    expect work_files_after(second, "u") == saved
+    expect work_files_after(second, "B") is (none, none) and file_has("rooms.txt", "111.89")
+    expect work_files_after(second, "u") == saved
+
+    // The program's own files aren't in the way, though there's been no time to remove them.
+    expect work_files_after(second, "Bu") == saved
+    expect work_files_after(second, "Bb") != saved and file_has("work.txt", "No work")
+    quit(second)
+
+    third = start_editor()
+    third.type_text("B")
+    quit(third)
+    expect work_files() is (none, none)
+  })
+}
+
+// This is how the program saved that house before there were marks.
+const old_plan = """
+  \{"units":"imperial","ceiling":2438400,"walls":[
+  \{"axis":"east_west","center":0,"from":0,"to":6096000,"thickness":114300,
+  "openings":[\{"kind":"window","start":3810000,"width":914400,"height":1219200}]},
+  \{"axis":"north_south","center":6096000,"from":0,"to":3657600,"thickness":114300,"openings":[]},
+  \{"axis":"east_west","center":3657600,"from":0,"to":6096000,"thickness":114300,"openings":[]},
+  \{"axis":"north_south","center":0,"from":0,"to":3657600,"thickness":114300,"openings":[]},
+  \{"axis":"north_south","center":2438400,"from":0,"to":3657600,"thickness":114300,
+  "openings":[\{"kind":"door","start":1422400,"width":812800,"height":2032000}]}],
+  "rooms":[\{"name":\{"given":"Kitchen"},"inside":\{"x":1219200,"y":1828800}},
+  \{"name":\{"given":"Dining"},"inside":\{"x":4267200,"y":1828800}}],"former_rooms":[]}
+  """.replace("\n", "")
+
+test "an old plan opens with no mark, and my own work file refuses one" with scenarios {
+  name = each("work.txt", "work.svg")
+  scenarios.run(main, autostart: false, () => {
+    write_file("home/plan.json", old_plan)
+    write_file("home/{name}", "my notes")
+    mine = work_files()
+    editor = start_editor()
+    press(editor, "b", "Refused: a mark would overwrite the folder's {name}.")
+    press(editor, "B", "Refused: there's no mark.")
+    expect work_files_after(editor, "nDen\r") == mine
+    quit(editor)
+    expect work_files() == mine
+    expect read_file("home/plan.json") == "{old_plan.replace("Dining", "Den")}\n"
+  })
+}
+
+test "undo and redo don't bring a mark back over my own file" with scenarios {
+  (away, back) = each(("B", "u"), ("u", "r"), ("B", "b"))
+  scenarios.run(main, autostart: false, () => {
+    editor = start_editor()
+    saved = work_files_after(editor, "{house}b")
+    expect work_files_after(editor, away) is (none, none)
+    write_file("home/work.txt", "my notes")
+    mine = work_files()
+    expect work_files_after(editor, back) == mine and screen(editor).contains("folder's work.txt")
+
+    scenarios.remove_file("home/work.txt")
+    expect work_files_after(editor, back) == saved
+    quit(editor)
+  })
+}
+
+test "a file that appears before the mark is saved is left alone" with scenarios {
+  scenarios.run(main, autostart: false, () => {
+    editor = start_editor()
+    _ = work_files_after(editor, house)
+    press(editor, "b", "work view")
+    write_file("home/work.txt", "my notes")
+    press(editor, "", "Not saved: a mark would overwrite the folder's work.txt")
+    press(editor, "B", "Walls Into Rooms")
+    quit(editor)
+    expect read_file("home/work.txt") == "my notes"
+  })
+}
+
+test "whatever fails, no work file is left behind without its mark" with scenarios {
+  (before, key) = each(("", "b"), ("b", "B"))
+  scenarios.run(main, autostart: false, () => {
+    first = start_editor()
+    press(first, "{house}{before}", "228.14")
+    quit(first)
+
+    simulate(() => {
+      second = start_editor()
+      second.type_text("{key}q")
+      wait(2s)
+      second.signal(:kill)
+    })
+
+    wait(1s)
+    third = start_editor()
+    press(third, "", "228.14")
+    quit(third)
+    (list, picture) = work_files()
+    has_mark = file_has("plan.json", `"mark"`)
+    expect (list is not none) == has_mark and (picture is not none) == has_mark
+  })
+}
+
 test "it says so if there's no terminal" with scenarios {
   scenarios.run(main, autostart: false, () => {
     ended = run_command("home")

@@ -22,3 +22,8 @@ pub table Refusal  | message: LogLine {
   nothing_to_mark  | "there are no walls to mark"
   no_mark          | "there's no mark. Press b to mark the house as it stands"
 }
+
+// The folder has a file of the user's, which saving a new plan or a new mark would replace.
+pub data InTheWay { name: Text }
+
+pub fn InTheWay.of_mark(self) -> Text { "a mark would overwrite the folder's {@name}" }

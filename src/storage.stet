@@ -1,18 +1,18 @@
 // A home's folder. plan.json is the plan, and the other files are made from it.
 import io
 import ./drawing
-import ./plan { Plan }
+import ./plan { MarkedHouse, Plan }
 import ./plan_file
+import ./refusal { InTheWay }
 import ./schedule { Schedule }
+import ./work_drawing
+import ./work_list
 
 // Makes the folder if it's new, and keeps a second editor out of it.
 pub fn lock(folder: Path) -> io.Lock {
   io.make_folders(folder)
   io.lock("{folder}/", 0s)
 }
-
-// The folder has no plan, but it has a file that saving one would replace.
-pub data InTheWay { name: Text }
 
 // Returns none if there's no plan yet.
 pub fn load(folder: Path) -> Plan? {
@@ -31,9 +31,36 @@ pub fn load(folder: Path) -> Plan? {
   plan_file.decode(contents)
 }
 
-// plan.json goes first, so the others are never there without it.
-pub fn save(folder: Path, home: Plan) {
+const work_files = ["work.txt", "work.svg"]
+
+// Fails if saving a mark for the first time would replace a file.
+pub fn check_no_work_files(folder: Path) {
+  var found = List<Text>()
+  for name in work_files {
+    if io.exists("{folder}/{name}") { found.push(name) }
+  }
+
+  if not found.is_empty() { fail InTheWay { name: found.join(" and ") } }
+}
+
+// The work files are the program's only while plan.json has a mark, which `owns_work_files` keeps
+// track of. So they're removed before it's written, and every other file is written after it. A
+// crash then never leaves one that would be taken for the user's.
+pub fn save(folder: Path, home: Plan, edit owns_work_files: Bool) {
+  if home.mark is not none and not owns_work_files { check_no_work_files(folder) }
+  if home.mark is none and owns_work_files {
+    for name in work_files { io.remove("{folder}/{name}") }
+    owns_work_files = false
+  }
+
   io.save("{folder}/plan.json", plan_file.encode(home))
+  owns_work_files = home.mark is not none
   io.save("{folder}/plan.svg", drawing.svg(home))
   io.save("{folder}/rooms.txt", Schedule(home).text())
+  if home.mark is some(mark) { save_work(folder, home, mark) }
+}
+
+fn save_work(folder: Path, home: Plan, mark: MarkedHouse) {
+  io.save("{folder}/work.txt", work_list.text(home, mark))
+  io.save("{folder}/work.svg", work_drawing.svg(home, mark))
 }

@@ -1,9 +1,17 @@
 // A Session runs the view with no terminal.
-import ./app { blank_plan }
+import ./app { Folder, blank_plan }
 import ./drawing
 import ./geometry { foot }
 import ./plan
 import ./plan_file
+
+type EmptyFolder {}
+
+EmptyFolder is Folder {
+  fn check_room_for_work(self) {}
+}
+
+with Folder = EmptyFolder {}
 
 const escape = "\x1b"
 

@@ -1,5 +1,5 @@
 #!/usr/bin/env python3
-"""Opens a plan of 900 rooms in the built program, drags a wall, and checks what's saved."""
+"""Opens a plan of 900 rooms in the built program, marks it, drags a wall, and checks what's saved."""
 import json
 import os
 import pty
@@ -39,7 +39,7 @@ while b"Footprint" not in output:
     output += os.read(terminal, 65536)
 
 # The cursor starts where the two middle walls cross. This drags the east-west one 0.5 m south.
-os.write(terminal, b"m.5j\rq")
+os.write(terminal, b"bm.5j\r\tq")
 try:
     while os.read(terminal, 65536):
         pass
@@ -57,3 +57,13 @@ assert sum(floors) + Decimal(wall_row[1]) == Decimal(footprint_row[1]) == footpr
 
 labels = [element.text for element in ElementTree.parse("hotel/plan.svg").iter()]
 assert "4.50 m" in labels and "3.50 m" in labels
+
+with open("hotel/work.txt", encoding="utf-8") as file:
+    jobs, origins, _ = [part.splitlines() for part in file.read().split("\n\n")]
+tasks = [line.split()[1] for line in jobs[:-3]]
+assert tasks == ["Take", "Build"] + ["Remove"] * SIDE + ["Frame"] * SIDE
+assert sum(Decimal(line.split()[-1]) for line in origins if line.startswith(" ")) == sum(floors)
+
+labels = {element.text for element in ElementTree.parse("hotel/work.svg").iter()}
+assert all(str(job + 1) in labels for job in range(len(tasks)))
+assert all(f"Room {room + 1}" in labels for room in range(SIDE * SIDE))

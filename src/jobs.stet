@@ -1,5 +1,8 @@
 // The jobs that turn the marked house's walls, doors and windows into the remodel's.
 import ./geometry { Axis, Point, Rect, Span }
+import ./job_rules {
+  Sliver, are_apart, is_in, is_listed, is_needed, misses_no_opening, run_together, stands,
+}
 import ./layout { merge_into }
 import ./wall { Opening, Wall }
 
@@ -14,6 +17,11 @@ pub table Task | title: Str | change: Change {
   wall_up      | "Wall up"  | :going
   cut          | "Cut"      | :new
   frame        | "Frame"    | :new
+}
+
+table wall_task(change: Change) -> Task {
+  :going => :take_out
+  :new   => :build
 }
 
 table opening_task(change: Change, is_in_kept_wall: Bool) -> Task {
@@ -32,6 +40,29 @@ pub fn Job.end(self) -> Point { Point.on(@wall.axis, @wall.span.high, @wall.cent
 
 // Returns the jobs in the order that they're numbered.
 pub fn jobs_between(marked: [Wall], remodel: [Wall]) -> List<Job> {
+  // Just the wall that only one plan has is taken out, or built.
+  claim every sliver: Sliver {
+    is_listed(sliver, :take_out, result) == (stands(sliver, marked) and not stands(sliver, remodel))
+      and is_listed(sliver, :build, result)
+        == (stands(sliver, remodel) and not stands(sliver, marked))
+  }
+
+  // So a builder who does the jobs ends up with the remodel's walls.
+  claim every sliver: Sliver {
+    stands(sliver, remodel)
+      == ((stands(sliver, marked) and not is_listed(sliver, :take_out, result))
+        or is_listed(sliver, :build, result))
+  }
+
+  // Each door and window that isn't kept has the right job, and there are no others.
+  claim misses_no_opening(result, :going, marked, remodel)
+  claim misses_no_opening(result, :new, remodel, marked)
+  claim every job in result {
+    (job.task is :take_out | :build and job.opening is none)
+      or is_needed(job, :going, marked, remodel)
+      or is_needed(job, :new, remodel, marked)
+  }
+
   found = jobs_for(:going, marked, remodel) + jobs_for(:new, remodel, marked)
   found.sorted_by(
     job => (Int(job.task), job.start().y, job.start().x, job.wall.axis is :north_south)
@@ -40,12 +71,24 @@ pub fn jobs_between(marked: [Wall], remodel: [Wall]) -> List<Job> {
 
 // The jobs for all that's in `walls` and isn't kept in `others`.
 fn jobs_for(change: Change, walls: [Wall], others: [Wall]) -> List<Job> {
-  task: Task = if change is :going { :take_out } else { :build }
-  stretches_outside(walls, others).map(wall => Job { task, wall })
+  claim every sliver: Sliver {
+    is_listed(sliver, wall_task(change), result)
+      == (stands(sliver, walls) and not stands(sliver, others))
+  }
+
+  claim misses_no_opening(result, change, walls, others)
+  claim every job in result {
+    (job.task == wall_task(change) and job.opening is none) or is_needed(job, change, walls, others)
+  }
+
+  stretches_outside(walls, others).map(wall => Job { task: wall_task(change), wall })
     + walls.flat_map(wall => opening_jobs(change, wall, others))
 }
 
 fn opening_jobs(change: Change, wall: Wall, others: [Wall]) -> List<Job> {
+  claim misses_no_opening(result, change, [wall], others)
+  claim every job in result { is_needed(job, change, [wall], others) }
+
   alike = others.filter(other => other.is_like(wall))
   changed = wall.openings.filter(opening => not alike.any(other => other.openings.has(opening)))
   changed.map(opening => Job {
@@ -57,9 +100,20 @@ fn opening_jobs(change: Change, wall: Wall, others: [Wall]) -> List<Job> {
 
 // The unbroken stretches of `walls` where `others` has no wall like them.
 pub fn stretches_outside(walls: [Wall], others: [Wall]) -> List<Wall> {
+  claim every sliver: Sliver {
+    stands(sliver, result) == (stands(sliver, walls) and not stands(sliver, others))
+  }
+
+  claim are_apart(result)
+
+  parts = walls.flat_map(wall => parts_outside(wall, others))
+
   // A saved plan may have walls that are end to end and not yet merged.
   var stretches = List<Wall>()
-  for part in walls.flat_map(wall => parts_outside(wall, others)) {
+  for done, part in parts {
+    invariant are_apart(stretches)
+    invariant every sliver: Sliver { stands(sliver, stretches) == stands(sliver, parts[..done]) }
+
     merge_into(edit stretches, part) catch _ { panic("walls with no openings always merge") }
   }
 
@@ -67,8 +121,16 @@ pub fn stretches_outside(walls: [Wall], others: [Wall]) -> List<Wall> {
 }
 
 fn parts_outside(wall: Wall, others: [Wall]) -> List<Wall> {
+  claim every sliver: Sliver {
+    stands(sliver, result) == (is_in(sliver, wall) and not stands(sliver, others))
+  }
+
   var parts: List<Wall> = [wall.without_openings()]
-  for other in others {
+  for done, other in others {
+    invariant every sliver: Sliver {
+      stands(sliver, parts) == (is_in(sliver, wall) and not stands(sliver, others[..done]))
+    }
+
     if other.is_like(wall) and other.span.overlaps(wall.span) {
       parts = parts.flat_map(part => part.without(other.span))
     }

@@ -1,6 +1,7 @@
 // All of a home's walls, and the edits that build and remove them. An edit returns a new Layout, so
 // one that's refused changes nothing.
 import ./geometry { Axis, Coordinate, Length, Point, Rect, Span }
+import ./job_rules { Sliver, are_apart, is_in, stands }
 import ./refusal { Refusal }
 import ./wall { Opening, OpeningKind, Wall }
 
@@ -204,8 +205,18 @@ pub fn merge_into(edit walls: List<Wall>, take wall: Wall) {
     keeps_openings(old walls, walls) and keeps_openings([old wall], walls)
   }
 
+  claim if succeeds {
+    every sliver: Sliver {
+      stands(sliver, walls) == (stands(sliver, old walls) or is_in(sliver, old wall))
+    }
+  }
+
+  claim if succeeds and are_apart(old walls) { are_apart(walls) }
+
   while walls.find_where(other => other.continues(wall) and other.thickness == wall.thickness)
       is some(index) {
+    invariant if are_apart(old walls) { are_apart(walls) }
+
     other = walls.remove(index)
     wall.stretch(wall.span.hull(other.span))
     for opening in other.openings { wall.add_opening(opening) }

@@ -1,5 +1,6 @@
 // One straight wall, with its doors and windows.
 import ./geometry { Axis, Coordinate, Length, Rect, Span }
+import ./job_rules { Sliver, is_in, stands }
 import ./refusal { Refusal }
 
 pub type OpeningKind = door | window
@@ -86,6 +87,10 @@ pub fn Wall.touches(self, other: Wall) -> Bool {
 
 // Returns what's left on either side of `gap`, with the openings that are wholly there.
 pub fn Wall.without(self, gap: Span) -> List<Wall> {
+  claim every sliver: Sliver {
+    stands(sliver, result) == (is_in(sliver, self) and not (gap.low <= sliver.at < gap.high))
+  }
+
   before = Span { low: @span.low, high: min(gap.low, @span.high) }
   after = Span { low: max(gap.high, @span.low), high: @span.high }
   var parts = List<Wall>()

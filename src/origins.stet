@@ -8,6 +8,11 @@ pub data Origin { was: Ground, area: Int, shown: Int }
 // The marked rooms come first, from the largest part down, and then wall and outside. `figure` is
 // how many steps the room list gives for this floor.
 pub fn origins_of(floor: Floor, marked: Survey, step: Int, figure: Int) -> List<Origin> {
+  claim result.sum(part => part.shown) == figure
+  claim every part in result {
+    part.area > 0 and (part.shown * step - part.area).abs() < step
+  }
+
   parts = parts_of(floor, marked)
   shown = apportion(parts.map(part => part.1), step, figure)
   List.filled_by(parts.size, index => Origin {
@@ -18,6 +23,8 @@ pub fn origins_of(floor: Floor, marked: Survey, step: Int, figure: Int) -> List<
 }
 
 fn parts_of(floor: Floor, marked: Survey) -> List<(Ground, Int)> {
+  claim every part in result { part.1 > 0 }
+
   under = marked.areas_under(floor)
   var parts = List<(Ground, Int)>()
   for room, area in under.rooms {

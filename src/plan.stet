@@ -52,6 +52,8 @@ pub fn Plan.with_labels(self, labels: [(Name, Point)], former: [NamedFloor]) -> 
 }
 
 pub fn Plan.with_layout(self, built: Layout, swept: [Rect] = []) -> Plan {
+  claim if succeeds { result.mark == @mark }
+
   // Layout doesn't refuse these itself, since a plan that was saved with one still has to open.
   if not @layout.blocked_by_corners().has_all(built.blocked_by_corners()) {
     fail Refusal.opening_blocked
@@ -68,6 +70,8 @@ pub fn Plan.with_wall_dragged(self, grabbed: Size, distance: Int) -> Plan {
     every name in @names.current { result.names.current.has(name) }
   }
 
+  claim if succeeds { result.mark == @mark }
+
   built = drag_wall(@layout, grabbed, distance).merged()
   after = @with_layout(built, swept_by(@layout.walls, grabbed, distance))
   if after.survey.leaves_outside(@survey.floors, swept_with_corners(@layout, grabbed, distance)) {
@@ -79,6 +83,8 @@ pub fn Plan.with_wall_dragged(self, grabbed: Size, distance: Int) -> Plan {
 
 // A name that the user has put somewhere new no longer waits for its former room.
 pub fn Plan.with_name(self, room: Size, text: Str) -> Plan {
+  claim if succeeds { result.mark == @mark }
+
   name = Name.given(Title.of(text) else fail Refusal.bad_name)
   var names = @names
   names.current[room] = name
@@ -88,6 +94,9 @@ pub fn Plan.with_name(self, room: Size, text: Str) -> Plan {
 
 // Takes `house` as the house as it stands, in place of any earlier mark.
 pub fn Plan.with_mark(self, house: Plan) -> Plan {
+  claim fails == house.layout.walls.is_empty()
+  claim if succeeds { result.without_mark() == @without_mark() }
+
   if house.layout.walls.is_empty() { fail Refusal.nothing_to_mark }
   mark = MarkedHouse { layout: house.layout, survey: house.survey, names: house.names.current }
   Plan { ..self, mark: Frozen.of(mark) }
@@ -99,4 +108,15 @@ pub fn Plan.without_mark(self) -> Plan { Plan { ..self, mark: none } }
 pub fn Plan.bounds_with_mark(self) -> Rect? {
   marked = @mark?.layout.bounds() else return @layout.bounds()
   marked.hull(@layout.bounds() else marked)
+}
+
+// Two plans that differ only in their marks give the same walls, rooms and names after an edit.
+pub proof fn edits_ignore_the_mark(one: Plan, other: Plan, built: Layout, swept: [Rect]) {
+  require identical(one.layout, other.layout) and identical(one.names, other.names)
+  claim outcome(one, built, swept) == outcome(other, built, swept)
+}
+
+fn outcome(home: Plan, built: Layout, swept: [Rect]) -> (Layout, Survey, Names)? {
+  after = home.with_layout(built, swept) catch _ { return none }
+  (after.layout, after.survey, after.names)
 }

@@ -47,6 +47,11 @@ pub fn check_no_work_files(folder: Path) {
 // track of. So they're removed before it's written, and every other file is written after it. A
 // crash then never leaves one that would be taken for the user's.
 pub fn save(folder: Path, home: Plan, edit owns_work_files: Bool) {
+  // Files that aren't the program's are never removed, and are only written if none was found.
+  claim if not old owns_work_files { io.remove never called }
+  claim before save_work(_, _, _) { old owns_work_files or check_no_work_files returned _ }
+  claim if owns_work_files { old owns_work_files or check_no_work_files returned _ }
+
   if home.mark is not none and not owns_work_files { check_no_work_files(folder) }
   if home.mark is none and owns_work_files {
     for name in work_files { io.remove("{folder}/{name}") }

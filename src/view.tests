@@ -4,6 +4,7 @@ import ./drawing
 import ./geometry { foot }
 import ./plan
 import ./plan_file
+import ./work_drawing
 
 type EmptyFolder {}
 
@@ -469,6 +470,26 @@ test "any keys, in any window, leave a plan that can be saved and undone" (
 
   expect Frozen.of(plan_file.decode(plan_file.encode(state.home))) == state.home
   expect drawing.svg(state.home).ends_with("</svg>\n")
+  if state.home.mark is some(mark) {
+    expect work_drawing.svg(state.home, mark).ends_with("</svg>\n")
+    expect work_list.text(state.home, mark).contains("Footprint")
+  }
+
   while not state.past.is_empty() { state.undo() }
   expect state.home == first
+}
+
+test "any keys do the same with a mark as without one" (choices: Choices) {
+  groups = "h|j|k|l|3h|4j|2k|7l|w|\r|m|x|d\r|o\r|U|+|-".split('|').list()
+  var states = [App(plan_after(measured)), App(plan_after(marked))]
+  for choice in choices {
+    for edit state in states {
+      for char in groups[choice % groups.size].chars {
+        keys.press(edit state, if char == '\r' { :enter } else { :char(char) })
+      }
+    }
+
+    expect states[0].shown().value == states[1].shown().without_mark()
+    expect states[0].cursor == states[1].cursor and states[0].warning == states[1].warning
+  }
 }

@@ -135,3 +135,19 @@ test "the legend and the jobs are below the drawing" {
     expect draw(built, built).text.contains(">{text}<")
   }
 }
+
+test "the largest sizes that can be typed don't overflow" {
+  far = geometry.reach
+  sizes = [2, 2 * far].map(
+    thickness => Layout(
+      [-far, far].map(y => east_west(y, -far, far, thickness))
+        + [-far, far].map(x => north_south(x, -far, far, thickness)),
+      2 * far,
+    )
+  )
+  first = each(0, 1)
+  drawn = draw(sizes[first], sizes[1 - first])
+  drawn.expect_legible()
+  expect work_list.text(drawn.home, drawn.home.mark else panic("it's marked"))
+    .contains("4000000.00")
+}

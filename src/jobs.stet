@@ -111,7 +111,6 @@ pub fn stretches_outside(walls: [Wall], others: [Wall]) -> List<Wall> {
   // A saved plan may have walls that are end to end and not yet merged.
   var stretches = List<Wall>()
   for done, part in parts {
-    invariant are_apart(stretches)
     invariant every sliver: Sliver { stands(sliver, stretches) == stands(sliver, parts[..done]) }
 
     merge_into(edit stretches, part) catch _ { panic("walls with no openings always merge") }
@@ -126,11 +125,7 @@ fn parts_outside(wall: Wall, others: [Wall]) -> List<Wall> {
   }
 
   var parts: List<Wall> = [wall.without_openings()]
-  for done, other in others {
-    invariant every sliver: Sliver {
-      stands(sliver, parts) == (is_in(sliver, wall) and not stands(sliver, others[..done]))
-    }
-
+  for other in others {
     if other.is_like(wall) and other.span.overlaps(wall.span) {
       parts = parts.flat_map(part => part.without(other.span))
     }

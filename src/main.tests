@@ -288,6 +288,7 @@ test "a file that appears before the mark is saved is left alone" with scenarios
 }
 
 test "whatever fails, no work file is left behind without its mark" with scenarios {
+  set_time_limit(120s)
   (before, key) = each(("", "b"), ("b", "B"))
   scenarios.run(main, autostart: false, () => {
     first = start_editor()

@@ -1,8 +1,8 @@
 # Notes
 
 ## Open questions
-- Should an undo or redo that brings a mark back be refused if a work.txt or work.svg of the user's has appeared since? Here it is, as `b` would be, so earlier steps can't be undone until the file is moved.
-- Is a sliver of floor that rounds to 0.00 a part "with no area"? Here it isn't, so the work list shows it as 0.00.
+- Should `s` move both walls where a room's east or south side is two that are flush, but not on one center line? Here they aren't "in an unbroken line", as in a drag, so that length can't be changed.
+- If `s` pulls a wall away from another alongside it, the floor between them becomes a room. Where that's the larger part, rule 3 gives it the name, and the named room isn't the size that was typed. Here that size is refused. Should the name stay with the smaller part instead?
 
 ## Rules that must always hold
 1. My rooms' floors and my walls' footprints add up exactly to the building's footprint, and so do the figures that I'm shown.
@@ -17,6 +17,8 @@
 10. A mark never changes what an edit does, or any room's name or figures.
 11. The figures for what a room's floor was are each within 0.01 of exact, and add up to its figure in the room list.
 12. A work.txt or work.svg that I put in the folder while there was no mark is never overwritten or removed.
+13. Whenever a size that I type for a room is accepted, that room is a rectangle of exactly that size between faces, with its northwest inside corner where it was.
+14. One undo takes the whole of that change back, and one redo brings it again.
 
 ## Other rules
 - Every wall runs east-west or north-south.
@@ -39,6 +41,9 @@
 - If a drag goes on past the other end of a wall that has stopped at a corner, that end doesn't grow. The drag is refused unless another wall carries on from there.
 - A drag is also refused if it would pass through a parallel wall, pull joined walls apart, or lose a room, as when most of the floor that one keeps would join another. Walls are joined if they meet at right angles, or if they're parallel and their ends touch over some width.
 - Walls that butt off center aren't dragged as one. A drag may part them only if a wall at right angles meets both at that joint before it starts.
+- Typing a room's size is a drag of its east wall and then one of its south wall. If either is refused, or the room wouldn't end up as that rectangle, neither wall moves, even if the other order would have worked.
+- A room with a stub or a freestanding wall in it isn't a rectangle.
+- A typed size is compared with the room's exact size, and not the rounded one that's shown. So typing what's shown may move a wall by up to 1/16 inch or 0.5 mm.
 - No edit may leave a door or window blocked by another wall or its corner, overlapping another, or taller than the ceiling. A saved plan that has one against a corner still opens, and can be edited, but an edit that moves or resizes that one has to clear it.
 - In plan.svg, a name that's too wide for its room is turned, a door's tag may change sides, and labels that would still overlap are made smaller.
 - Switching units, even by undo, resets the sizes for new walls, doors and windows.
@@ -46,8 +51,9 @@
 - A new plan isn't started in a folder that already has a plan.svg or rooms.txt. Beside a plan.json, both are rewritten.
 - Only one editor can have a folder open. If the last save fails, the plan is printed, and the exit code is 1.
 - A mark holds the walls, doors, windows and room names as they were. `b` is refused with no walls, and `B` and `v` with no mark. Marking a plan that hasn't been edited since its mark adds no step to undo.
+- An undo or redo that would bring a mark back is refused, as `b` is, while a work.txt or work.svg of the user's is in the folder. Earlier steps can't be undone until it's moved.
 - A stretch of wall is kept where both plans have one with the same center line and thickness. A door or window is kept if both have it with the same kind, place and size, wholly in kept wall. The ceiling's height is no job.
-- In the work list, total lengths are rounded from their exact sums, and are left out if there's no work. Marked rooms that share a name are listed apart, and those that give equal floor are in the marked room list's order.
+- In the work list, total lengths are rounded from their exact sums, and are left out if there's no work. Marked rooms that share a name are listed apart, and those that give equal floor are in the marked room list's order. A sliver of floor that rounds to 0.00 is still listed.
 - The work view is on at the start and after `b`. Which view is on isn't saved or undone.
 - In the work view, a cell that a job shares with a kept wall shows the kept wall, but a job that would be wholly hidden gets one cell. A room's label moves clear of walls that are going. The legend is under the totals if there's space.
 - The cursor doesn't stop at walls that are going. `f` moves it as it would with no mark, unless only the marked house has walls.

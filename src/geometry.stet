@@ -92,6 +92,14 @@ pub fn Rect.grown(self, by: Int) -> Rect {
   }
 }
 
+// Keeps the northwest corner where it is.
+pub fn Rect.resized(self, width: Int, depth: Int) -> Rect {
+  Rect {
+    x: Span { low: @x.low, high: @x.low + width },
+    y: Span { low: @y.low, high: @y.low + depth },
+  }
+}
+
 pub fn Rect.shared(self, other: Rect) -> Rect {
   Rect { x: @x.shared(other.x), y: @y.shared(other.y) }
 }

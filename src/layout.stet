@@ -139,6 +139,17 @@ pub fn Layout.spot_at(self, point: Point) -> Spot? {
   }
 }
 
+// The wall along `axis` that has the most of its face on the east or south side of `inside`.
+pub fn Layout.wall_beyond(self, inside: Rect, axis: Axis) -> Size? {
+  contacts = @walls.map(wall => {
+    is_flush = wall.axis == axis and wall.faces().low == inside.across(axis).high
+    if is_flush { @solid(wall).along(axis).shared(inside.along(axis)).length() } else { 0 }
+  })
+
+  best = try contacts.find_max_by(contact => contact)
+  if contacts[best] > 0 { best } else { none }
+}
+
 // The part of a wall around `spot`, as far as the next junction or end on each side.
 pub fn Layout.section(self, spot: Spot) -> Span {
   wall = @walls[spot.wall]

@@ -4,7 +4,7 @@ import ./layout { Layout }
 import ./naming { Name, NamedFloor, Names, Title, number_the_rest }
 import ./refusal { Refusal }
 import ./survey { Survey }
-import ./geometry { Point, Rect }
+import ./geometry { Axis, Length, Point, Rect }
 import ./units { Units }
 
 pub type Plan {
@@ -79,6 +79,37 @@ pub fn Plan.with_wall_dragged(self, grabbed: Size, distance: Int) -> Plan {
   }
 
   after
+}
+
+// The floor of a rectangular room, between its walls' faces.
+pub fn Plan.inside(self, room: Size) -> Rect {
+  [tile] = @survey.floors[room].tiles else fail Refusal.not_rectangular
+  tile
+}
+
+// Drags a rectangular room's east wall to give it `width`, and then its south wall to give `depth`.
+pub fn Plan.with_room_size(self, room: Size, width: Length, depth: Length) -> Plan {
+  before = @inside(room)
+  halfway = before.resized(width, before.y.length())
+  wanted = before.resized(width, depth)
+  widened = @with_side_moved(:north_south, before, halfway)
+  after = widened.with_side_moved(:east_west, halfway, wanted)
+
+  // A drag may take in a stub or a niche, leave part of a side behind, or split the room so that
+  // its name goes to the other part.
+  found =
+    after.survey.floors.find_where(floor => floor.tiles == [wanted]) else fail Refusal.shape_lost
+  if after.names.current[found] != @names.current[room] { fail Refusal.shape_lost }
+  after
+}
+
+// Drags the wall along `axis` from the east or south side of one rectangle to that of another.
+fn Plan.with_side_moved(self, axis: Axis, from: Rect, to: Rect) -> Plan {
+  distance = to.across(axis).high - from.across(axis).high
+
+  // Even a drag of no distance may merge walls, which would be a step to undo.
+  if distance == 0 { return self }
+  @with_wall_dragged(@layout.wall_beyond(from, axis) else fail Refusal.shape_lost, distance)
 }
 
 // A name that the user has put somewhere new no longer waits for its former room.

@@ -2,7 +2,7 @@ import random
 import ./geometry { Axis, Point, Span }
 import ./paper { Paper }
 import ./plan_file
-import ./remodels { any_edit, apply, drags_to_stations, hut, jogged_hut }
+import ./remodels { any_edit, apply, drags_to_stations, hut, jogged_hut, remodeled }
 import ./samples { east_west, house, north_south, spot }
 import ./wall { Wall }
 
@@ -316,4 +316,107 @@ test "a drag can't lose one room while it brings back another of the same name" 
   before = before.plus(north_south(4, 130, 150)).plus(north_south(20, 100, 130))
   expect before.texts() == ["Pantry", "Kitchen"]
   expect before.with_wall_dragged(spot(before.layout, 20, 50).wall, -16) fails :room_lost
+}
+
+fn Plan.sizes(self) -> List<(Int, Int)> {
+  List.filled_by(@survey.floors.size, room => (@inside(room).x.length(), @inside(room).y.length()))
+}
+
+test "a room gets exactly its size, however thick its walls are" {
+  thickness = each(1, 4, 7)
+  before = kitchen().plus(north_south(120, 0, 100, thickness))
+  (width, depth) = (each(1, 51, 180), each(1, 96, 301))
+  after = before.with_room_size(0, width, depth)
+  expect after.sizes() == [(width, depth), (196 - thickness - width, depth)]
+  expect after.texts() == ["Kitchen", "Room 1"]
+}
+
+test "a room's new size brings along the walls in an unbroken line with its own" {
+  halves = kitchen().plus(east_west(60, 0, 200))
+  before = halves.plus(north_south(120, 0, 60)).plus(north_south(120, 60, 100, 8))
+  expect before.with_room_size(0, 50, 20).sizes() == [(50, 20), (142, 20), (48, 72), (140, 72)]
+}
+
+test "only a rectangular room can be given a size" {
+  extra = each(north_south(50, 0, 30), north_south(50, 30, 60), east_west(4, 0, 50))
+  expect kitchen().plus(extra).with_room_size(0, 196, 96) fails :not_rectangular
+}
+
+test "a room can't grow to take in a freestanding wall or a niche" {
+  island = pantry_and_kitchen().plus(east_west(50, 60, 80))
+  niche = pantry_and_kitchen()
+    .minus(100, 100)
+    .plus(east_west(100, 20, 60))
+    .plus(east_west(100, 60, 200, 2))
+  before = each(island, niche)
+  expect before.with_room_size(0, 58, 96).inside(0).x == Span { low: 2, high: 60 }
+  expect before.with_room_size(0, 59, 96) fails :shape_lost
+}
+
+// The two east walls' west faces are both at 118, and a wall at right angles meets both.
+test "a side that's two walls off center can't be moved, but the other side can" {
+  upper = kitchen().plus(north_south(120, 0, 50)).plus(east_west(50, 120, 200))
+  before = upper.plus(north_south(122, 50, 100, 8))
+  expect before.with_room_size(0, each(100, 130), 96) fails :shape_lost
+  expect before.with_room_size(0, 116, 80).sizes()[0] == (116, 80)
+}
+
+// The east wall has another against its far face, so there's a new room behind it when it moves.
+test "a size is refused if the room would be split and its name go to the other part" {
+  before = kitchen().plus(north_south(196, 0, 100))
+  expect before.with_room_size(0, 96, 96).texts() == ["Kitchen", "Room 1"]
+  expect before.with_room_size(0, 95, 96) fails :shape_lost
+}
+
+// The wall whose side is seen from a square, looking east or south.
+fn wall_seen(home: Plan, axis: Axis, from: paper.Square) -> Size? {
+  next = if axis is :north_south { (from.0 + 1, from.1) } else { (from.0, from.1 + 1) }
+  home.layout.walls.find_where(wall => wall.axis == axis and paper.body(wall).has(next))
+}
+
+fn block(corner: paper.Square, width: Int, depth: Int) -> List<paper.Square> {
+  List.filled_by(width * depth, count => (corner.0 + count % width, corner.1 + count / width))
+}
+
+fn Plan.squares_of(self, name: Name) -> List<paper.Square> {
+  Paper.of_walls(@layout.walls).rooms[@names.current.find(name) else panic("a name was lost")]
+}
+
+// What a user did before sizes could be typed: subtract, and drag the east wall and then the south.
+fn dragged_by_hand(take home: Plan, squares: [paper.Square], width: Int, depth: Int) -> Plan? {
+  ((west, north), (east, south)) = (squares[0], squares[squares.size - 1])
+  for (axis, from, distance) in [
+    (Axis.north_south, (east, north), west + width - 1 - east),
+    (Axis.east_west, (west, south), north + depth - 1 - south),
+  ] {
+    if distance == 0 { continue }
+    home = home.with_wall_dragged(try wall_seen(home, axis, from), distance) catch _ { return none }
+  }
+
+  home
+}
+
+test "a size gives that rectangle on graph paper, and is accepted if two drags would" (seed: u64) {
+  var rng = random.new(seed)
+  home = Plan(remodeled(seed, each(10, 40)), :metric)
+  for room, squares in Paper.of_walls(home.layout.walls).rooms {
+    (first, last, name) = (squares[0], squares[squares.size - 1], home.names.current[room])
+    (wide, deep) = (last.0 - first.0 + 1, last.1 - first.1 + 1)
+    if wide < 1 or squares != block(first, wide, deep) {
+      expect home.with_room_size(room, 5, 5) fails :not_rectangular
+      continue
+    }
+
+    expect home.with_room_size(room, wide, deep) == home
+    (wider, deeper) = (1 + rng.below(wide + 6), 1 + rng.below(deep + 6))
+    for (width, depth) in [(wider, deep), (wide, deeper), (wider, deeper)] {
+      wanted = block(first, width, depth)
+      after: Plan? = home.with_room_size(room, width, depth) catch _ { none }
+      if after is some(accepted) { expect accepted.squares_of(name) == wanted }
+      if dragged_by_hand(home, squares, width, depth) is some(dragged)
+          and dragged.squares_of(name) == wanted {
+        expect after == dragged
+      }
+    }
+  }
 }

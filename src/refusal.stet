@@ -19,6 +19,8 @@ pub table Refusal  | message: LogLine {
   nothing_to_undo  | "there's nothing to undo"
   nothing_to_redo  | "there's nothing to redo"
   no_room          | "the cursor isn't inside a room"
+  not_rectangular  | "only a rectangular room can be given a size"
+  shape_lost       | "the room wouldn't end up as one rectangle of that size"
   nothing_to_mark  | "there are no walls to mark"
   no_mark          | "there's no mark. Press b to mark the house as it stands"
 }

@@ -225,6 +225,12 @@ pub fn App.cancel(edit self) {
 
 pub fn App.knock_out(edit self) { @rebuild(@home.layout.without(@chosen_spot())) }
 
+pub fn App.resize_room(edit self, room: Size, width: Length, depth: Length) {
+  inside = @home.inside(room).resized(width, depth)
+  @commit(@home.with_room_size(room, width, depth))
+  if not inside.holds(@cursor) { @cursor = inside.middle() }
+}
+
 pub fn App.switch_units(edit self) {
   var changed: Plan = @home
   changed.units = if changed.units is :imperial { :metric } else { :imperial }

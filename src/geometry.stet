@@ -85,6 +85,11 @@ pub fn Rect.touches(self, other: Rect) -> Bool { @x.touches(other.x) and @y.touc
 pub fn Rect.overlaps(self, other: Rect) -> Bool { @x.overlaps(other.x) and @y.overlaps(other.y) }
 pub fn Rect.hull(self, other: Rect) -> Rect { Rect { x: @x.hull(other.x), y: @y.hull(other.y) } }
 
+// Like `has`, but the south and east edges are left out.
+pub fn Rect.holds(self, point: Point) -> Bool {
+  @x.low <= point.x < @x.high and @y.low <= point.y < @y.high
+}
+
 pub fn Rect.grown(self, by: Int) -> Rect {
   Rect {
     x: Span { low: @x.low - by, high: @x.high + by },

@@ -51,6 +51,7 @@ fn act(edit state: App, key: Key, has_shift: Bool) {
     :char('d') => state.mode = :asking(:opening_size(state.chosen_spot(), :door))
     :char('o') => state.mode = :asking(:opening_size(state.chosen_spot(), :window))
     :char('n') => state.mode = :asking(:room_name(state.chosen_room()))
+    :char('s') => state.mode = :asking(questions.room_size(state))
     :char('t') => state.mode = :asking(:wall_thickness(state.chosen_spot()))
     :char('T') => state.mode = :asking(:new_thickness)
     :char('c') => state.mode = :asking(:ceiling_height)

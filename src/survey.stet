@@ -6,9 +6,7 @@ import ./grid { Grid, Ground }
 pub data Floor { tiles: List<Rect> = [], perimeter: Int = 0 }
 
 // The south and east edges are left out, so that rooms which touch at a corner share no point.
-pub fn Floor.has(self, point: Point) -> Bool {
-  @tiles.any(tile => tile.x.low <= point.x < tile.x.high and tile.y.low <= point.y < tile.y.high)
-}
+pub fn Floor.has(self, point: Point) -> Bool { @tiles.any(tile => tile.holds(point)) }
 
 pub fn Floor.area(self) -> Int { @tiles.sum(tile => tile.area()) }
 pub fn Floor.area_in(self, rect: Rect) -> Int { @tiles.sum(tile => tile.shared(rect).area()) }

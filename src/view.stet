@@ -17,7 +17,7 @@ const muted = Style { dim: true }
 const strong = Style { bold: true }
 
 table hints(mode: Mode) -> List<Str> {
-  :browsing   => ["w wall  d door  o window  m move  x knock out  n name  t thickness  b mark", "u undo  r redo  + - zoom  f fit  v view  Tab room list  ? help  q quit"]
+  :browsing   => ["w wall  d door  o window  m move  x knock out  n name  s size  t thickness", "u undo  r redo  + - zoom  f fit  b mark  v view  Tab room list  ? help  q quit"]
   :moving(_)  => ["Arrows drag it. For an exact move, or to pass a door, type the distance first.", "Enter drop  Esc put back"]
   :asking(_)  => ["Enter accept  Esc cancel"]
   :drawing(_) => ["Arrows draw and turn corners. For an exact wall, type its length first.", "Enter finish  Esc cancel"]
@@ -33,9 +33,9 @@ const help = """
   m    Drag that wall sideways, or slide that door or window.
   x    Knock out the highlighted part, or wall up a door or window.
   n    Name the room.
+  s    Type its inside size: 10x12, 10 or x12. East and south walls move.
   t T  Set this wall's thickness, or that of new walls.
-  c    Set the ceiling's height.
-  U    Switch between feet and meters.
+  c U  Set the ceiling's height, or switch between feet and meters.
   b B  Mark the plan as the house as it stands, or forget the mark.
   v    Switch the plain and work views: x d w going, ▒ D W new, ▚ * both.
   u r  Undo, or redo.

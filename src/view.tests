@@ -591,9 +591,9 @@ test "any keys, in any window, leave a plan that can be saved and undone" (
   rows: Rows,
 ) {
   set_time_limit(120s)
-  groups =
-    "h|j|k|l|3h|4j|2k|7l|w|\r|{escape}|m|x|d\r|o\r|nA\r|t|T|c|9|u|r|U|b|B|v|+|-|f|\t|?".split('|')
-      .list()
+  groups = "h|j|k|l|3h|4j|2k|7l|w|\r|{escape}|m|x|d\r|o\r|nA\r|s|s4x7\r|t|T|c|9|u|r|U|b|B|v|+|-|f|\t|?".split(
+    '|'
+  ).list()
   var state = App(plan_after(divided)), session = ui.Session.new((columns, rows))
   first = copy state.home
   for choice in choices {
@@ -614,16 +614,51 @@ test "any keys, in any window, leave a plan that can be saved and undone" (
 }
 
 test "any keys do the same with a mark as without one" (choices: Choices) {
-  groups = "h|j|k|l|3h|4j|2k|7l|w|\r|m|x|d\r|o\r|U|+|-".split('|').list()
+  groups = "h|j|k|l|3h|4j|2k|7l|w|\r|m|x|d\r|o\r|s5\r|s9x14\r|U|+|-".split('|').list()
   var states = [App(plan_after(measured)), App(plan_after(marked))]
   for choice in choices {
     for edit state in states {
       for char in groups[choice % groups.size].chars {
+        // This stands in for the view's text input.
+        if state.mode is :asking(:room_size(..)) and char != '\r' { state.answer.push_char(char) }
         keys.press(edit state, if char == '\r' { :enter } else { :char(char) })
       }
+
+      if state.mode is :asking(:room_size(..)) { state.cancel() }
     }
 
     expect states[0].shown().value == states[1].shown().without_mark()
     expect states[0].cursor == states[1].cursor and states[0].warning == states[1].warning
+  }
+}
+
+type Inches = Int where 1 <= it <= 240
+
+test "any size that's accepted is the room's, and is one step" (
+  sizes: List<(Bool, Inches, Inches)>,
+) {
+  var state = App(plan_after(marked))
+  for (is_kitchen, width, depth) in sizes {
+    room = if is_kitchen { 0 } else { 1 }
+    state.cursor = state.home.inside(room).middle()
+    (before, was) = (copy state.home, state.home.inside(room))
+    keys.press(edit state, :char('s'))
+    state.answer = "{width}x{depth}in"
+    keys.press(edit state, :enter)
+    if state.mode is :asking(_) {
+      expect state.home == before and state.warning.starts_with("Refused")
+      keys.press(edit state, :escape)
+      continue
+    }
+
+    (after, inside) = (copy state.home, state.home.inside(room))
+    expect (inside.x.length(), inside.y.length()) == (width * inch, depth * inch)
+    expect (inside.x.low, inside.y.low) == (was.x.low, was.y.low)
+    expect after.survey.room_at(state.cursor) == room and after.names == before.names
+    if after == before { continue }
+    keys.press(edit state, :char('u'))
+    expect state.home == before
+    keys.press(edit state, :char('r'))
+    expect state.home == after
   }
 }

@@ -1,5 +1,6 @@
 #!/usr/bin/env python3
-"""Opens a plan of 900 rooms in the built program, marks it, drags a wall, and checks what's saved."""
+"""Opens a plan of 900 rooms in the built program, marks it, drags a wall, sizes a room, and checks
+what's saved."""
 import json
 import os
 import pty
@@ -28,24 +29,29 @@ with open("hotel/plan.json", "w") as file:
     json.dump({"units": "metric", "ceiling": 3 * METER, "walls": walls,
                "rooms": [], "former_rooms": []}, file)
 
-signal.alarm(120)
-child, terminal = pty.fork()
-if child == 0:
-    termios.tcsetwinsize(0, (24, 80))
-    os.execv(os.environ["PROGRAM"], ["rooms", "hotel"])
 
-output = b""
-while b"Footprint" not in output:
-    output += os.read(terminal, 65536)
+def type_keys(keys):
+    signal.alarm(120)
+    child, terminal = pty.fork()
+    if child == 0:
+        termios.tcsetwinsize(0, (24, 80))
+        os.execv(os.environ["PROGRAM"], ["rooms", "hotel"])
+
+    output = b""
+    while b"Footprint" not in output:
+        output += os.read(terminal, 65536)
+
+    os.write(terminal, keys)
+    try:
+        while os.read(terminal, 65536):
+            pass
+    except OSError:  # This is how Linux reports that the terminal has closed.
+        pass
+    assert os.waitpid(child, 0)[1] == 0
+
 
 # The cursor starts where the two middle walls cross. This drags the east-west one 0.5 m south.
-os.write(terminal, b"bm.5j\r\tq")
-try:
-    while os.read(terminal, 65536):
-        pass
-except OSError:  # This is how Linux reports that the terminal has closed.
-    pass
-assert os.waitpid(child, 0)[1] == 0
+type_keys(b"bm.5j\r\tq")
 
 with open("hotel/rooms.txt", encoding="utf-8") as file:
     _, *rooms, _, wall_row, footprint_row = [line.split() for line in file]
@@ -67,3 +73,12 @@ assert sum(Decimal(line.split()[-1]) for line in origins if line.startswith(" ")
 labels = {element.text for element in ElementTree.parse("hotel/work.svg").iter()}
 assert all(str(job + 1) in labels for job in range(len(tasks)))
 assert all(f"Room {room + 1}" in labels for room in range(SIDE * SIDE))
+
+# This sizes the room northwest of the middle, which moves a whole line of walls each way.
+type_keys(b"1h1ks3x2\rq")
+with open("hotel/rooms.txt", encoding="utf-8") as file:
+    listed = file.read()
+for size in ["3.00 m × 2.00 m", "4.60 m × 2.00 m", "3.00 m × 5.60 m", "4.60 m × 5.60 m"]:
+    assert listed.count(size) == 1
+assert listed.count("3.00 m × 3.80 m") == listed.count("3.80 m × 2.00 m") == SIDE - 2
+assert listed.count("3.80 m × 3.80 m") == (SIDE - 2) ** 2

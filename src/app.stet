@@ -4,7 +4,7 @@ import ./canvas { Highlight }
 import ./drag { line_through, slide_opening }
 import ./geometry { Axis, Coordinate, Length, Point, Rect, Span, inch, millimeter }
 import ./layout { Layout, Spot }
-import ./plan { Plan }
+import ./plan { Plan, is_resized }
 import ./questions { Question }
 import ./refusal { InTheWay, Refusal }
 import ./units { Units, parse_length }
@@ -226,6 +226,14 @@ pub fn App.cancel(edit self) {
 pub fn App.knock_out(edit self) { @rebuild(@home.layout.without(@chosen_spot())) }
 
 pub fn App.resize_room(edit self, room: Size, width: Length, depth: Length) {
+  require room < @home.survey.floors.size
+  claim if succeeds { is_resized(old @home, @home, room, width, depth) }
+  claim if fails { identical(self, old self) }
+  claim @sizes == old @sizes
+
+  // The whole change is one step to undo, and no change is none.
+  claim @past == if @home == old @home { old @past } else { old @past + [old @home] }
+
   inside = @home.inside(room).resized(width, depth)
   @commit(@home.with_room_size(room, width, depth))
   if not inside.holds(@cursor) { @cursor = inside.middle() }

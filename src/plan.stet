@@ -89,9 +89,28 @@ pub fn Plan.inside(self, room: Size) -> Rect {
 
 // Drags a rectangular room's east wall to give it `width`, and then its south wall to give `depth`.
 pub fn Plan.with_room_size(self, room: Size, width: Length, depth: Length) -> Plan {
+  require room < @survey.floors.size
+  claim if succeeds { is_resized(self, result, room, width, depth) }
+
+  // The size that it has already is accepted, and changes nothing.
+  claim if @survey.floors[room].tiles is [tile]
+      and tile.x.length() == width
+      and tile.y.length() == depth {
+    succeeds and result == self
+  }
+
+  // No other room loses its name to make space.
+  claim if succeeds {
+    every name in @names.current { result.names.current.has(name) }
+  }
+
+  claim if succeeds { result.mark == @mark and result.units == @units }
+
   before = @inside(room)
-  halfway = before.resized(width, before.y.length())
   wanted = before.resized(width, depth)
+  if wanted == before { return self }
+
+  halfway = before.resized(width, before.y.length())
   widened = @with_side_moved(:north_south, before, halfway)
   after = widened.with_side_moved(:east_west, halfway, wanted)
 
@@ -101,6 +120,18 @@ pub fn Plan.with_room_size(self, room: Size, width: Length, depth: Length) -> Pl
     after.survey.floors.find_where(floor => floor.tiles == [wanted]) else fail Refusal.shape_lost
   if after.names.current[found] != @names.current[room] { fail Refusal.shape_lost }
   after
+}
+
+// `after` has a rectangle of that size, with the room's name and its northwest corner.
+pub spec fn is_resized(before: Plan, after: Plan, room: Int, width: Int, depth: Int) -> Bool {
+  floor = before.survey.floors.get(room) else return false
+  [was] = floor.tiles else return false
+  any index, found in after.survey.floors {
+    after.names.current.get(index) == before.names.current.get(room)
+      and found.tiles is [now]
+      and (now.x.low, now.y.low) == (was.x.low, was.y.low)
+      and (now.x.high - now.x.low, now.y.high - now.y.low) == (width, depth)
+  }
 }
 
 // Drags the wall along `axis` from the east or south side of one rectangle to that of another.

@@ -228,6 +228,10 @@ pub fn App.knock_out(edit self) { @rebuild(@home.layout.without(@chosen_spot()))
 pub fn App.resize_room(edit self, room: Size, width: Length, depth: Length) {
   require room < @home.survey.floors.size
   claim if succeeds { is_resized(old @home, @home, room, width, depth) }
+  claim if succeeds {
+    @home.value == (old @home).with_room_size(room, width, depth)
+  }
+
   claim if fails { identical(self, old self) }
   claim @sizes == old @sizes
 

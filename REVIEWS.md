@@ -44,3 +44,47 @@ These follow README.md and NOTES.md, but could hurt a user. "The house" is the o
 - A plan.json that's empty, cut short, linked or has an unknown field, a linked work.txt, a second editor, a folder deleted while open, and a plan inside another's folder. A plan.json that links out of its folder is refused, with a message meant for a programmer.
 - Closing the terminal, and four signals, just after an edit. The edit was always saved.
 - A small window, scrolling the work list, and the plan of 900 rooms (1.3 s).
+
+## 2027-01-07, at 8f877da
+
+Two more bugs were found, in the built program. The code hasn't changed since the review above, so the numbers carry on from it. "The house" is the one in TICKET.md, with the cursor at (4, 3), in Kitchen.
+
+### Bugs
+
+**3. Lengths in sixteenths of an inch don't add up.** Two ways of measuring to the same place give two places. That lists jobs for a wall that hasn't moved, and makes a rectangular room count as another shape.
+
+| Input | The right answer | What the program did |
+|-|-|-|
+| In the house, drag the partition 5 1/8" east in two steps, and then back: `b` `4` → `m` `2 1/16in` → `3 1/16in` → `5 1/8in` ← Enter | "No work", since the partition is where it was. By rules 8 and 9 in NOTES.md, nothing that's kept is listed, whatever the edits were. | work.txt has four jobs. It says to take out the wall from (8'0", 0") to (8'0", 12'0"), to build one from (8'0", 0") to (8'0", 12'0"), and to remove and frame the door in the same place. |
+| In a new plan, draw half of a partition from each side: `w` `20` → `12` ↓ `20` ← `12` ↑ Enter `7'7 1/16` → `w` `6` ↓ Enter `7'7 1/16` ← `6` ↓ `20` → `12'4 15/16` ← `w` `6` ↑ Enter `2` ← `s` | One straight partition, since 7'7 1/16" and 12'4 15/16" make 20'. So there are two rectangular rooms, and `s` asks for a size. | "Refused: only a rectangular room can be given a size." rooms.txt gives neither room an inside size, and plan.svg has a dimension of 0". |
+
+Both are right when the lengths are in eighths. NOTES.md does say that lengths are kept to the micrometer, but a tape is marked in sixteenths, and the program accepts them with no warning.
+
+**4. Getting a marked plan back from a backup overwrites my own work.txt.**
+
+1. Mark the house, quit, and copy plan.json somewhere safe.
+2. Open it, press `B`, and quit. Put notes of your own in work.txt. `b` is now refused, and leaves them alone.
+3. With no editor open, copy the backup over plan.json. Open it, and press `q`.
+
+The notes should survive. Rule 12 says that a work.txt which I put there while there was no mark is never overwritten, and an undo that brings the mark back is refused for that reason. But the program exits with 0 and no warning, and work.txt now starts "No work". The last line of NOTES.md gives the file to the program whenever the saved plan has a mark, so that line and rule 12 disagree here.
+
+### For the owner to decide
+
+None of these is ruled out, but each could hurt a user.
+
+- **A room's name can replace or forget the mark.** In the house, type `b` `4` → `m` `2` → Enter, which leaves the cursor on the wall. `n` is refused there, so the name that follows is taken as keys. `bath` marks the remodel in place of the measured house, and `Bath` forgets the mark and removes the work files. No message says so, and after quitting the measured house is gone. Should `b` and `B` ask first, if there's work?
+- **A decimal comma is dropped from a distance.** In meters, `w` `3,6` → Enter builds a wall of 36 m. The comma is refused, but the next digit clears that message.
+- **`t` on an addition changes the old house too.** Mark the house, add a room to its east with the north walls in line, and give the new north wall `t` `6.5`. All 30' change, and not just the section under the cursor. The work list then takes out 20' of the old wall, and its window.
+- **Changing one door's height can change its width.** After setting a door of `30x80` elsewhere, `d` `x84` on the house's 32" door makes it 30" wide. The length that's left out is the last one typed, and not that door's own, as it is for a room with `s`.
+- **A partition can't be dragged past a joint that's off center.** With a north wall that's half 6 1/2" and half 4 1/2", flush outside, a partition that ends on it can't pass the joint. The message is "one wall would run into another alongside it".
+- **Ctrl-Z doesn't save first.** An edit made within half a second of it isn't in the files until the program resumes, or the terminal is closed. If that edit was `B`, a work.txt that I write in the meantime is removed on `fg`.
+
+### Tried, with no bug found
+
+- 1,000 sessions of 70 random actions, in windows from 25 by 5 to 200 by 50, half of them with lengths from 1 micrometer to 1 km. None panicked, and every SVG file was well formed. The files were the same after a restart, and after undoing and redoing everything. A separate model agreed with the task, ends and order of about 12,000 jobs.
+- 14,000 drags in generated houses with wings, courtyards and thicker outside walls. None left a loose end or lost a room. A sample of the refusals that had no parallel wall straight ahead were judged by eye.
+- The screen in a real terminal: the lists and the help, Tab and arrows in a question, keys typed ahead across pages, and shrinking the window during a question.
+- A save that fails and then recovers, a folder reached through a link, a file given as the folder, and no terminal.
+- 900 rooms whose partitions are out of line: 0.3 s to open or mark, and 0.9 s to open and size a room.
+
+The SVG files were only parsed, and not looked at as pictures.

@@ -280,6 +280,15 @@ test "there have to be walls to mark, and a mark to forget" {
   expect screen_after("{house}B").contains("Refused: there's no mark.")
 }
 
+// This has four jobs, and leaves the cursor on the partition.
+const remodel = "{marked}m2l\r"
+
+test "a name that's typed after a refused n leaves the mark alone" {
+  typed = "{remodel}n{each("bath", "Bath")}\r"
+  expect plan_after(typed) == plan_after(remodel)
+  expect run_keys(typed).0.past == run_keys(remodel).0.past
+}
+
 // The work list's three parts, as lines with single spaces.
 data Listed { jobs: List<Text>, floors: List<Text>, areas: List<Text> }
 

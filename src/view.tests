@@ -2,6 +2,7 @@
 import ./app { Folder, blank_plan }
 import ./drawing
 import ./geometry { foot, inch, millimeter }
+import ./jobs { jobs_between }
 import ./plan
 import ./plan_file
 import ./work_drawing
@@ -639,6 +640,16 @@ test "any keys do the same with a mark as without one" (choices: Choices) {
     expect states[0].shown().value == states[1].shown().without_mark()
     expect states[0].cursor == states[1].cursor and states[0].warning == states[1].warning
   }
+}
+
+// Undo and redo are left out, since they don't ask, and so is the y of yes.
+test "no keys lose the marked walls without a yes" (choices: Choices) {
+  set_time_limit(120s)
+  groups = "a|b|B|c|d|e|f|h|j|k|l|m|n|o|s|t|T|U|v|w|x|2|no|\r|\r|{escape}|\t|?".split('|').list()
+  var typed = each(marked, remodel)
+  for choice in choices { typed += groups[choice % groups.size] }
+  mark = plan_after(typed).mark else panic("the mark was forgotten")
+  expect jobs_between(plan_after(measured).layout.walls, mark.layout.walls).is_empty()
 }
 
 type Inches = Int where 1 <= it <= 240

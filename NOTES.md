@@ -1,8 +1,7 @@
 # Notes
 
 ## Open questions
-- Should `s` move both walls where a room's east or south side is two that are flush, but not on one center line? Here they aren't "in an unbroken line", as in a drag, so that length can't be changed.
-- If `s` pulls a wall away from another alongside it, the floor between them becomes a room. Where that's the larger part, rule 3 gives it the name, and the named room isn't the size that was typed. Here that size is refused. Should the name stay with the smaller part instead?
+None.
 
 ## Rules that must always hold
 1. My rooms' floors and my walls' footprints add up exactly to the building's footprint, and so do the figures that I'm shown.
@@ -19,6 +18,7 @@
 12. A work.txt or work.svg that I put in the folder while there was no mark is never overwritten or removed.
 13. Whenever a size that I type for a room is accepted, that room is a rectangle of exactly that size between faces, with its northwest inside corner where it was.
 14. One undo takes the whole of that change back, and one redo brings it again.
+15. Neither `b` nor `B` loses the walls that I marked unless I answer yes.
 
 ## Other rules
 - Every wall runs east-west or north-south.
@@ -42,6 +42,7 @@
 - A drag is also refused if it would pass through a parallel wall, pull joined walls apart, or lose a room, as when most of the floor that one keeps would join another. Walls are joined if they meet at right angles, or if they're parallel and their ends touch over some width.
 - Walls that butt off center aren't dragged as one. A drag may part them only if a wall at right angles meets both at that joint before it starts.
 - Typing a room's size is a drag of its east wall and then one of its south wall. If either is refused, or the room wouldn't end up as that rectangle, neither wall moves, even if the other order would have worked.
+- A room's side that's two flush walls off center can't be moved by `s`. A size is refused too if it would split the room and leave the name with the other part.
 - A room with a stub or a freestanding wall in it isn't a rectangle.
 - A typed size is compared with the room's exact size, and not the rounded one that's shown. So typing what's shown may move a wall by up to 1/16 inch or 0.5 mm.
 - No edit may leave a door or window blocked by another wall or its corner, overlapping another, or taller than the ceiling. A saved plan that has one against a corner still opens, and can be edited, but an edit that moves or resizes that one has to clear it.
@@ -51,6 +52,7 @@
 - A new plan isn't started in a folder that already has a plan.svg or rooms.txt. Beside a plan.json, both are rewritten.
 - Only one editor can have a folder open. If the last save fails, the plan is printed, and the exit code is 1.
 - A mark holds the walls, doors, windows and room names as they were. `b` is refused with no walls, and `B` and `v` with no mark. Marking a plan that hasn't been edited since its mark adds no step to undo.
+- Spaces around a `yes` are ignored, as in any answer. With no jobs, `b` takes the present names and ceiling into the mark without asking.
 - An undo or redo that would bring a mark back is refused, as `b` is, while a work.txt or work.svg of the user's is in the folder. Earlier steps can't be undone until it's moved.
 - A stretch of wall is kept where both plans have one with the same center line and thickness. A door or window is kept if both have it with the same kind, place and size, wholly in kept wall. The ceiling's height is no job.
 - In the work list, total lengths are rounded from their exact sums, and are left out if there's no work. Marked rooms that share a name are listed apart, and those that give equal floor are in the marked room list's order. A sliver of floor that rounds to 0.00 is still listed.

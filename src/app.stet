@@ -249,16 +249,16 @@ pub fn App.switch_units(edit self) {
   @commit(changed)
 }
 
-pub fn App.mark(edit self) {
+// The plan as marking would leave it.
+pub fn App.marked(self) -> Plan {
   marked = @home.with_mark(@home)
   @check_folder(marked)
-  @commit(marked)
-  @wants_plain_view = false
+  marked
 }
 
-pub fn App.forget_mark(edit self) {
-  if @home.mark is none { fail Refusal.no_mark }
-  @commit(@home.without_mark())
+pub fn App.mark(edit self) {
+  @commit(@marked())
+  @wants_plain_view = false
 }
 
 pub fn App.switch_view(edit self) {

@@ -56,8 +56,8 @@ fn act(edit state: App, key: Key, has_shift: Bool) {
     :char('T') => state.mode = :asking(:new_thickness)
     :char('c') => state.mode = :asking(:ceiling_height)
     :char('U') => state.switch_units()
-    :char('b') => state.mark()
-    :char('B') => state.forget_mark()
+    :char('b') => questions.mark_or_ask(edit state)
+    :char('B') => state.mode = :asking(questions.forget_mark(state))
     :char('v') => state.switch_view()
     :tab => state.page = :room_list
     :char('?') => state.page = :help

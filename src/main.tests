@@ -211,18 +211,18 @@ test "the work files come and go with the mark" with scenarios {
     second = start_editor()
     press(second, "\t", "4  Frame")
     expect work_files_after(second, "\t") == saved
-    expect work_files_after(second, "b") != saved and file_has("work.txt", "No work")
+    expect work_files_after(second, "byes\r") != saved and file_has("work.txt", "No work")
     expect work_files_after(second, "u") == saved
-    expect work_files_after(second, "B") is (none, none) and file_has("rooms.txt", "111.89")
+    expect work_files_after(second, "BYES\r") is (none, none) and file_has("rooms.txt", "111.89")
     expect work_files_after(second, "u") == saved
 
     // The program's own files aren't in the way, though there's been no time to remove them.
-    expect work_files_after(second, "Bu") == saved
-    expect work_files_after(second, "Bb") != saved and file_has("work.txt", "No work")
+    expect work_files_after(second, "Byes\ru") == saved
+    expect work_files_after(second, "Byes\rb") != saved and file_has("work.txt", "No work")
     quit(second)
 
     third = start_editor()
-    third.type_text("B")
+    third.type_text("Byes\r")
     quit(third)
     expect work_files() is (none, none)
   })
@@ -259,7 +259,7 @@ test "an old plan opens with no mark, and my own work file refuses one" with sce
 }
 
 test "undo and redo don't bring a mark back over my own file" with scenarios {
-  (away, back) = each(("B", "u"), ("u", "r"), ("B", "b"))
+  (away, back) = each(("Byes\r", "u"), ("u", "r"), ("Byes\r", "b"))
   scenarios.run(main, autostart: false, () => {
     editor = start_editor()
     saved = work_files_after(editor, "{house}b")
@@ -281,7 +281,7 @@ test "a file that appears before the mark is saved is left alone" with scenarios
     press(editor, "b", "work view")
     write_file("home/work.txt", "my notes")
     press(editor, "", "Not saved: a mark would overwrite the folder's work.txt")
-    press(editor, "B", "Walls Into Rooms")
+    press(editor, "Byes\r", "Walls Into Rooms")
     quit(editor)
     expect read_file("home/work.txt") == "my notes"
   })
@@ -289,7 +289,7 @@ test "a file that appears before the mark is saved is left alone" with scenarios
 
 test "whatever fails, no work file is left behind without its mark" with scenarios {
   set_time_limit(120s)
-  (before, key) = each(("", "b"), ("b", "B"))
+  (before, key) = each(("", "b"), ("b", "Byes\r"))
   scenarios.run(main, autostart: false, () => {
     first = start_editor()
     press(first, "{house}{before}", "228.14")

@@ -36,7 +36,7 @@ const help = """
   s    Type its inside size: 10x12, 10 or x12. East and south walls move.
   t T  Set this wall's thickness, or that of new walls.
   c U  Set the ceiling's height, or switch between feet and meters.
-  b B  Mark the plan as the house as it stands, or forget the mark.
+  b B  Mark the house as it stands, or forget it. Losing a mark takes a yes.
   v    Switch the plain and work views: x d w going, ▒ D W new, ▚ * both.
   u r  Undo, or redo.
   + -  Zoom, which also changes the cursor's step. f fits all that's shown.

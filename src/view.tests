@@ -263,12 +263,13 @@ test "b marks the house, and later edits change only the remodel" {
   change = each("x", "m2l\r", "t6\r", "c9\r", "1hnDen\r", "w4l\r", "o12\r", "U")
   after = plan_after("{marked}{change}")
   expect after == plan_after("{measured}{change}").with_mark(plan_after(measured))
-  expect plan_after("{marked}{change}b") == after.with_mark(after)
-  expect plan_after("{marked}{change}B") == plan_after("{measured}{change}")
+  again = if work_after("{marked}{change}").jobs == ["No work"] { "b" } else { "byes\r" }
+  expect plan_after("{marked}{change}{again}") == after.with_mark(after)
+  expect plan_after("{marked}{change}Byes\r") == plan_after("{measured}{change}")
 }
 
 test "marking and forgetting can be undone and redone" {
-  (before, key) = each((measured, "b"), ("{marked}x", "b"), ("{marked}x", "B"))
+  (before, key) = each((measured, "b"), ("{marked}x", "byes\r"), ("{marked}x", "Byes\r"))
   expect plan_after("{before}{key}") != plan_after(before)
   expect plan_after("{before}{key}u") == plan_after(before)
   expect plan_after("{before}{key}ur") == plan_after("{before}{key}")
@@ -288,6 +289,41 @@ test "a name that's typed after a refused n leaves the mark alone" {
   typed = "{remodel}n{each("bath", "Bath")}\r"
   expect plan_after(typed) == plan_after(remodel)
   expect run_keys(typed).0.past == run_keys(remodel).0.past
+}
+
+test "b and B say what would be lost" {
+  expect screen_after("{remodel}b")
+    .contains("Mark again, and lose the marked house and its 4 jobs? Type yes: no")
+  expect screen_after("{remodel}B")
+    .contains("Forget the mark, and lose the marked house and its 4 jobs? Type yes: no")
+  expect screen_after("{marked}3k6lxb").contains("the marked house and its 1 job?")
+}
+
+test "any answer but yes closes the question, and changes nothing" {
+  reply = each("\r", escape, "y\r", "no\r", "yes please\r", "eyes\r", "q\r", "yes{escape}")
+  before = "{remodel}c9\ruv"
+  expect run_keys("{before}{each("b", "B")}{reply}").0 == run_keys(before).0
+}
+
+test "yes goes ahead, in capitals or not, and one undo brings the jobs back" {
+  yes = each("yes\r", "YES\r", "Yes\r")
+  expect work_after("{remodel}b{yes}").jobs == ["No work"]
+  expect plan_after("{remodel}B{yes}").mark is none
+  expect plan_after("{remodel}{each("b", "B")}{yes}u") == plan_after(remodel)
+}
+
+test "with no jobs, b doesn't ask, but B does" {
+  renamed = "{marked}1hnDen\r"
+  (state, _) = run_keys("{renamed}b")
+  expect state.mode is :browsing
+  expect state.home.value == plan_after(renamed).with_mark(plan_after(renamed))
+  expect screen_after("{renamed}B").contains("Forget the mark, and lose the marked house? Type")
+  expect plan_after("{renamed}B\r") == plan_after(renamed)
+}
+
+test "a refusal comes before the question" {
+  (state, screen) = run_keys(each("w5l\rbxb", "{house}B"))
+  expect state.mode is :browsing and screen.contains("Refused")
 }
 
 // The work list's three parts, as lines with single spaces.
@@ -601,7 +637,7 @@ test "any keys, in any window, leave a plan that can be saved and undone" (
   rows: Rows,
 ) {
   set_time_limit(120s)
-  groups = "h|j|k|l|3h|4j|2k|7l|w|\r|{escape}|m|x|d\r|o\r|nA\r|s|s4x7\r|t|T|c|9|u|r|U|b|B|v|+|-|f|\t|?".split(
+  groups = "h|j|k|l|3h|4j|2k|7l|w|\r|{escape}|m|x|d\r|o\r|nA\r|s|s4x7\r|t|T|c|9|u|r|U|b|B|byes\r|Byes\r|v|+|-|f|\t|?".split(
     '|'
   ).list()
   var state = App(plan_after(divided)), session = ui.Session.new((columns, rows))

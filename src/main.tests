@@ -4,6 +4,7 @@ import server/scenarios {
   HostProcess, becomes_true, power_loss, read_file, run_command, set_disk_fault, start_command,
   wait, write_file,
 }
+import ./geometry { foot }
 import ./samples
 
 const house = "w20l12j20h12k\r"
@@ -309,6 +310,57 @@ test "whatever fails, no work file is left behind without its mark" with scenari
     (list, picture) = work_files()
     has_mark = file_has("plan.json", `"mark"`)
     expect (list is not none) == has_mark and (picture is not none) == has_mark
+  })
+}
+
+fn home_files() -> List<Text?> {
+  ["plan.json", "plan.svg", "rooms.txt", "work.txt", "work.svg"].map(
+    name => read_file("home/{name}")
+  )
+}
+
+fn saved_plan() -> Plan {
+  plan_file.decode(read_file("home/plan.json") else panic("there's none"))
+}
+
+test "an open editor leaves alone a folder that has taken its own folder's place" with scenarios {
+  scenarios.run(main, autostart: false, () => {
+    first = start_editor()
+    _ = work_files_after(first, "{measured}b")
+    scenarios.main_host().edit_disk(disk => with Fs = edit disk {
+      expect Fs.rename(:path("home"), :path("old")) is :done
+    })
+
+    second = start_editor()
+    _ = work_files_after(second, "w8l6j8h6k\rljnShed\r")
+    write_file("home/work.txt", "my notes")
+    shed = home_files()
+    press(first, "c9\r", "Not saved: plan.json")
+    first.type_text("q")
+    expect first.wait_for_exit(1s) == 1 and first.terminal_output().contains(`"given":"Kitchen"`)
+    quit(second)
+    expect home_files() == shed and file_has("plan.json", "Shed")
+  })
+}
+
+test "saving stops while plan.json is replaced, but not if it's just missing" with scenarios {
+  scenarios.run(main, autostart: false, () => {
+    editor = start_editor()
+    _ = work_files_after(editor, measured)
+    earlier = read_file("home/plan.json") else panic("it was saved")
+    write_file("home/plan.json", "garbage")
+    replaced = home_files()
+    press(editor, "c9\r", "Not saved: plan.json")
+    expect home_files() == replaced
+
+    write_file("home/plan.json", earlier)
+    press(editor, "", "Walls Into Rooms")
+    expect saved_plan().layout.ceiling == 9 * foot
+
+    scenarios.remove_file("home/plan.json")
+    editor.type_text("c10\r")
+    quit(editor)
+    expect saved_plan().layout.ceiling == 10 * foot
   })
 }
 

@@ -364,6 +364,65 @@ test "saving stops while plan.json is replaced, but not if it's just missing" wi
   })
 }
 
+// What another program does to plan.json, between two of the editor's saves.
+type Meddling = leave | delete | put_back | restore_first | write_garbage | empty | add_space
+
+// The bound only keeps the test quick.
+type Meddlings = List<Meddling> where it.size <= 8
+
+test "a save changes the folder just when plan.json is missing, or is as the editor left it" (
+  steps: Meddlings,
+) with scenarios {
+  set_time_limit(120s)
+  scenarios.run(main, autostart: false, () => {
+    editor = start_editor()
+    _ = work_files_after(editor, house)
+    first = read_file("home/plan.json") else panic("it was saved")
+    var last = first, is_saved = true
+    for index, step in steps {
+      match step {
+        :leave => {}
+        :delete => scenarios.remove_file("home/plan.json")
+        :put_back => write_file("home/plan.json", last)
+        :restore_first => write_file("home/plan.json", first)
+        :write_garbage => write_file("home/plan.json", "garbage")
+        :empty => write_file("home/plan.json", "")
+        :add_space => write_file("home/plan.json", "{last} ")
+      }
+
+      // Every other save would write the work files, and the rest would remove them.
+      before = home_files()
+      is_saved = before[0] is none or before[0] == last
+      _ = work_files_after(editor, "c{9 + index}\r{if index % 2 == 0 { "b" } else { "Byes\r" }}")
+      expect screen(editor).contains("Not saved") != is_saved
+      if is_saved {
+        expect saved_plan().layout.ceiling == (9 + index) * foot
+        expect file_has("work.txt", "No work") == (index % 2 == 0)
+        last = read_file("home/plan.json") else panic("it was saved")
+      } else {
+        expect home_files() == before
+      }
+    }
+
+    editor.type_text("q")
+    expect editor.wait_for_exit(1s) == if is_saved { 0 } else { 1 }
+  })
+}
+
+test "a save that fails partway isn't taken for someone else's" with scenarios {
+  calls = each(0..10)  // Each of the five files takes two.
+  scenarios.run(main, autostart: false, () => {
+    editor = start_editor()
+    _ = work_files_after(editor, house)
+    set_disk_fault(:error_after(calls))
+    press(editor, "c9\rb", "Not saved")
+    _ = work_files_after(editor, "c10\r")
+    set_disk_fault(:ok)
+    quit(editor)
+    expect saved_plan().layout.ceiling == 10 * foot
+  })
+}
+
 test "it says so if there's no terminal" with scenarios {
   scenarios.run(main, autostart: false, () => {
     ended = run_command("home")

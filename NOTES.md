@@ -19,6 +19,7 @@ None.
 13. Whenever a size that I type for a room is accepted, that room is a rectangle of exactly that size between faces, with its northwest inside corner where it was.
 14. One undo takes the whole of that change back, and one redo brings it again.
 15. Neither `b` nor `B` loses the walls that I marked unless I answer yes.
+16. A save never overwrites or removes a plan or a work file that isn't this editor's own, within the limit that README.md gives.
 
 ## Other rules
 - Every wall runs east-west or north-south.
@@ -51,6 +52,7 @@ None.
 - Undo goes back to when the program started. A wall that's still being drawn or dragged isn't saved.
 - A new plan isn't started in a folder that already has a plan.svg or rooms.txt. Beside a plan.json, both are rewritten.
 - Only one editor can have a folder open. If the last save fails, the plan is printed, and the exit code is 1.
+- plan.json is only looked at again when there's something to save. So quitting with no edit since the last save writes and prints nothing, and exits with 0, even if it has been replaced.
 - A mark holds the walls, doors, windows and room names as they were. `b` is refused with no walls, and `B` and `v` with no mark. Marking a plan that hasn't been edited since its mark adds no step to undo.
 - Spaces around a `yes` are ignored, as in any answer. With no jobs, `b` takes the present names and ceiling into the mark without asking.
 - An undo or redo that would bring a mark back is refused, as `b` is, while a work.txt or work.svg of the user's is in the folder. Earlier steps can't be undone until it's moved.

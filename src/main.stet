@@ -11,7 +11,7 @@ import extra/term_ui as ui
 import ./app { App, Folder, blank_plan }
 import ./plan { Plan }
 import ./plan_file
-import ./refusal { InTheWay, Refusal }
+import ./refusal { InTheWay, Refusal, Replaced }
 import ./storage
 import ./view
 
@@ -28,7 +28,7 @@ const save_delay = 500ms
 type Failure { message: LogLine }
 
 // `saved` starts as none, so that every run rewrites a picture that a crash left out of date.
-type State { editor: App, saved: Frozen<Plan>? = none, owns_work_files: Bool }
+type State { editor: App, saved: Frozen<Plan>? = none, known: storage.Known }
 
 type OpenFolder { path: Path, owns_work_files: Bool }
 
@@ -47,7 +47,7 @@ fn save_changes(folder: Path, edit state: State) {
 
   // A save that fails partway leaves files that match neither plan.
   state.saved = none
-  storage.save(folder, state.editor.home, edit state.owns_work_files)
+  storage.save(folder, state.editor.home, edit state.known)
   state.saved = state.editor.home
 }
 
@@ -59,13 +59,14 @@ fn autosave(folder: Path, edit state: State) {
       state.editor.save_problem = match e {
         io.Error(problem) => "{problem}"
         InTheWay(file) => file.of_mark()
+        Replaced(problem) => "{problem}"
       }
     }
   }
 }
 
-fn open(folder: Path) -> Plan {
-  found = storage.load(folder) catch e {
+fn open(folder: Path, edit known: storage.Known) -> Plan {
+  found = storage.load(folder, edit known) catch e {
     reason: LogLine = match e {
       io.Error(problem) => "{problem}"
       json.Error(problem) => "{problem}"
@@ -94,12 +95,13 @@ fn run(folder: Path) -> ui.Ending {
     fail Failure { message: "rooms: can't use the folder: {e}" }
   }
 
-  home = open(folder)
-  var state = State { owns_work_files: home.mark is not none, editor: App(home) }
+  var known = storage.Known()
+  home = open(folder, edit known)
+  var state = State { editor: App(home), known }
   options = ui.Options { uses_mouse: false, uses_alt: false }
   (ending, received) = terminal.full_screen(time_to_stop, screen => with ScreenIo = screen.io() {
     ui.run(edit state, options, (edit draft, edit provider) => with ui.View = edit provider {
-      with Folder = OpenFolder { path: folder, owns_work_files: draft.owns_work_files } {
+      with Folder = OpenFolder { path: folder, owns_work_files: draft.known.owns_work_files } {
         view.show(edit draft.editor)
       }
 
@@ -117,6 +119,7 @@ fn run(folder: Path) -> ui.Ending {
     reason: LogLine = match e {
       io.Error(problem) => "{problem}"
       InTheWay(file) => "{system.unquoted_line(file.of_mark())}"
+      Replaced(problem) => "{problem}"
     }
 
     fail Failure { message: "rooms: can't save, so plan.json is printed above: {reason}" }

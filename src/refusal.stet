@@ -29,3 +29,10 @@ pub table Refusal  | message: LogLine {
 pub data InTheWay { name: Text }
 
 pub fn InTheWay.of_mark(self) -> Text { "a mark would overwrite the folder's {@name}" }
+
+// plan.json isn't what this editor last read or wrote.
+pub data Replaced {}
+
+pub Replaced is Shown {
+  fn text(self) -> LogLine { "plan.json was changed or replaced outside this editor" }
+}

@@ -3,7 +3,7 @@ import io
 import ./drawing
 import ./plan { MarkedHouse, Plan }
 import ./plan_file
-import ./refusal { InTheWay }
+import ./refusal { InTheWay, Replaced }
 import ./schedule { Schedule }
 import ./work_drawing
 import ./work_list
@@ -14,8 +14,18 @@ pub fn lock(folder: Path) -> io.Lock {
   io.lock("{folder}/", 0s)
 }
 
+// What this editor knows of plan.json. `contents` is what it last read or wrote. A save that fails
+// may have replaced that all the same, so `attempted` is what it was writing.
+pub type Known {
+  contents: List<u8>? = none,
+  attempted: List<u8>? = none,
+  pub readonly owns_work_files: Bool = false,
+}
+
+pub fn Known.new() -> Known { Known {} }
+
 // Returns none if there's no plan yet.
-pub fn load(folder: Path) -> Plan? {
+pub fn load(folder: Path, edit known: Known) -> Plan? {
   // A file that can't be read, or isn't a plan, is never taken for a missing one.
   claim if succeeds and result is none { io.read failed io.Error { reason: :missing, .. } }
   claim if succeeds and result is some(home) { plan_file.decode returned home }
@@ -28,7 +38,22 @@ pub fn load(folder: Path) -> Plan? {
     return none
   }
 
-  plan_file.decode(contents)
+  home = plan_file.decode(contents)
+  known = Known { contents, owns_work_files: home.mark is not none }
+  home
+}
+
+// Fails unless plan.json is missing, or is as this editor left it.
+fn check_plan(folder: Path, edit known: Known) {
+  claim if succeeds {
+    io.read failed io.Error { reason: :missing, .. } or any io.read(_, _) returned found {
+      (old known).contents == found or (old known).attempted == found
+    }
+  }
+
+  found = io.read("{folder}/plan.json") catch io.Error { reason: :missing, .. } { return }
+  if known.contents != found and known.attempted != found { fail Replaced {} }
+  known.contents = found
 }
 
 const work_files = ["work.txt", "work.svg"]
@@ -46,20 +71,32 @@ pub fn check_no_work_files(folder: Path) {
 // The work files are the program's only while plan.json has a mark, which `owns_work_files` keeps
 // track of. So they're removed before it's written, and every other file is written after it. A
 // crash then never leaves one that would be taken for the user's.
-pub fn save(folder: Path, home: Plan, edit owns_work_files: Bool) {
-  // Files that aren't the program's are never removed, and are only written if none was found.
-  claim if not old owns_work_files { io.remove never called }
-  claim before save_work(_, _, _) { old owns_work_files or check_no_work_files returned _ }
-  claim if owns_work_files { old owns_work_files or check_no_work_files returned _ }
+pub fn save(folder: Path, home: Plan, edit known: Known) {
+  // Nothing is written or removed beside someone else's plan.
+  claim before io.save(_, _, _) { check_plan returned _ }
+  claim before io.remove(_, _) { check_plan returned _ }
 
-  if home.mark is not none and not owns_work_files { check_no_work_files(folder) }
-  if home.mark is none and owns_work_files {
-    for name in work_files { io.remove("{folder}/{name}") }
-    owns_work_files = false
+  // Files that aren't the program's are never removed, and are only written if none was found.
+  claim if not (old known).owns_work_files { io.remove never called }
+  claim before save_work(_, _, _) {
+    (old known).owns_work_files or check_no_work_files returned _
   }
 
-  io.save("{folder}/plan.json", plan_file.encode(home))
-  owns_work_files = home.mark is not none
+  claim if known.owns_work_files {
+    (old known).owns_work_files or check_no_work_files returned _
+  }
+
+  check_plan(folder, edit known)
+  if home.mark is not none and not known.owns_work_files { check_no_work_files(folder) }
+  if home.mark is none and known.owns_work_files {
+    for name in work_files { io.remove("{folder}/{name}") }
+    known.owns_work_files = false
+  }
+
+  contents = plan_file.encode(home).into_bytes()
+  known.attempted = contents
+  io.save("{folder}/plan.json", contents)
+  known = Known { contents, owns_work_files: home.mark is not none }
   io.save("{folder}/plan.svg", drawing.svg(home))
   io.save("{folder}/rooms.txt", Schedule(home).text())
   if home.mark is some(mark) { save_work(folder, home, mark) }

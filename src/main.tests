@@ -423,6 +423,45 @@ test "a save that fails partway isn't taken for someone else's" with scenarios {
   })
 }
 
+test "a marked plan that's restored from a backup leaves my own work file alone" with scenarios {
+  name = each("work.txt", "work.svg")
+  scenarios.run(main, autostart: false, () => {
+    first = start_editor()
+    _ = work_files_after(first, "{measured}b")
+    backup = read_file("home/plan.json") else panic("it was saved")
+    first.type_text("Byes\r")
+    quit(first)
+    write_file("home/{name}", "Call the plumber")
+    write_file("home/plan.json", backup)
+    restored = home_files()
+
+    second = start_editor()
+    press(second, "", "Not saved: a mark would overwrite the folder's {name}")
+    expect screen(second).contains("Kitchen") and screen(second).contains("going")
+    expect home_files() == restored
+    second.type_text("Byes\r")
+    quit(second)
+    expect saved_plan().mark is none and read_file("home/{name}") == "Call the plumber"
+  })
+}
+
+test "work files that are out of date are still the program's" with scenarios {
+  scenarios.run(main, autostart: false, () => {
+    first = start_editor()
+    unchanged = work_files_after(first, "{measured}b")
+    backup = read_file("home/plan.json") else panic("it was saved")
+    first.type_text("m2l\r")
+    quit(first)
+    expect file_has("work.txt", "4  Frame")
+    write_file("home/plan.json", backup)
+
+    second = start_editor()
+    expect work_files_after(second, "") == unchanged and not screen(second).contains("Not saved")
+    quit(second)
+    expect file_has("work.txt", "No work")
+  })
+}
+
 test "it says so if there's no terminal" with scenarios {
   scenarios.run(main, autostart: false, () => {
     ended = run_command("home")

@@ -462,6 +462,63 @@ test "work files that are out of date are still the program's" with scenarios {
   })
 }
 
+// The user's file is their notes, or else a work file with their notes added.
+type Wording = only_notes | notes_first | notes_last
+type Action = raise_ceiling | mark | forget | undo | redo | restart | restore_backup
+type Actions = List<Action> where it.size <= 6
+
+test "my own work file is never touched, whenever I put it there" (
+  notes: Text,
+  wording: Wording,
+  is_picture: Bool,
+  earlier: Actions,
+  later: Actions,
+) with scenarios {
+  set_time_limit(120s)
+  name = if is_picture { "work.svg" } else { "work.txt" }
+  scenarios.run(main, autostart: false, () => {
+    var editor = start_editor()
+    _ = work_files_after(editor, "{house}b")
+    backup = read_file("home/plan.json") else panic("it was saved")
+    made = read_file("home/{name}") else panic("it was saved")
+    mine = match wording {
+      :only_notes => notes
+      :notes_first => "Note: {notes}\n{made}"
+      :notes_last => "{made}Note: {notes}\n"
+    }
+
+    for action in earlier { act(edit editor, action, backup) }
+    write_file("home/{name}", mine)
+    for action in later + [Action.restart] {
+      act(edit editor, action, backup)
+      expect read_file("home/{name}") == mine
+    }
+
+    // With no mark, it isn't in the way.
+    act(edit editor, :forget, backup)
+    quit(editor)
+    expect read_file("home/{name}") == mine
+  })
+}
+
+fn act(edit editor: HostProcess, action: Action, backup: Str) {
+  match action {
+    :raise_ceiling => editor.type_text("c9\r")
+    :mark => editor.type_text("b")
+    :forget => editor.type_text("Byes\r")
+    :undo => editor.type_text("u")
+    :redo => editor.type_text("r")
+    :restart | :restore_backup => {
+      editor.signal(:kill)
+      wait(1s)
+      if action is :restore_backup { write_file("home/plan.json", backup) }
+      editor = start_editor()
+    }
+  }
+
+  wait(2s)
+}
+
 test "it says so if there's no terminal" with scenarios {
   scenarios.run(main, autostart: false, () => {
     ended = run_command("home")

@@ -15,7 +15,7 @@ None.
 9. The work depends only on the two plans, and never on the edits between them.
 10. A mark never changes what an edit does, or any room's name or figures.
 11. The figures for what a room's floor was are each within 0.01 of exact, and add up to its figure in the room list.
-12. A work.txt or work.svg that I put in the folder while there was no mark is never overwritten or removed.
+12. A work.txt or work.svg that I put in the folder is never overwritten or removed, with a mark or without one. README.md gives the rule that tells it from the program's, and that rule's limit.
 13. Whenever a size that I type for a room is accepted, that room is a rectangle of exactly that size between faces, with its northwest inside corner where it was.
 14. One undo takes the whole of that change back, and one redo brings it again.
 15. Neither `b` nor `B` loses the walls that I marked unless I answer yes.
@@ -62,4 +62,5 @@ None.
 - In the work view, a cell that a job shares with a kept wall shows the kept wall, but a job that would be wholly hidden gets one cell. A room's label moves clear of walls that are going. The legend is under the totals if there's space.
 - The cursor doesn't stop at walls that are going. `f` moves it as it would with no mark, unless only the marked house has walls.
 - In work.svg, no label is made smaller. A job's number, or a name that doesn't fit in its room, goes in clear space nearby with a line to its place. The picture grows with the number of jobs and rooms, and lists the jobs below.
-- While the saved plan has a mark, work.txt and work.svg are the program's, and are rewritten. If another appears between marking and the save, nothing is saved until it's moved or the mark is forgotten.
+- The program's work files are removed only by a save that takes the mark out of plan.json. Any that are beside a plan with no mark, as after a restored backup, stay until the next mark rewrites them.
+- A work.txt or work.svg that's a folder, a broken link or can't be read is the user's.

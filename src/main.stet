@@ -30,15 +30,12 @@ type Failure { message: LogLine }
 // `saved` starts as none, so that every run rewrites a picture that a crash left out of date.
 type State { editor: App, saved: Frozen<Plan>? = none, known: storage.Known }
 
-type OpenFolder { path: Path, owns_work_files: Bool }
+type OpenFolder { path: Path }
 
 OpenFolder is Folder {
   fn check_room_for_work(self) {
-    // The files of a mark that was just forgotten may not have been removed yet.
-    if @owns_work_files { return }
-
     // If the folder can't be read, the save looks again and reports it.
-    storage.check_no_work_files(@path) catch io.Error(_) {}
+    storage.check_room_for_work(@path) catch io.Error(_) {}
   }
 }
 
@@ -101,10 +98,7 @@ fn run(folder: Path) -> ui.Ending {
   options = ui.Options { uses_mouse: false, uses_alt: false }
   (ending, received) = terminal.full_screen(time_to_stop, screen => with ScreenIo = screen.io() {
     ui.run(edit state, options, (edit draft, edit provider) => with ui.View = edit provider {
-      with Folder = OpenFolder { path: folder, owns_work_files: draft.known.owns_work_files } {
-        view.show(edit draft.editor)
-      }
-
+      with Folder = OpenFolder { path: folder } { view.show(edit draft.editor) }
       autosave(folder, edit draft)
     })
   }) catch e {

@@ -16,11 +16,7 @@ pub fn lock(folder: Path) -> io.Lock {
 
 // What this editor knows of plan.json. `contents` is what it last read or wrote. A save that fails
 // may have replaced that all the same, so `attempted` is what it was writing.
-pub type Known {
-  contents: List<u8>? = none,
-  attempted: List<u8>? = none,
-  pub readonly owns_work_files: Bool = false,
-}
+pub type Known { contents: List<u8>? = none, attempted: List<u8>? = none, has_mark: Bool = false }
 
 pub fn Known.new() -> Known { Known {} }
 
@@ -39,7 +35,7 @@ pub fn load(folder: Path, edit known: Known) -> Plan? {
   }
 
   home = plan_file.decode(contents)
-  known = Known { contents, owns_work_files: home.mark is not none }
+  known = Known { contents, has_mark: home.mark is not none }
   home
 }
 
@@ -56,47 +52,81 @@ fn check_plan(folder: Path, edit known: Known) {
   known.contents = found
 }
 
-const work_files = ["work.txt", "work.svg"]
+table WorkFile | file_name: Str {
+  list         | "work.txt"
+  picture      | "work.svg"
+}
 
-// Fails if saving a mark for the first time would replace a file.
-pub fn check_no_work_files(folder: Path) {
+type Owner = nobody | program | user
+
+// A work file is the program's if it begins and ends as the program's do.
+fn owner_of(path: Path, file: WorkFile) -> Owner {
+  if not io.exists(path) { return :nobody }
+
+  // A folder, a pipe, a broken link or a file that can't be read is none of the program's making.
+  contents = {
+    some(io.Stat { kind: :file, size, .. }) = io.stat(path) else return :user
+    io.open(path).read_exact(0, size)
+  } catch io.Error { reason: :denied | :invalid, .. } {
+    return :user
+  }
+
+  text = contents?.utf8() else return :user
+  is_own = match file {
+    :list => work_list.is_own(text)
+    :picture => work_drawing.is_own(text)
+  }
+
+  if is_own { :program } else { :user }
+}
+
+// Fails if saving a mark would replace a file of the user's.
+pub fn check_room_for_work(folder: Path) {
+  claim if succeeds {
+    every file in WorkFile.all {
+      any owner_of(_, asked) returned owner { asked == file and owner is not :user }
+    }
+  }
+
   var found = List<Text>()
-  for name in work_files {
-    if io.exists("{folder}/{name}") { found.push(name) }
+  for file in WorkFile.all {
+    if owner_of("{folder}/{file.file_name}", file) is :user { found.push(file.file_name) }
   }
 
   if not found.is_empty() { fail InTheWay { name: found.join(" and ") } }
 }
 
-// The work files are the program's only while plan.json has a mark, which `owns_work_files` keeps
-// track of. So they're removed before it's written, and every other file is written after it. A
-// crash then never leaves one that would be taken for the user's.
+// The work files are removed before plan.json loses its mark, and every other file is written after
+// plan.json. A crash then never leaves one behind, or one that would keep a new plan from starting.
 pub fn save(folder: Path, home: Plan, edit known: Known) {
   // Nothing is written or removed beside someone else's plan.
   claim before io.save(_, _, _) { check_plan returned _ }
   claim before io.remove(_, _) { check_plan returned _ }
 
-  // Files that aren't the program's are never removed, and are only written if none was found.
-  claim if not (old known).owns_work_files { io.remove never called }
-  claim before save_work(_, _, _) {
-    (old known).owns_work_files or check_no_work_files returned _
+  // A mark isn't saved while a file of the user's is in the way, and only the program's are
+  // removed.
+  claim before io.save(_, _, _) { home.mark is none or check_room_for_work returned _ }
+  claim before save_work(_, _, _) { check_room_for_work returned _ }
+  claim before io.remove(removed, _) {
+    last owner_of(path, _) returned :program and path == removed
   }
 
-  claim if known.owns_work_files {
-    (old known).owns_work_files or check_no_work_files returned _
-  }
+  claim if not (old known).has_mark { io.remove never called }
 
   check_plan(folder, edit known)
-  if home.mark is not none and not known.owns_work_files { check_no_work_files(folder) }
-  if home.mark is none and known.owns_work_files {
-    for name in work_files { io.remove("{folder}/{name}") }
-    known.owns_work_files = false
+  if home.mark is not none {
+    check_room_for_work(folder)
+  } else if known.has_mark {
+    for file in WorkFile.all {
+      path: Path = "{folder}/{file.file_name}"
+      if owner_of(path, file) is :program { io.remove(path) }
+    }
   }
 
   contents = plan_file.encode(home).into_bytes()
   known.attempted = contents
   io.save("{folder}/plan.json", contents)
-  known = Known { contents, owns_work_files: home.mark is not none }
+  known = Known { contents, has_mark: home.mark is not none }
   io.save("{folder}/plan.svg", drawing.svg(home))
   io.save("{folder}/rooms.txt", Schedule(home).text())
   if home.mark is some(mark) { save_work(folder, home, mark) }

@@ -50,6 +50,15 @@ pub fn svg(home: Plan, mark: MarkedHouse) -> Text {
   sheet.picture.svg()
 }
 
+// Whether a file begins and ends as this drawing does. That has to hold for the drawings that
+// earlier versions wrote too.
+pub fn is_own(contents: Str) -> Bool {
+  contents.starts_with(`<svg xmlns="http://www.w3.org/2000/svg" width="`)
+    and [`font-weight="normal">No work`, "lines&#39; northwest corner."].any(
+      words => contents.ends_with("{words}</text>\n</svg>\n")
+    )
+}
+
 fn Sheet.draw_walls(edit self, planned: Work) {
   for (task, look) in [(Task.build, Look.new), (Task.take_out, Look.going)] {
     for job in planned.jobs {

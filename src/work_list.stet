@@ -14,6 +14,18 @@ pub fn text(home: Plan, mark: MarkedHouse) -> Text {
   [jobs_text(found, mark, home.units), floors_text(home, mark), areas_text(home, mark)].join("\n")
 }
 
+// Whether a file begins and ends as a work list does. That has to hold for the lists that earlier
+// versions wrote too.
+pub fn is_own(contents: Str) -> Bool {
+  lines = contents.lines()
+  (some(first), some(last)) = (lines.first(), lines.last()) else return false
+  is_job =
+    first.trim_start().starts_with("1  ") and first.contains("  from (") and first.ends_with(")")
+  (first == "No work" or is_job)
+    and last.words().list() is ["Footprint", before, after]
+    and [before, after].all(figure => figure.to_float() is not none)
+}
+
 fn jobs_text(found: [Job], mark: MarkedHouse, shown_in: Units) -> Text {
   if found.is_empty() { return "No work\n" }
   var totals = List<List<Text>>()

@@ -626,6 +626,32 @@ test "a size that's refused says why, changes nothing and leaves the question op
     == plan_after("{in_kitchen}s10\r")
 }
 
+// A marked L that's been dragged to within 2" of square. The cursor is on its southmost wall.
+const nearly_square = "w20l12j12h3j8h15k\r4l15jbm2'10k\r"
+
+test "an L is dragged the last 2 inches to square, or back out, but not past square" {
+  square = "{nearly_square}m2ink\r"
+  expect plan_after(square).layout.walls.size == 4 and totals_after(square)[0] == "228.14"
+  expect work_after(square).jobs.last() == `Total to build 8'0"`
+
+  back = "{nearly_square}m2'10j\r"
+  expect totals_after(back)[0] == "251.02" and work_after(back).jobs == ["No work"]
+  expect_refused(nearly_square, "3ink", "a wall would have no length left")
+}
+
+test "a jog of 150 mm in walls of 300 mm is dragged square" {
+  square = "UT300\rw6l5j3h.15j3h5.15k\r1l5.15jm150mmk\r"
+  expect plan_after(square).layout.walls.size == 4 and totals_after(square)[0] == "26.79"
+}
+
+test "a room's size stretches a short jog, or takes it away" {
+  before = "w20l12j12h2inj8h12'2k\r14lw12j\r6k3l"
+  expect rooms_after("{before}sx10\r") == ["Room 1 149.91", "Room 2 56.25"]
+  square = "{before}sx11'9 1/2\r"
+  expect plan_after(square).layout.walls.size == 5
+  expect rooms_after(square) == ["Room 1 160.66", "Room 2 66.33"]
+}
+
 // These bounds only keep the test quick, since every key redraws the whole window.
 type Choices = List<u8> where it.size <= 150
 type Columns = u8 where it <= 100

@@ -163,6 +163,53 @@ test "the corner at a wall's far end doesn't let a drag go past where the wall w
   expect dragged(built, 120, 70, each(83, 100)) fails :no_length
 }
 
+type Thickness = Int where 1 <= it <= 12
+type Offset = Int where -15 <= it <= 15
+
+// Two parallel walls, and the jog between their center lines. Other walls may carry on from the
+// jog's ends, as a partition or a fence does.
+data Step {
+  held: Thickness,
+  staying: Thickness,
+  jog: Thickness,
+  north: Thickness?,
+  south: Thickness?,
+}
+
+// The wall that stays is at y = 0, and the one to drag is at `y`.
+fn Step.at(self, y: Int) -> Layout {
+  var walls: List<Wall> = [east_west(y, 0, 80, @held), east_west(0, 80, 200, @staying)]
+  if y != 0 { walls.push(north_south(80, 0, y, @jog)) }
+  if @north is some(thickness) { walls.push(north_south(80, -100, min(y, 0), thickness)) }
+  if @south is some(thickness) { walls.push(north_south(80, max(y, 0), 100, thickness)) }
+  Layout(walls, 96).merged()
+}
+
+test "a jog of any length stretches from the wall that stays, and goes at exactly nothing" (
+  step: Step,
+  from: Offset,
+) {
+  if from == 0 { return }
+  before = step.at(from)
+  for to in -15..=15 {
+    if to * from >= 0 {
+      expect Set.of(dragged(before, 10, from, to - from).merged().walls)
+        == Set.of(step.at(to).walls)
+    } else if step.north != step.jog and step.south != step.jog {
+      expect dragged(before, 10, from, to - from) fails :no_length
+    }
+  }
+}
+
+test "a jog that's drawn from a face of the wall that stays keeps that end" {
+  (side, length, distance) = (each(-1, 1), each(1, 2, 30), each(1, 20))
+  (face, y) = (2 * side, (2 + length) * side)
+  walls: List<Wall> = [east_west(y, 0, 80, 8), east_west(0, 80, 200), north_south(80, face, y)]
+  expect drag_wall(Layout(walls, 96), 0, distance * side).walls[2]
+    == north_south(80, face, y + distance * side)
+  expect drag_wall(Layout(walls, 96), 0, -length * side).walls.size == 2
+}
+
 test "a door slides along its wall, but not off it" {
   built = with_door(house(), 150, 0)
   expect slide_opening(built, 0, 0, -100) == with_door(house(), 50, 0)

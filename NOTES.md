@@ -38,6 +38,7 @@ None.
 - Knocking out takes the stretch between two junctions, with its doors and windows.
 - Walls in an unbroken line are dragged as one. Doors and windows in a stretched wall stay where they are.
 - An attached wall that a drag shortens to exactly nothing goes, unless it holds a door or window, which refuses the drag. So does going past that point. The walls at its two ends must then all touch: at right angles, end to end or side by side, and not just corner to corner.
+- At a short jog, a wall's end may be within the dragged wall and a parallel one that stays. That end stays if it reaches the center line of the one that stays, or if the jog runs on from it toward the dragged wall's. So a partition or a fence in line with the jog isn't pulled along either.
 - If shortening an attached wall would part it from a wall at right angles, its end stops at the center line of the first such wall, or stays put if it's already short of that line. The dragged wall slides on along it. A joint that only passes to the next wall in the same line isn't parted, and stops nothing.
 - If a drag goes on past the other end of a wall that has stopped at a corner, that end doesn't grow. The drag is refused unless another wall carries on from there.
 - A drag is also refused if it would pass through a parallel wall, pull joined walls apart, or lose a room, as when most of the floor that one keeps would join another. Walls are joined if they meet at right angles, or if they're parallel and their ends touch over some width.

@@ -1,8 +1,9 @@
 // Drags a wall sideways, or slides an opening along its wall.
 import ./drag_rules {
-  are_bridged, are_end_to_end, ends_on, ends_up, follows, is_allowed, is_built, is_dragged,
-  is_first_stop, is_held_back, is_in_line, is_one_line, is_path_clear, is_sketch, is_sketched,
-  is_stop, keeps_joint, keeps_joints, leaves_no_gap, lines_meet, moves_with, pulled_ends,
+  are_bridged, are_end_to_end, ends_on, ends_up, follows, is_allowed, is_held, keeps_jog_end,
+  is_built, is_dragged, is_first_stop, is_held_back, is_in_line, is_one_line, is_path_clear,
+  is_sketch, is_sketched, is_stop, keeps_joint, keeps_joints, leaves_no_gap, lines_meet, moves_with,
+  pulled_ends,
 }
 import ./geometry { Coordinate, Rect, Span }
 import ./layout { Layout, is_sound, keeps_other_openings }
@@ -69,13 +70,24 @@ fn move_walls(before: [Wall], grabbed: Size, distance: Int) -> List<Wall> {
   }
 
   // A wall that ended on any wall in the line still does, or else on one that it would have left.
+  // That leaves out an end at a short jog that belongs to a wall that stays.
   claim if succeeds {
     every moved_index, moved in before {
       every index, wall in before {
-        if held.has(moved) and ends_on(wall, moved) {
+        if held.has(moved)
+            and (is_held(wall, -1, moved, before, held) or is_held(wall, 1, moved, before, held)) {
           ends_on(result[index], result[moved_index])
             or is_held_back(wall, result[index], before, held, distance)
         }
+      }
+    }
+  }
+
+  // However short a jog is, its end at the wall that stays isn't carried along.
+  claim if succeeds {
+    every index, wall in before {
+      every moved in held {
+        every other in before { keeps_jog_end(wall, result[index], other, moved, distance) }
       }
     }
   }
@@ -113,8 +125,15 @@ fn move_walls(before: [Wall], grabbed: Size, distance: Int) -> List<Wall> {
     invariant walls.size == done and every index in 0..done {
       moves_with(before[index], walls[index], line, distance)
         and ends_up(before, index, walls[index], sketch, line, distance)
+        and (every moved in line {
+          every other in before {
+            keeps_jog_end(before[index], walls[index], other, moved, distance)
+          }
+        })
         and (is_held_back(before[index], walls[index], before, line, distance)
-          or every moved in line { follows(before[index], walls[index], moved, distance) })
+          or every moved in line {
+            follows(before[index], walls[index], moved, before, line, distance)
+          })
     }
 
     walls.push(after_drag(before, done, sketch, line, distance))
@@ -209,7 +228,13 @@ fn after_drag(walls: [Wall], index: Size, sketch: [Wall], line: [Wall], distance
 
   claim if succeeds {
     is_held_back(walls[index], result, walls, line, distance)
-      or every moved in line { follows(walls[index], result, moved, distance) }
+      or every moved in line { follows(walls[index], result, moved, walls, line, distance) }
+  }
+
+  claim if succeeds {
+    every moved in line {
+      every other in walls { keeps_jog_end(walls[index], result, other, moved, distance) }
+    }
   }
 
   wall = walls[index]
@@ -252,19 +277,42 @@ fn pulled_span(wall: Wall, walls: [Wall], line: [Wall], distance: Int) -> Span {
   claim (result.low, result.high) == pulled_ends(wall, walls, line, distance)
 
   moved = line.first_where(other => wall.meets(other)) else return wall.span
-  span_with_ends_moved(wall, line, distance)
+  span_with_ends_moved(wall, walls, line, distance)
     else span_reaching(wall, walls, moved.center + distance)
 }
 
-// Returns none if neither end of the wall is on the line.
-fn span_with_ends_moved(wall: Wall, line: [Wall], distance: Int) -> Span? {
-  moves_low = line.any(moved => wall.meets(moved) and moved.faces().has(wall.span.low))
-  moves_high = line.any(moved => wall.meets(moved) and moved.faces().has(wall.span.high))
+// Returns none if neither end of the wall goes with the line.
+fn span_with_ends_moved(wall: Wall, walls: [Wall], line: [Wall], distance: Int) -> Span? {
+  has_low = line.any(moved => wall.meets(moved) and moved.faces().has(wall.span.low))
+  has_high = line.any(moved => wall.meets(moved) and moved.faces().has(wall.span.high))
+
+  // A jog that's wholly within the line keeps the end on the side of the wall that stays.
+  center = line[0].center
+  moves_low = has_low
+    and not is_left_behind(wall, wall.span.low, walls, center)
+    and not (has_high and walls.any(other => wall.meets(other) and other.center < center))
+  moves_high = has_high
+    and not is_left_behind(wall, wall.span.high, walls, center)
+    and not (has_low and walls.any(other => wall.meets(other) and other.center > center))
   if not moves_low and not moves_high { return none }
   Span {
     low: wall.span.low + if moves_low { distance } else { 0 },
     high: wall.span.high + if moves_high { distance } else { 0 },
   }
+}
+
+// At a short jog, an end can be within the line at `center` and yet belong to a parallel wall that
+// stays. It does if it reaches that wall's center line, or is in that wall and the jog runs on from
+// it toward the line.
+fn is_left_behind(wall: Wall, end: Int, walls: [Wall], center: Int) -> Bool {
+  gap = Span.between(end, center)
+  runs_on = walls.any(jog => jog.continues(wall) and jog.span.shared(gap).length() > 0)
+  walls.any(other => {
+    wall.meets(other)
+      and other.center != center
+      and (gap.has(other.center)
+        or (runs_on and other.faces().has(end) and (other.center < center) == (end < center)))
+  })
 }
 
 // The dragged wall slides along this one. If it goes past the end, this one grows to follow it,
@@ -306,6 +354,17 @@ fn check_path(walls: [Wall], line: [Wall], distance: Int) {
 fn check_joints(before: [Wall], after: [Wall]) {
   require after.size == before.size
   claim succeeds == keeps_joints(before, after)
+  claim if succeeds {
+    every index, wall in before {
+      every next_index, next in before {
+        if index != next_index
+            and (wall.continues(next)
+              or (are_end_to_end(wall, next) and not are_bridged(before, wall, next))) {
+          after[index].butts(after[next_index])
+        }
+      }
+    }
+  }
 
   for a in 0..before.size {
     for b in 0..a {

@@ -166,8 +166,8 @@ test "the corner at a wall's far end doesn't let a drag go past where the wall w
 type Thickness = Int where 1 <= it <= 12
 type Offset = Int where -15 <= it <= 15
 
-// Two parallel walls, and the jog between their center lines. Other walls may carry on from the
-// jog's ends, as a partition or a fence does.
+// Two parallel walls, and the jog between them. Other walls may carry on from the jog's ends, as a
+// partition or a fence does.
 data Step {
   held: Thickness,
   staying: Thickness,
@@ -176,27 +176,40 @@ data Step {
   south: Thickness?,
 }
 
-// The wall that stays is at y = 0, and the one to drag is at `y`.
-fn Step.at(self, y: Int) -> Layout {
-  var walls: List<Wall> = [east_west(y, 0, 80, @held), east_west(0, 80, 200, @staying)]
-  if y != 0 { walls.push(north_south(80, 0, y, @jog)) }
-  if @north is some(thickness) { walls.push(north_south(80, -100, min(y, 0), thickness)) }
-  if @south is some(thickness) { walls.push(north_south(80, max(y, 0), 100, thickness)) }
+fn Step.staying_wall(self) -> Wall { east_west(0, 80, 200, @staying) }
+
+// The jog runs from `start`, in the wall that stays, to the other's center line at `y`.
+fn Step.at(self, start: Int, y: Int) -> Layout {
+  var walls: List<Wall> = [east_west(y, 0, 80, @held), @staying_wall()]
+  if y != start { walls.push(north_south(80, start, y, @jog)) }
+  if @north is some(thickness) { walls.push(north_south(80, -100, min(y, start), thickness)) }
+  if @south is some(thickness) { walls.push(north_south(80, max(y, start), 100, thickness)) }
   Layout(walls, 96).merged()
 }
 
 test "a jog of any length stretches from the wall that stays, and goes at exactly nothing" (
   step: Step,
-  from: Offset,
+  length: Offset,
+  starts_at_face: Bool,
 ) {
-  if from == 0 { return }
-  before = step.at(from)
-  for to in -15..=15 {
-    if to * from >= 0 {
-      expect Set.of(dragged(before, 10, from, to - from).merged().walls)
-        == Set.of(step.at(to).walls)
-    } else if step.north != step.jog and step.south != step.jog {
-      expect dragged(before, 10, from, to - from) fails :no_length
+  if length == 0 { return }
+  faces = step.staying_wall().faces()
+  start = if not starts_at_face { 0 } else if length > 0 { faces.high } else { faces.low }
+  (before, y) = (step.at(start, start + length), start + length)
+
+  // A jog that's one wall with a partition or a fence doesn't go, and may be passed.
+  is_whole_wall = step.north != step.jog and step.south != step.jog
+  for wanted in -15..=15 {
+    // With no jog left, the two walls may only be corner to corner.
+    if wanted == 0
+        and is_whole_wall
+        and not east_west(start, 0, 80, step.held).butts(step.staying_wall()) {
+      expect dragged(before, 10, y, -length) fails :pulled_apart
+    } else if wanted * length >= 0 {
+      after = dragged(before, 10, y, wanted - length).merged()
+      expect Set.of(after.walls) == Set.of(step.at(start, start + wanted).walls)
+    } else if is_whole_wall {
+      expect dragged(before, 10, y, wanted - length) fails :no_length
     }
   }
 }
@@ -208,6 +221,14 @@ test "a jog that's drawn from a face of the wall that stays keeps that end" {
   expect drag_wall(Layout(walls, 96), 0, distance * side).walls[2]
     == north_south(80, face, y + distance * side)
   expect drag_wall(Layout(walls, 96), 0, -length * side).walls.size == 2
+}
+
+test "a short jog that runs on to the dragged wall's far face stretches too" {
+  (side, y) = (each(-1, 1), each(1, 2, 3, 30))
+  jog = north_south(80, 2 * side, (y + 2) * side)
+  walls: List<Wall> = [east_west(y * side, 0, 80), east_west(0, 80, 200), jog]
+  expect drag_wall(Layout(walls, 96), 0, 20 * side).walls[2]
+    == north_south(80, 2 * side, (y + 22) * side)
 }
 
 test "a door slides along its wall, but not off it" {

@@ -77,14 +77,15 @@ pub spec fn ends_up(
   }
 }
 
-// Where a wall's ends go if nothing stops them. An end that's on the line goes with it. Otherwise a
-// wall that the line slides off grows to follow it, unless another carries on from that end.
+// Where a wall's ends go if nothing stops them. An end that's on the line goes with it, unless it's
+// at a jog and belongs to a wall that stays. Otherwise a wall that the line slides off grows to
+// follow it, unless another carries on from that end.
 pub spec fn pulled_ends(wall: Wall, walls: [Wall], line: [Wall], distance: Int) -> (Int, Int) {
   (low, high) = (wall.span.low, wall.span.high)
   if not line.any(moved => wall.meets(moved)) { return (low, high) }
 
-  is_low_held = any moved in line { wall.meets(moved) and moved.faces().has(low) }
-  is_high_held = any moved in line { wall.meets(moved) and moved.faces().has(high) }
+  is_low_held = is_on_line(wall, low, line) and not is_anchored(wall, -1, walls, line)
+  is_high_held = is_on_line(wall, high, line) and not is_anchored(wall, 1, walls, line)
   target = line[0].center + distance
   grows_low = target < low
     and not any other in walls { other.continues(wall) and other.span.low < low }
@@ -98,6 +99,67 @@ pub spec fn pulled_ends(wall: Wall, walls: [Wall], line: [Wall], distance: Int) 
   } else {
     (if grows_low { target } else { low }, if grows_high { target } else { high })
   }
+}
+
+pub spec fn is_on_line(wall: Wall, end: Int, line: [Wall]) -> Bool {
+  any moved in line { wall.meets(moved) and moved.faces().has(end) }
+}
+
+// Whether the wall's low end (-1) or high end (1) belongs to a parallel wall that stays, if it's on
+// the line. It's at or past that wall's center line, or it's in that wall with a jog from there
+// toward the line, or else the whole wall is on the line and this is the end on that side.
+pub spec fn is_anchored(wall: Wall, side: Int, walls: [Wall], line: [Wall]) -> Bool {
+  first = line.first() else return false
+  (end, far_end) = if side < 0 {
+    (wall.span.low, wall.span.high)
+  } else {
+    (wall.span.high, wall.span.low)
+  }
+
+  has_jog = any jog in walls {
+    jog.continues(wall)
+      and max(jog.span.low, min(end, first.center)) < min(jog.span.high, max(end, first.center))
+  }
+
+  any other in walls {
+    wall.meets(other)
+      and if other.center < first.center {
+        end <= other.center
+          or (has_jog and end < first.center and other.faces().has(end))
+          or (side < 0 and is_on_line(wall, far_end, line))
+      } else {
+        other.center > first.center
+          and (end >= other.center
+            or (has_jog and end > first.center and other.faces().has(end))
+            or (side > 0 and is_on_line(wall, far_end, line)))
+      }
+  }
+}
+
+// Whether an end of the wall is in `moved`, and doesn't belong to a wall that stays.
+pub spec fn is_held(wall: Wall, side: Int, moved: Wall, walls: [Wall], line: [Wall]) -> Bool {
+  wall.meets(moved)
+    and moved.faces().has(if side < 0 { wall.span.low } else { wall.span.high })
+    and not is_anchored(wall, side, walls, line)
+}
+
+// If `before` is a jog from `other` to `moved`, its end at `other` is where it was, unless `moved`
+// has slid along it and drawn that end out.
+pub spec fn keeps_jog_end(
+  before: Wall,
+  after: Wall,
+  other: Wall,
+  moved: Wall,
+  distance: Int,
+) -> Bool {
+  if not (before.meets(other) and before.meets(moved)) { return true }
+  (low, high, target) = (before.span.low, before.span.high, moved.center + distance)
+  (if other.center < moved.center and moved.faces().has(high) {
+    after.span.low == low or (after.span.low == target and target < low)
+  })
+    and (if other.center > moved.center and moved.faces().has(low) {
+      after.span.high == high or (after.span.high == target and target > high)
+    })
 }
 
 pub spec fn is_sketch(before: [Wall], sketch: [Wall], line: [Wall], distance: Int) -> Bool {
@@ -187,9 +249,9 @@ pub spec fn keeps_joints(before: [Wall], after: [Wall]) -> Bool {
 pub spec fn keeps_joint(before: [Wall], after: [Wall], a: Int, b: Int) -> Bool {
   if not (0 <= b < a < before.size and after.size == before.size) { return false }
   (wall, other) = (before[a], before[b])
-  is_held = wall.center == other.center or not are_bridged(before, wall, other)
+  must_butt = wall.center == other.center or not are_bridged(before, wall, other)
   (if wall.meets(other) { lines_meet(after, a, b) })
-    and (if wall.butts(other) and is_held { after[a].butts(after[b]) })
+    and (if wall.butts(other) and must_butt { after[a].butts(after[b]) })
 }
 
 // Any two walls that are joined to one with no length touch each other.
@@ -234,7 +296,14 @@ pub spec fn is_built(walls: [Wall], first: Wall, along: Int) -> Bool {
 }
 
 // How a wall changes when `moved` is dragged.
-pub spec fn follows(before: Wall, after: Wall, moved: Wall, distance: Int) -> Bool {
+pub spec fn follows(
+  before: Wall,
+  after: Wall,
+  moved: Wall,
+  walls: [Wall],
+  line: [Wall],
+  distance: Int,
+) -> Bool {
   if after.axis != before.axis or after.thickness != before.thickness { return false }
   if before == moved {
     return after.center == before.center + distance and after.span == before.span
@@ -242,6 +311,8 @@ pub spec fn follows(before: Wall, after: Wall, moved: Wall, distance: Int) -> Bo
 
   if not before.meets(moved) { return true }
   after.center == before.center
-    and (not moved.faces().has(before.span.low) or after.span.low == before.span.low + distance)
-    and (not moved.faces().has(before.span.high) or after.span.high == before.span.high + distance)
+    and (not is_held(before, -1, moved, walls, line)
+      or after.span.low == before.span.low + distance)
+    and (not is_held(before, 1, moved, walls, line)
+      or after.span.high == before.span.high + distance)
 }

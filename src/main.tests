@@ -519,6 +519,18 @@ fn act(edit editor: HostProcess, action: Action, backup: Str) {
   wait(2s)
 }
 
+test "sixteenths of an inch add up across restarts" with scenarios {
+  scenarios.run(main, autostart: false, () => {
+    // After a restart, the cursor goes west to the partition, and then clear of its door.
+    for keys in ["{measured}bm2 1/16inl", "hh3km3 1/16inl", "hh3km5 1/8inh"] {
+      editor = start_editor()
+      editor.type_text("{keys}\r")
+      quit(editor)
+      expect file_has("work.txt", if keys.contains("1/8") { "No work" } else { "4  Frame" })
+    }
+  })
+}
+
 test "it says so if there's no terminal" with scenarios {
   scenarios.run(main, autostart: false, () => {
     ended = run_command("home")

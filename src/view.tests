@@ -652,6 +652,19 @@ test "a room's size stretches a short jog, or takes it away" {
   expect rooms_after(square) == ["Room 1 160.66", "Room 2 66.33"]
 }
 
+test "drags in sixteenths of an inch add up" {
+  drop = each("", "\rm")
+  expect work_after("{marked}m2 1/16inl{drop}3 1/16inl{drop}5 1/8inh\r").jobs == ["No work"]
+}
+
+test "a partition that's measured in sixteenths from both sides is one wall" {
+  halves = "{house}7'7 1/16lw6j\r7'7 1/16h6j20l12'4 15/16hw6k\r2h"
+  expect plan_after(halves).layout.walls.size == 5
+  expect sizes_after(halves)
+    == [`Room 2 7'2 5/8" × 11'7 1/2" 83.86`, `Room 1 12'0 1/2" × 11'7 1/2" 139.92`]
+  expect rooms_after("{halves}s10\r") == ["Room 2 116.25", "Room 1 107.53"]
+}
+
 // These bounds only keep the test quick, since every key redraws the whole window.
 type Choices = List<u8> where it.size <= 150
 type Columns = u8 where it <= 100

@@ -28,6 +28,30 @@ test "a length that's written reads back" (units: Units, count: u16) {
   expect parse_length(units.size_text(length), 1) == length
 }
 
+// Types a count of sixteenths as a tape shows it, or else a count of millimeters.
+fn typed(shown_in: Units, count: Int) -> Length {
+  text = match shown_in {
+    :imperial => "{count / 192}'{count % 192 / 16} {count % 16}/16"
+    :metric => "{count / 1000}.{(count % 1000).zero_pad(3)}m"
+  }
+
+  parse_length(text, 1) else panic("{text} is a length")
+}
+
+type Count = Int where 1 <= it <= 300_000
+
+test "sixteenths and millimeters add up exactly" (shown_in: Units, first: Count, second: Count) {
+  expect typed(shown_in, first) + typed(shown_in, second) == typed(shown_in, first + second)
+}
+
+// That's where a wall's faces are, and a door's edges.
+test "half of a length in sixteenths or millimeters is exact" (shown_in: Units, count: Count) {
+  span = geometry.Span.around(0, typed(shown_in, count))
+  expect span.low == -span.high
+}
+
+expect typed(:imperial, 5 * 16) == typed(:metric, 127)
+
 test "a negative distance has a sign, unless it rounds to nothing" {
   expect [-54 * inch, -inch / 2, -1, inch].map(distance => Units.imperial.signed_text(distance))
     == [`-4'6"`, `-0 1/2"`, `0"`, `1"`]

@@ -8,11 +8,12 @@ pub const meter = 1000 * millimeter
 pub const inch = 25_400
 pub const foot = 12 * inch
 
-// How far the sheet reaches from its middle. Any area on it fits in an Int.
+// How far the sheet reaches from its middle.
 pub const reach = 500 * meter
 
 pub type Coordinate = Int where -reach <= it <= reach
 pub type Length = Int where 1 <= it <= 2 * reach
+pub type Area = i128
 
 pub type Axis = east_west | north_south
 
@@ -78,7 +79,7 @@ pub fn Rect.across(self, axis: Axis) -> Span {
   if axis is :east_west { @y } else { @x }
 }
 
-pub fn Rect.area(self) -> Int { @x.length() * @y.length() }
+pub fn Rect.area(self) -> Area { Area(@x.length()) * @y.length() }
 pub fn Rect.middle(self) -> Point { Point { x: @x.middle(), y: @y.middle() } }
 pub fn Rect.has(self, point: Point) -> Bool { @x.has(point.x) and @y.has(point.y) }
 pub fn Rect.touches(self, other: Rect) -> Bool { @x.touches(other.x) and @y.touches(other.y) }
@@ -111,12 +112,12 @@ pub fn Rect.shared(self, other: Rect) -> Rect {
 
 // The area that's in both `first` and `second`, and not in `skipped`. The rectangles within each of
 // the three don't overlap.
-pub fn common_area(first: [Rect], second: [Rect], skipped: [Rect]) -> Int {
+pub fn common_area(first: [Rect], second: [Rect], skipped: [Rect]) -> Area {
   first.sum(one => second.sum(other => one.shared(other).area_without(skipped)))
 }
 
 // The rectangles in `skipped` don't overlap.
-pub fn Rect.area_without(self, skipped: [Rect]) -> Int {
+pub fn Rect.area_without(self, skipped: [Rect]) -> Area {
   @area() - skipped.sum(rect => @shared(rect).area())
 }
 

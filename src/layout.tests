@@ -5,7 +5,7 @@ import ./remodels { Edit, any_edit, apply, hut }
 import ./samples { east_west, house, north_south, spot, with_door }
 import ./survey { Survey }
 
-fn room_areas(built: Layout) -> List<Int> { Survey(built.solids()).areas.rooms }
+fn room_areas(built: Layout) -> List<geometry.Area> { Survey(built.solids()).areas.rooms }
 
 test "corners are filled, even between walls of different thicknesses" {
   thick = house().with_thickness(spot(house(), 0, 50), 20)

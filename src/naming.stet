@@ -1,6 +1,6 @@
 // Decides which room has which name after an edit. Rooms are found afresh each time, so a name
 // follows the floor that it had.
-import ./geometry { Rect, common_area }
+import ./geometry { Area, Rect, common_area }
 import ./refusal { Refusal }
 import ./survey { Floor }
 
@@ -20,7 +20,7 @@ pub fn Name.text(self) -> Text {
 
 pub data NamedFloor { name: Name, tiles: List<Rect> }
 
-fn NamedFloor.area(self) -> Int { @tiles.sum(tile => tile.area()) }
+fn NamedFloor.area(self) -> Area { @tiles.sum(tile => tile.area()) }
 
 // `current` has a name for each room. `former` has the named rooms that were merged away or opened
 // to the outside, latest first, so that a name comes back if its room does.
@@ -103,10 +103,10 @@ pub fn number_the_rest(names: [Name?], before: [Name]) -> List<Name> {
 //
 // A dragged wall hands the floor in `swept` from one room to the next, and a name mustn't go with
 // it. So that floor doesn't decide where a room carries on, though it counts toward a part's size.
-fn part_areas(before: [NamedFloor], after: [Floor], swept: [Rect]) -> List<List<Int>> {
+fn part_areas(before: [NamedFloor], after: [Floor], swept: [Rect]) -> List<List<Area>> {
   successors =
     before.map(old_room => largest_part(after.map(floor => shared_area(old_room, floor, swept))))
-  var areas = List.filled(before.size, List.filled(after.size, 0))
+  var areas = List.filled(before.size, List.filled(after.size, Area(0)))
   for old_room, successor in successors {
     if successor is some(room) { areas[old_room][room] = after[room].area() }
   }
@@ -127,8 +127,8 @@ fn part_areas(before: [NamedFloor], after: [Floor], swept: [Rect]) -> List<List<
 // Returns a row for each former room, with the area of the new room that its name could come back
 // to, and 0 for the others. Of several names for one room, that's the one with the most floor in
 // it.
-fn returning_areas(former: [NamedFloor], after: [Floor]) -> List<List<Int>> {
-  var areas = List.filled(former.size, List.filled(after.size, 0))
+fn returning_areas(former: [NamedFloor], after: [Floor]) -> List<List<Area>> {
+  var areas = List.filled(former.size, List.filled(after.size, Area(0)))
   for room, floor in after {
     // A closet that's built where the kitchen was isn't the kitchen.
     regained = former.map(old_room => {
@@ -142,13 +142,13 @@ fn returning_areas(former: [NamedFloor], after: [Floor]) -> List<List<Int>> {
   areas
 }
 
-fn shared_area(before: NamedFloor, after: Floor, swept: [Rect]) -> Int {
+fn shared_area(before: NamedFloor, after: Floor, swept: [Rect]) -> Area {
   common_area(before.tiles, after.tiles, swept)
 }
 
 // `shares[claimant][room]` is how large a part of an old room a new one is. Returns whose name each
 // new room gets. Where rooms have merged, the earliest claimant wins.
-fn match_rooms(shares: [List<Int>], room_count: Size) -> List<Size?> {
+fn match_rooms(shares: [List<Area>], room_count: Size) -> List<Size?> {
   require shares.all(parts => parts.size == room_count)
   claim result.size == room_count
 
@@ -173,7 +173,7 @@ fn match_rooms(shares: [List<Int>], room_count: Size) -> List<Size?> {
   List.filled_by(room_count, room => heirs.find_where(heir => heir == room))
 }
 
-fn largest_part(parts: [Int]) -> Size? {
+fn largest_part(parts: [Area]) -> Size? {
   claim (result is none) == parts.all(part => part <= 0)
   claim if result is some(best) { best < parts.size and parts.all(part => part <= parts[best]) }
 

@@ -117,7 +117,7 @@ test "names go where they do on graph paper, and are saved, through any remodel"
     model = model.after(floors, swept)
     expect home.names.current == model.rooms.map(room => room.name)
     expect home.names.former.map(room => (room.name, room.area()))
-      == model.former.map(room => (room.name, room.squares.size))
+      == model.former.map(room => (room.name, Area(room.squares.size)))
   }
 
   expect plan_file.decode(plan_file.encode(home)) == home

@@ -1,13 +1,14 @@
 // What the floor of a room in the remodel was in the marked house.
+import ./geometry { Area }
 import ./grid { Ground }
 import ./survey { Floor, Survey, apportion }
 
 // `area` is exact, and `shown` is in the steps that areas are shown in.
-pub data Origin { was: Ground, area: Int, shown: Int }
+pub data Origin { was: Ground, area: Area, shown: Area }
 
 // The marked rooms come first, from the largest part down, and then wall and outside. `figure` is
 // how many steps the room list gives for this floor.
-pub fn origins_of(floor: Floor, marked: Survey, step: Int, figure: Int) -> List<Origin> {
+pub fn origins_of(floor: Floor, marked: Survey, step: Int, figure: Area) -> List<Origin> {
   claim result.sum(part => part.shown) == figure
   claim every part in result {
     part.area > 0 and (part.shown * step - part.area).abs() < step
@@ -22,11 +23,11 @@ pub fn origins_of(floor: Floor, marked: Survey, step: Int, figure: Int) -> List<
   })
 }
 
-fn parts_of(floor: Floor, marked: Survey) -> List<(Ground, Int)> {
+fn parts_of(floor: Floor, marked: Survey) -> List<(Ground, Area)> {
   claim every part in result { part.1 > 0 }
 
   under = marked.areas_under(floor)
-  var parts = List<(Ground, Int)>()
+  var parts = List<(Ground, Area)>()
   for room, area in under.rooms {
     if area > 0 { parts.push((:room(room), area)) }
   }

@@ -22,7 +22,7 @@ test "each floor's parts are those on graph paper, and add up to its figure" (se
     for step in [1, 7, 10] {
       figure = remodel.areas.rounded(step).rooms[room]
       found = origins_of(remodel.floors[room], marked, step, figure)
-      expect found.map(part => (part.was, part.area)) == parts_on_paper(squares, model)
+      expect found.map(part => (part.was, Int(part.area))) == parts_on_paper(squares, model)
       expect found.sum(part => part.shown) == figure
       expect found.all(part => (part.shown * step - part.area).abs() < step)
     }

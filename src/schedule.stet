@@ -1,23 +1,22 @@
 // The list of rooms, with each one's floor, paint and baseboard.
 import unicode
-import ./geometry { Rect, Span }
+import ./geometry { Area, Rect, Span }
 import ./layout { Layout }
 import ./plan { Plan }
 import ./survey { Floor }
 import ./units { Units, hundredths_text }
 
-// `paint` is an area, which the sheet's size doesn't limit, and `baseboard` is a length.
-pub data Finishes { paint: i128, baseboard: Int }
+pub data Finishes { paint: Area, baseboard: Int }
 
 pub fn finishes(built: Layout, floor: Floor) -> Finishes {
-  var paint = i128(floor.perimeter) * built.ceiling, baseboard = floor.perimeter
+  var paint = Area(floor.perimeter) * built.ceiling, baseboard = floor.perimeter
   for wall in built.walls {
     for opening in wall.openings {
       // This sticks out of each face by 1, so the floor that it covers is the length that faces the
       // room. That's twice the width if the room is on both sides.
       across = Span { low: wall.faces().low - 1, high: wall.faces().high + 1 }
-      facing = floor.area_in(Rect.on(wall.axis, opening.span(), across))
-      paint -= i128(facing) * opening.height
+      facing = Int(floor.area_in(Rect.on(wall.axis, opening.span(), across)))
+      paint -= Area(facing) * opening.height
       if opening.kind is :door { baseboard -= facing }
     }
   }
@@ -33,7 +32,7 @@ pub data Schedule { heading: Row, rooms: List<Row>, totals: List<Row> }
 pub fn Schedule.new(home: Plan) -> Schedule {
   shown_in = home.units
   shown = home.survey.areas.rounded(shown_in.area_step())
-  var rooms = List<Row>(), paint = i128(0), baseboard = 0
+  var rooms = List<Row>(), paint = Area(0), baseboard = 0
   for room, floor in home.survey.floors {
     needed = finishes(home.layout, floor)
     paint += needed.paint

@@ -1,5 +1,5 @@
 // Measures the rooms, the walls and the whole building.
-import ./geometry { Point, Rect, common_area }
+import ./geometry { Area, Point, Rect, common_area }
 import ./grid { Grid, Ground }
 
 // The shape of one room's floor, as rectangles that don't overlap. A rectangular room has just one.
@@ -8,8 +8,8 @@ pub data Floor { tiles: List<Rect> = [], perimeter: Int = 0 }
 // The south and east edges are left out, so that rooms which touch at a corner share no point.
 pub fn Floor.has(self, point: Point) -> Bool { @tiles.any(tile => tile.holds(point)) }
 
-pub fn Floor.area(self) -> Int { @tiles.sum(tile => tile.area()) }
-pub fn Floor.area_in(self, rect: Rect) -> Int { @tiles.sum(tile => tile.shared(rect).area()) }
+pub fn Floor.area(self) -> Area { @tiles.sum(tile => tile.area()) }
+pub fn Floor.area_in(self, rect: Rect) -> Area { @tiles.sum(tile => tile.shared(rect).area()) }
 
 pub fn Floor.largest_tile(self) -> Rect {
   @tiles.max_by(tile => tile.area()) else panic("a room has some floor")
@@ -17,9 +17,9 @@ pub fn Floor.largest_tile(self) -> Rect {
 
 // `footprint` is all the ground that can't be reached from outside without crossing a wall.
 pub type Areas {
-  pub readonly rooms: List<Int>,
-  pub readonly walls: Int,
-  pub readonly footprint: Int,
+  pub readonly rooms: List<Area>,
+  pub readonly walls: Area,
+  pub readonly footprint: Area,
 }
   claim @rooms.sum() + @walls == @footprint
 
@@ -37,13 +37,13 @@ pub fn Areas.rounded(self, step: Int) -> Areas {
 }
 
 // Counts the parts in whole steps that add up to `total`, which is their sum rounded up or down.
-pub fn apportion(parts: [Int], step: Int, total: Int) -> List<Int> {
+pub fn apportion(parts: [Area], step: Int, total: Area) -> List<Area> {
   require step > 0 and -step < parts.sum() - total * step < step
   claim result.size == parts.size
   claim every index, part in parts { -step < part - result[index] * step < step }
   claim result.sum() == total
 
-  var counts = List<Int>(), losses = List<Int>()
+  var counts = List<Area>(), losses = List<Area>()
   for done, part in parts {
     invariant accounts_for(parts[..done], counts, losses, step) and losses.sum() >= 0
 
@@ -62,7 +62,7 @@ pub fn apportion(parts: [Int], step: Int, total: Int) -> List<Int> {
   counts
 }
 
-spec fn accounts_for(parts: [Int], counts: [Int], losses: [Int], step: Int) -> Bool {
+spec fn accounts_for(parts: [Area], counts: [Area], losses: [Area], step: Int) -> Bool {
   counts.size == parts.size
     and losses.size == parts.size
     and parts.sum() == counts.sum() * step + losses.sum()
@@ -106,9 +106,9 @@ pub fn Survey.leaves_outside(self, floors: [Floor], skipped: [Rect]) -> Bool {
 // The footprint is measured from the outside, and not by adding up its parts, so the claim on Areas
 // says that no ground is missed or counted twice.
 fn measure(cells: Grid) -> Areas {
-  width = cells.xs[cells.columns()] - cells.xs[0]
+  width = Area(cells.xs[cells.columns()] - cells.xs[0])
   depth = cells.ys[cells.rows()] - cells.ys[0]
-  var rooms = List.filled(cells.room_count, 0), walls = 0, outside = 0
+  var rooms = List.filled(cells.room_count, Area(0)), walls = Area(0), outside = Area(0)
   for row in 0..cells.rows() {
     // All the ground north of this row has been counted, once.
     invariant rooms.sum() + walls + outside == width * (cells.ys[row] - cells.ys[0])
@@ -119,7 +119,7 @@ fn measure(cells: Grid) -> Areas {
       invariant rooms.sum() + walls + outside
         == above + (cells.xs[column] - cells.xs[0]) * row_depth
 
-      area = (cells.xs[column + 1] - cells.xs[column]) * row_depth
+      area = Area(cells.xs[column + 1] - cells.xs[column]) * row_depth
       match cells.ground(column, row) {
         :outside => outside += area
         :wall => walls += area

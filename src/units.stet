@@ -1,5 +1,5 @@
 // Reads and writes lengths and areas as people do.
-import ./geometry { Length, foot, inch, meter, millimeter }
+import ./geometry { Area, Length, foot, inch, meter, millimeter }
 
 // A bare number counts `large` units for a distance, and `small` ones for a thickness or a door.
 pub table Units | large: Int | large_name: Str | small: Int | small_name: Str {
@@ -111,12 +111,12 @@ pub fn Units.area_step(self) -> Int { @large * @large / 100 }
 
 pub fn Units.area_name(self) -> Text { "{@large_name}²" }
 
-pub fn Units.area_text(self, area: i128) -> Text {
-  step = i128(@area_step())
-  hundredths_text(Int((area + step / 2) / step))
+pub fn Units.area_text(self, area: Area) -> Text {
+  step = @area_step()
+  hundredths_text((area + step / 2) / step)
 }
 
-pub fn hundredths_text(count: Int) -> Text { "{count / 100}.{(count % 100).zero_pad(2)}" }
+pub fn hundredths_text(count: Area) -> Text { "{count / 100}.{Int(count % 100).zero_pad(2)}" }
 
 fn inches_text(eighths: Int) -> Text {
   part = eighths % 8

@@ -20,10 +20,11 @@ None.
 14. One undo takes the whole of that change back, and one redo brings it again.
 15. Neither `b` nor `B` loses the walls that I marked unless I answer yes.
 16. A save never overwrites or removes a plan or a work file that isn't this editor's own, within the limit that README.md gives.
+17. Two ways of measuring to the same place, in sixteenths or in millimeters, give the same place.
 
 ## Other rules
 - Every wall runs east-west or north-south.
-- The sheet is 1 km across. Lengths are kept to the micrometer, and shown to 1/8 inch or 1 mm.
+- The sheet is 1 km across.
 - The footprint is everything within the walls' outside faces. A freestanding wall counts, and an enclosed courtyard is a room.
 - The ground in a doorway is wall, and not floor. Ground where walls cross counts once.
 - Floor areas are shown to 0.01, and rounded so that they add up, so two equal rooms may differ by 0.01. The totals of paint and baseboard are rounded from their exact sums.
@@ -65,3 +66,4 @@ None.
 - In work.svg, no label is made smaller. A job's number, or a name that doesn't fit in its room, goes in clear space nearby with a line to its place. The picture grows with the number of jobs and rooms, and lists the jobs below.
 - The program's work files are removed only by a save that takes the mark out of plan.json. Any that are beside a plan with no mark, as after a restored backup, stay until the next mark rewrites them.
 - A work.txt or work.svg that's a folder, a broken link or can't be read is the user's.
+- A plan from when lengths were whole micrometers is saved in the new unit as soon as it's opened, and the earlier program can't read it after that. Back then, both faces of a wall of an odd number of them, such as 4 5/8", were half a micrometer too far east or south. They're now exact, and whatever was lined up with one moves that half with it, so that no room opens. A figure that was just at a rounding tie may then be shown the other way.

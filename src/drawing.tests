@@ -207,7 +207,7 @@ test "each door and window has a tag beside it, which leads to its size and plac
           and (label.at.along(across) == usual
             or (label.at.along(across) == other_side and drawn.seen.is_taken(label, across, usual)))
       )
-      sizes = "{opening.width / 1000} mm|{opening.height / 1000} mm"
+      sizes = "{opening.width / millimeter} mm|{opening.height / millimeter} mm"
       place = "{(opening.start - wall.span.low) / meter}.00 m from its wall's {end} end"
       expect tags.any(
         tag => rows.filter(row => row.starts_with("{tag.text} "))

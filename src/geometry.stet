@@ -1,11 +1,12 @@
 // Points, spans and rectangles on the plan. x grows eastward and y southward.
 //
-// Lengths are whole micrometers, which hold both millimeters and eighths of an inch exactly, and
-// areas are whole square micrometers. So nothing is rounded until it's shown.
+// Lengths are whole quarters of a micrometer. Those hold millimeters and sixteenths of an inch
+// exactly, and their halves too, which a wall's faces need. Areas are whole squares of that size.
 
-pub const millimeter = 1000
+pub const micrometer = 4
+pub const millimeter = 1000 * micrometer
 pub const meter = 1000 * millimeter
-pub const inch = 25_400
+pub const inch = 25_400 * micrometer
 pub const foot = 12 * inch
 
 // How far the sheet reaches from its middle.
@@ -16,6 +17,10 @@ pub type Length = Int where 1 <= it <= 2 * reach
 pub type Area = i128
 
 pub type Axis = east_west | north_south
+
+pub fn Axis.other(self) -> Axis {
+  if self is :east_west { :north_south } else { :east_west }
+}
 
 pub data Point { x: Int, y: Int }
 

@@ -3,7 +3,7 @@ import ./geometry { Axis }
 import ./jobs { Change, Job, Task }
 import ./wall { Opening, Wall }
 
-// A micrometer of wall, from `at` onward along its center line.
+// The shortest piece of wall, from `at` onward along its center line.
 pub data Sliver { axis: Axis, center: Int, thickness: Int, at: Int }
 
 pub spec fn is_in(sliver: Sliver, wall: Wall) -> Bool {

@@ -255,7 +255,16 @@ test "an old plan opens with no mark, and my own work file refuses one" with sce
     expect work_files_after(editor, "nDen\r") == mine
     quit(editor)
     expect work_files() == mine
-    expect read_file("home/plan.json") == "{old_plan.replace("Dining", "Den")}\n"
+    expect saved_plan() == plan_file.decode(old_plan.replace("Dining", "Den"))
+  })
+}
+
+test "an old plan is the same as one that's drawn now" with scenarios {
+  scenarios.run(main, autostart: false, () => {
+    editor = start_editor()
+    editor.type_text(measured)
+    quit(editor)
+    expect saved_plan() == plan_file.decode(old_plan)
   })
 }
 

@@ -1,15 +1,20 @@
-// What plan.json holds. Lengths are in micrometers. The rooms' shapes aren't saved, since they
-// follow from the walls.
+// What plan.json holds. The rooms' shapes aren't saved, since they follow from the walls.
+part old_lengths
+
 import json { Json }
-import ./geometry { Axis, Coordinate, Length, Point, Rect, Span, reach }
+import ./geometry { Axis, Coordinate, Length, Point, Rect, Span, micrometer, reach }
 import ./layout { Layout }
 import ./naming { Name, NamedFloor }
 import ./plan { Plan }
+import ./refusal { Refusal }
 import ./survey { Floor }
 import ./units { Units }
 import ./wall { Opening, Wall }
 
+type LengthUnit = micrometers | quarter_micrometers
+
 data SavedPlan {
+  lengths_in: LengthUnit = :micrometers,
   units: Units,
   ceiling: Length,
   walls: List<SavedWall>,
@@ -49,6 +54,7 @@ fn is_floor(tiles: [Rect]) -> Bool {
 
 pub fn encode(home: Plan) -> Text {
   saved = SavedPlan {
+    lengths_in: :quarter_micrometers,
     units: home.units,
     ceiling: home.layout.ceiling,
     walls: saved_walls(home.layout),
@@ -84,7 +90,8 @@ fn saved_rooms(names: [Name], floors: [Floor]) -> List<SavedRoom> {
 
 // A file has to pass the same checks as an edit.
 pub fn decode(contents: [u8]) -> Plan {
-  saved = json.decode_saved<SavedPlan>(contents)
+  var saved = json.decode_saved<SavedPlan>(contents)
+  if saved.lengths_in is :micrometers { convert_micrometers(edit saved) }
   home = Plan(layout_of(saved.walls, saved.ceiling), saved.units).with_labels(
     labels_of(saved.rooms),
     saved.former_rooms.map(room => NamedFloor { name: room.name, tiles: room.tiles }),

@@ -51,16 +51,12 @@ pub fn jogged_hut(edit rng: random.Rng) -> Layout {
 pub fn drags_to_stations(built: Layout) -> List<(Size, Int)> {
   var drags = List<(Size, Int)>()
   for index, wall in built.walls {
-    for station in built.stations(other_axis(wall.axis)) {
+    for station in built.stations(wall.axis.other()) {
       if station != wall.center { drags.push((index, station - wall.center)) }
     }
   }
 
   drags
-}
-
-fn other_axis(axis: Axis) -> Axis {
-  if axis is :east_west { :north_south } else { :east_west }
 }
 
 pub fn apply(built: Layout, change: Edit) -> Layout {
@@ -155,7 +151,7 @@ fn any_wall(edit rng: random.Rng, built: Layout) -> Wall {
     )
   } else {
     (
-      any_place(edit rng, built, other_axis(axis)),
+      any_place(edit rng, built, axis.other()),
       any_place(edit rng, built, axis),
       any_place(edit rng, built, axis),
     )

@@ -1,4 +1,4 @@
-import ./geometry { foot, inch }
+import ./geometry { foot, inch, micrometer }
 import ./paper { Paper, neighbors, opening_seen }
 import ./remodels { enlarged, remodeled }
 import ./samples { east_west, house, north_south, spot, with_door }
@@ -81,10 +81,10 @@ fn figures(floor: Int, needed: Finishes, shown_in: Units) -> Text {
 
 // Each room needs 9.604 m² of paint and 4.0004 m of baseboard.
 test "the totals of paint and baseboard are rounded from their exact sums" {
-  side = 1_000_100 + 2
+  side = 1_000_100 * micrometer + 2
   long = [0, side].map(y => east_west(y, 0, 2 * side, 2))
   short = [0, side, 2 * side].map(x => north_south(x, 0, side, 2))
-  listed = Schedule(Plan(Layout(long + short, 2_400_760), :metric))
+  listed = Schedule(Plan(Layout(long + short, 2_400_760 * micrometer), :metric))
   expect listed.rooms.all(row => row.paint == "9.60" and row.baseboard == "4.00 m")
   expect listed.totals[0]
     == Row { name: "All rooms", floor: "2.00", paint: "19.21", baseboard: "8.001 m" }

@@ -16,10 +16,10 @@ const suffixes: List<(Text, Int)> = [
   (`"`, inch),
 ]
 
-// Reads a length such as 12'6, 4 1/2", 3.6m or 90cm, to the nearest micrometer.
+// Reads a length such as 12'6, 4 1/2", 3.6m or 90cm, to the nearest quarter of a micrometer.
 pub fn parse_length(text: Str, bare_unit: Int) -> Length? {
-  micrometers = try parse_micrometers(normalized(text), bare_unit)
-  Length.of(try micrometers.round().to_int())
+  length = try parse_unrounded(normalized(text), bare_unit)
+  Length.of(try length.round().to_int())
 }
 
 // The unit of a length such as 90cm or 4ft. A bare number has none, and nor do feet and inches.
@@ -38,7 +38,7 @@ pub fn unit_of(text: Str) -> Int? {
 
 fn normalized(text: Str) -> Text { text.lower_ascii().replace("ft", "'").trim() }
 
-fn parse_micrometers(text: Str, bare_unit: Int) -> F64? {
+fn parse_unrounded(text: Str, bare_unit: Int) -> F64? {
   if text.cut('\'') is (feet, some(rest)) {
     inches = if rest.is_empty() {
       0.0

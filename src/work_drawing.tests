@@ -1,4 +1,4 @@
-import ./geometry { meter }
+import ./geometry { meter, millimeter }
 import ./layout { Layout }
 import ./remodels { before_and_after, enlarged, hut }
 import ./samples { east_west, north_south }
@@ -122,7 +122,7 @@ test "what's in no job is drawn as kept, whatever order the walls are in" (seed:
 
 test "numbers stay legible when the jobs are all within a few pixels" {
   far = [east_west(400 * meter, 0, 400 * meter, 100)]
-  close = List.filled_by(40, x => north_south(x * 1000, 0, meter, 100))
+  close = List.filled_by(40, x => north_south(x * millimeter, 0, meter, 100))
   drawn = draw(Layout(far + close, meter), Layout(copy far[..], meter))
   drawn.expect_legible()
   expect drawn.labels().map(label => label.0) == List.filled_by(40, index => "{index + 1}")

@@ -66,4 +66,4 @@ None.
 - In work.svg, no label is made smaller. A job's number, or a name that doesn't fit in its room, goes in clear space nearby with a line to its place. The picture grows with the number of jobs and rooms, and lists the jobs below.
 - The program's work files are removed only by a save that takes the mark out of plan.json. Any that are beside a plan with no mark, as after a restored backup, stay until the next mark rewrites them.
 - A work.txt or work.svg that's a folder, a broken link or can't be read is the user's.
-- A plan from when lengths were whole micrometers is saved in the new unit as soon as it's opened, and the earlier program can't read it after that. Back then, both faces of a wall of an odd number of them, such as 4 5/8", were half a micrometer too far east or south. They're now exact, and whatever was lined up with one moves that half with it, so that no room opens. A figure that was just at a rounding tie may then be shown the other way.
+- A plan from when lengths were whole micrometers is saved in the new unit as soon as it's opened, and the earlier program can't read it after that. Back then, both faces of a wall of an odd number of them, such as 4 5/8", were half a micrometer too far east or south. They're now exact, and whatever was lined up with one moves that half with it, so that no room opens. A figure that was just at a rounding tie may then be shown the other way, and an end that was in line with both such a face and another wall's center line gets a dimension of 0.

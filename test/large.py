@@ -1,6 +1,6 @@
 #!/usr/bin/env python3
-"""Opens a plan of 900 rooms in the built program, marks it, drags a wall, sizes a room, and checks
-what's saved."""
+"""Opens a plan of 900 rooms in the built program, marks it, drags a wall, sizes a room, replaces and
+forgets the mark, and checks what's saved. The plan starts in micrometers, as old ones are."""
 import json
 import os
 import pty
@@ -82,3 +82,10 @@ for size in ["3.00 m × 2.00 m", "4.60 m × 2.00 m", "3.00 m × 5.60 m", "4.60 m
     assert listed.count(size) == 1
 assert listed.count("3.00 m × 3.80 m") == listed.count("3.80 m × 2.00 m") == SIDE - 2
 assert listed.count("3.80 m × 3.80 m") == (SIDE - 2) ** 2
+
+# Marking again rewrites work files of this size, and forgetting the mark removes them.
+type_keys(b"byes\rq")
+with open("hotel/work.txt", encoding="utf-8") as file:
+    assert file.readline() == "No work\n"
+type_keys(b"Byes\rq")
+assert sorted(os.listdir("hotel")) == ["plan.json", "plan.svg", "rooms.txt"]

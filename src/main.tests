@@ -5,9 +5,8 @@ import server/scenarios {
   wait, write_file,
 }
 import ./geometry { foot }
+import ./sample_keys { house, measured }
 import ./samples
-
-const house = "w20l12j20h12k\r"
 
 fn screen(editor: HostProcess) -> Text {
   var pane = tui.Pane.new(80, 24, 0)
@@ -188,9 +187,6 @@ test "a plan that's cut short, or breaks a rule, is left alone" with scenarios {
     expect read_file("home/plan.json") == damaged and read_file("home/plan.svg") is none
   })
 }
-
-// This leaves the cursor on the partition, at 8 feet.
-const measured = "{house}8lw12j\r6kd\r1hnKitchen\r2lnDining\r5l6ko\r6h3j"
 
 fn work_files() -> (Text?, Text?) { (read_file("home/work.txt"), read_file("home/work.svg")) }
 

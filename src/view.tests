@@ -1,38 +1,19 @@
-// A Session runs the view with no terminal.
-import ./app { Folder, blank_plan }
+import ./app { Folder }
 import ./drawing
+import ./editor {
+  Choices, EmptyFolder, chosen_keys, plan_after, rooms_after, run_keys, screen_after, sizes_after,
+  totals_after, type_keys, work_after,
+}
 import ./geometry { foot, inch, millimeter }
 import ./jobs { jobs_between }
-import ./plan
 import ./plan_file
+import ./sample_keys {
+  divided, ell, escape, house, in_dining, in_kitchen, marked, measured, nearly_square, remodel,
+  study,
+}
 import ./work_drawing
 
-type EmptyFolder {}
-
-EmptyFolder is Folder {
-  fn check_room_for_work(self) {}
-}
-
 with Folder = EmptyFolder {}
-
-const escape = "\x1b"
-
-// A house of 20 by 12 feet, which leaves the cursor on its northwest corner.
-const house = "w20l12j20h12k\r"
-
-fn run_keys(typed: Str) -> (App, Text) {
-  var state = App(blank_plan(:imperial)), session = ui.Session.new((80, 24))
-  session.send_keys(typed, uses_alt: false)
-  frame = session.render((edit provider) => with ui.View = edit provider { show(edit state) })
-  (state, frame.text())
-}
-
-fn screen_after(typed: Str) -> Text { run_keys(typed).1 }
-fn plan_after(typed: Str) -> plan.Plan { run_keys(typed).0.home }
-
-fn rooms_after(typed: Str) -> List<Text> {
-  Schedule(plan_after(typed)).rooms.map(row => "{row.name} {row.floor}")
-}
 
 test "closing a loop of walls makes a room" {
   expect screen_after("").contains("Press w")
@@ -78,8 +59,6 @@ test "a refusal says why" {
   expect screen_after("w12\r").contains("Refused: a distance needs an arrow")
   expect screen_after("2000l").contains("Refused: that would be off the sheet")
 }
-
-const divided = "{house}5lw12j\rk"
 
 test "the areas follow a drag as it goes, and Esc puts the wall back" {
   expect screen_after("{divided}mlllll").count("111.89 ft²") == 2
@@ -175,13 +154,6 @@ test "partitions on opposite sides of a wall can be dragged apart" {
   expect rooms[2..].map(row => row.floor) == ["71.48", "36.80"]
 }
 
-// This leaves the cursor at (12, 9), on the short north-south wall.
-const ell = "w20l6j8h6j12h12k\r1l9jnLiving\r11l"
-
-fn totals_after(typed: Str) -> List<Text> {
-  Schedule(plan_after(typed)).totals.map(row => row.floor)
-}
-
 test "an L is dragged square" {
   square = "{ell}m8l\r"
   expect rooms_after(ell) == ["Living 180.14"] and rooms_after(square) == ["Living 228.14"]
@@ -199,9 +171,6 @@ test "an L can't be dragged past square, or lose a window" {
   expect_refused(ell, each("9l", "8'1l"), "a wall would have no length left")
   expect_refused("{ell}3k4lo\r4h3j", "8l", "a door or window would hang")
 }
-
-// This leaves the cursor at (24, 8), on the study's south wall.
-const study = "{house}20l2jw8l6j8h\r4l1knStudy\r1j"
 
 test "an addition is dragged out past the house's corner, and back" {
   out = "{study}m6j\r"
@@ -254,11 +223,6 @@ test "Tab lists the rooms, and ? explains the keys" {
   expect plan_after("{house}?x{escape}") == plan_after(house)
 }
 
-// A house with a partition, a door and a window. This leaves the cursor at (8, 3), on the
-// partition.
-const measured = "{house}8lw12j\r6kd\r1hnKitchen\r2lnDining\r5l6ko\r6h3j"
-const marked = "{measured}b"
-
 test "b marks the house, and later edits change only the remodel" {
   change = each("x", "m2l\r", "t6\r", "c9\r", "1hnDen\r", "w4l\r", "o12\r", "U")
   after = plan_after("{marked}{change}")
@@ -281,9 +245,6 @@ test "there have to be walls to mark, and a mark to forget" {
   expect plan_after("{before}b") == plan_after(before)
   expect screen_after("{house}B").contains("Refused: there's no mark.")
 }
-
-// This has four jobs, and leaves the cursor on the partition.
-const remodel = "{marked}m2l\r"
 
 test "a name that's typed after a refused n leaves the mark alone" {
   typed = "{remodel}n{each("bath", "Bath")}\r"
@@ -324,21 +285,6 @@ test "with no jobs, b doesn't ask, but B does" {
 test "a refusal comes before the question" {
   (state, screen) = run_keys(each("w5l\rbxb", "{house}B"))
   expect state.mode is :browsing and screen.contains("Refused")
-}
-
-// The work list's three parts, as lines with single spaces.
-data Listed { jobs: List<Text>, floors: List<Text>, areas: List<Text> }
-
-fn work_after(typed: Str) -> Listed {
-  home = plan_after(typed)
-  text = work_list.text(home, home.mark else panic("there's no mark"))
-  parts =
-    text.split_text("\n\n").map(part => part.lines().map(line => line.words().list().join(" ")))
-  Listed {
-    jobs: parts[0].filter(line => line != work_list.corner_note),
-    floors: parts[1][1..],
-    areas: parts[2][1..],
-  }
 }
 
 test "edits that put everything back leave no work" {
@@ -492,14 +438,6 @@ test "f fits the walls that are going too, if they're shown" {
   expect glyphs_after("w4l\rbx90lf", (0, 0), (4, 0)).chars.all(char => char == 'x')
 }
 
-// These leave the cursor at (7, 2) and (9, 2).
-const in_kitchen = "{measured}1h1k"
-const in_dining = "{measured}1l1k"
-
-fn sizes_after(typed: Str) -> List<Text> {
-  Schedule(plan_after(typed)).rooms.map(row => "{row.name} {row.size} {row.floor}")
-}
-
 test "s asks for the room's inside size, and shows the present one" {
   expect screen_after("{in_kitchen}s")
     .contains(`Inside size, east-west x north-south (ft): 7'7 1/2" x 11'7 1/2"`)
@@ -626,9 +564,6 @@ test "a size that's refused says why, changes nothing and leaves the question op
     == plan_after("{in_kitchen}s10\r")
 }
 
-// A marked L that's been dragged to within 2" of square. The cursor is on its southmost wall.
-const nearly_square = "w20l12j12h3j8h15k\r4l15jbm2'10k\r"
-
 test "an L is dragged the last 2 inches to square, or back out, but not past square" {
   square = "{nearly_square}m2ink\r"
   expect plan_after(square).layout.walls.size == 4 and totals_after(square)[0] == "228.14"
@@ -666,7 +601,6 @@ test "a partition that's measured in sixteenths from both sides is one wall" {
 }
 
 // These bounds only keep the test quick, since every key redraws the whole window.
-type Choices = List<u8> where it.size <= 150
 type Columns = u8 where it <= 100
 type Rows = u8 where it <= 40
 
@@ -676,16 +610,10 @@ test "any keys, in any window, leave a plan that can be saved and undone" (
   rows: Rows,
 ) {
   set_time_limit(120s)
-  groups = "h|j|k|l|3h|4j|2k|7l|w|\r|{escape}|m|x|d\r|o\r|nA\r|s|s4x7\r|t|T|c|9|u|r|U|b|B|byes\r|Byes\r|v|+|-|f|\t|?".split(
-    '|'
-  ).list()
-  var state = App(plan_after(divided)), session = ui.Session.new((columns, rows))
+  groups = "h|j|k|l|3h|4j|2k|7l|w|\r|{escape}|m|x|d\r|o\r|nA\r|s|s4x7\r|t|T|c|9|u|r|U|b|B|byes\r|Byes\r|v|+|-|f|\t|?"
+  var state = App(plan_after(divided))
   first = copy state.home
-  for choice in choices {
-    session.send_keys(groups[choice % groups.size], uses_alt: false)
-  }
-
-  _ = session.render((edit provider) => with ui.View = edit provider { show(edit state) })
+  _ = type_keys(edit state, chosen_keys(groups, choices).join(""), (columns, rows))
 
   expect Frozen.of(plan_file.decode(plan_file.encode(state.home))) == state.home
   expect drawing.svg(state.home).ends_with("</svg>\n")
@@ -699,11 +627,11 @@ test "any keys, in any window, leave a plan that can be saved and undone" (
 }
 
 test "any keys do the same with a mark as without one" (choices: Choices) {
-  groups = "h|j|k|l|3h|4j|2k|7l|w|\r|m|x|d\r|o\r|s5\r|s9x14\r|U|+|-".split('|').list()
+  groups = "h|j|k|l|3h|4j|2k|7l|w|\r|m|x|d\r|o\r|s5\r|s9x14\r|U|+|-"
   var states = [App(plan_after(measured)), App(plan_after(marked))]
-  for choice in choices {
+  for group in chosen_keys(groups, choices) {
     for edit state in states {
-      for char in groups[choice % groups.size].chars {
+      for char in group.chars {
         // This stands in for the view's text input.
         if state.mode is :asking(:room_size(..)) and char != '\r' { state.answer.push_char(char) }
         keys.press(edit state, if char == '\r' { :enter } else { :char(char) })
@@ -720,9 +648,8 @@ test "any keys do the same with a mark as without one" (choices: Choices) {
 // Undo and redo are left out, since they don't ask, and so is the y of yes.
 test "no keys lose the marked walls without a yes" (choices: Choices) {
   set_time_limit(120s)
-  groups = "a|b|B|c|d|e|f|h|j|k|l|m|n|o|s|t|T|U|v|w|x|2|no|\r|\r|{escape}|\t|?".split('|').list()
-  var typed = each(marked, remodel)
-  for choice in choices { typed += groups[choice % groups.size] }
+  groups = "a|b|B|c|d|e|f|h|j|k|l|m|n|o|s|t|T|U|v|w|x|2|no|\r|\r|{escape}|\t|?"
+  typed = each(marked, remodel) + chosen_keys(groups, choices).join("")
   mark = plan_after(typed).mark else panic("the mark was forgotten")
   expect jobs_between(plan_after(measured).layout.walls, mark.layout.walls).is_empty()
 }

@@ -82,13 +82,11 @@ test "whatever fails during a save, the old plan or the new one is there" with s
 
     simulate(() => {
       second = start_editor()
-      second.type_text("nStudy\rq")
-      wait(2s)
+      type_and_wait(second, "nStudy\rq")
       second.signal(:kill)
     })
 
-    kept = plan_file.decode(read_file("home/plan.json") else panic("the plan is gone"))
-    expect kept.names.current[0].text() is "Den" | "Study"
+    expect saved_plan().names.current[0].text() is "Den" | "Study"
   })
 }
 
@@ -164,8 +162,7 @@ test "whatever fails during the first save, the folder opens again" with scenari
   scenarios.run(main, autostart: false, () => {
     simulate(() => {
       first = start_editor()
-      first.type_text("{house}q")
-      wait(2s)
+      type_and_wait(first, "{house}q")
       first.signal(:kill)
     })
 
@@ -191,9 +188,13 @@ test "a plan that's cut short, or breaks a rule, is left alone" with scenarios {
 fn work_files() -> (Text?, Text?) { (read_file("home/work.txt"), read_file("home/work.svg")) }
 
 // Types the keys, and waits for the save.
-fn work_files_after(editor: HostProcess, keys: Str) -> (Text?, Text?) {
+fn type_and_wait(editor: HostProcess, keys: Str) {
   editor.type_text(keys)
   wait(2s)
+}
+
+fn work_files_after(editor: HostProcess, keys: Str) -> (Text?, Text?) {
+  type_and_wait(editor, keys)
   work_files()
 }
 
@@ -283,7 +284,7 @@ test "undo and redo don't bring a mark back over my own file" with scenarios {
 test "a file that appears before the mark is saved is left alone" with scenarios {
   scenarios.run(main, autostart: false, () => {
     editor = start_editor()
-    _ = work_files_after(editor, house)
+    type_and_wait(editor, house)
     press(editor, "b", "work view")
     write_file("home/work.txt", "my notes")
     press(editor, "", "Not saved: a mark would overwrite the folder's work.txt")
@@ -303,8 +304,7 @@ test "whatever fails, no work file is left behind without its mark" with scenari
 
     simulate(() => {
       second = start_editor()
-      second.type_text("{key}q")
-      wait(2s)
+      type_and_wait(second, "{key}q")
       second.signal(:kill)
     })
 
@@ -324,20 +324,19 @@ fn home_files() -> List<Text?> {
   )
 }
 
-fn saved_plan() -> Plan {
-  plan_file.decode(read_file("home/plan.json") else panic("there's none"))
-}
+fn saved_text(name: Str) -> Text { read_file("home/{name}") else panic("{name} isn't there") }
+fn saved_plan() -> Plan { plan_file.decode(saved_text("plan.json")) }
 
 test "an open editor leaves alone a folder that has taken its own folder's place" with scenarios {
   scenarios.run(main, autostart: false, () => {
     first = start_editor()
-    _ = work_files_after(first, "{measured}b")
+    type_and_wait(first, "{measured}b")
     scenarios.main_host().edit_disk(disk => with Fs = edit disk {
       expect Fs.rename(:path("home"), :path("old")) is :done
     })
 
     second = start_editor()
-    _ = work_files_after(second, "w8l6j8h6k\rljnShed\r")
+    type_and_wait(second, "w8l6j8h6k\rljnShed\r")
     write_file("home/work.txt", "my notes")
     shed = home_files()
     press(first, "c9\r", "Not saved: plan.json")
@@ -351,8 +350,8 @@ test "an open editor leaves alone a folder that has taken its own folder's place
 test "saving stops while plan.json is replaced, but not if it's just missing" with scenarios {
   scenarios.run(main, autostart: false, () => {
     editor = start_editor()
-    _ = work_files_after(editor, measured)
-    earlier = read_file("home/plan.json") else panic("it was saved")
+    type_and_wait(editor, measured)
+    earlier = saved_text("plan.json")
     write_file("home/plan.json", "garbage")
     replaced = home_files()
     press(editor, "c9\r", "Not saved: plan.json")
@@ -381,8 +380,8 @@ test "a save changes the folder just when plan.json is missing, or is as the edi
   set_time_limit(120s)
   scenarios.run(main, autostart: false, () => {
     editor = start_editor()
-    _ = work_files_after(editor, house)
-    first = read_file("home/plan.json") else panic("it was saved")
+    type_and_wait(editor, house)
+    first = saved_text("plan.json")
     var last = first, is_saved = true
     for index, step in steps {
       match step {
@@ -398,12 +397,12 @@ test "a save changes the folder just when plan.json is missing, or is as the edi
       // Every other save would write the work files, and the rest would remove them.
       before = home_files()
       is_saved = before[0] is none or before[0] == last
-      _ = work_files_after(editor, "c{9 + index}\r{if index % 2 == 0 { "b" } else { "Byes\r" }}")
+      type_and_wait(editor, "c{9 + index}\r{if index % 2 == 0 { "b" } else { "Byes\r" }}")
       expect screen(editor).contains("Not saved") != is_saved
       if is_saved {
         expect saved_plan().layout.ceiling == (9 + index) * foot
         expect file_has("work.txt", "No work") == (index % 2 == 0)
-        last = read_file("home/plan.json") else panic("it was saved")
+        last = saved_text("plan.json")
       } else {
         expect home_files() == before
       }
@@ -418,10 +417,10 @@ test "a save that fails partway isn't taken for someone else's" with scenarios {
   calls = each(0..10)  // Each of the five files takes two.
   scenarios.run(main, autostart: false, () => {
     editor = start_editor()
-    _ = work_files_after(editor, house)
+    type_and_wait(editor, house)
     set_disk_fault(:error_after(calls))
     press(editor, "c9\rb", "Not saved")
-    _ = work_files_after(editor, "c10\r")
+    type_and_wait(editor, "c10\r")
     set_disk_fault(:ok)
     quit(editor)
     expect saved_plan().layout.ceiling == 10 * foot
@@ -432,8 +431,8 @@ test "a marked plan that's restored from a backup leaves my own work file alone"
   name = each("work.txt", "work.svg")
   scenarios.run(main, autostart: false, () => {
     first = start_editor()
-    _ = work_files_after(first, "{measured}b")
-    backup = read_file("home/plan.json") else panic("it was saved")
+    type_and_wait(first, "{measured}b")
+    backup = saved_text("plan.json")
     first.type_text("Byes\r")
     quit(first)
     write_file("home/{name}", "Call the plumber")
@@ -454,7 +453,7 @@ test "work files that are out of date are still the program's" with scenarios {
   scenarios.run(main, autostart: false, () => {
     first = start_editor()
     unchanged = work_files_after(first, "{measured}b")
-    backup = read_file("home/plan.json") else panic("it was saved")
+    backup = saved_text("plan.json")
     first.type_text("m2l\r")
     quit(first)
     expect file_has("work.txt", "4  Frame")
@@ -483,9 +482,9 @@ test "my own work file is never touched, whenever I put it there" (
   name = if is_picture { "work.svg" } else { "work.txt" }
   scenarios.run(main, autostart: false, () => {
     var editor = start_editor()
-    _ = work_files_after(editor, "{house}b")
-    backup = read_file("home/plan.json") else panic("it was saved")
-    made = read_file("home/{name}") else panic("it was saved")
+    type_and_wait(editor, "{house}b")
+    backup = saved_text("plan.json")
+    made = saved_text(name)
     mine = match wording {
       :only_notes => notes
       :notes_first => "Note: {notes}\n{made}"

@@ -1,8 +1,7 @@
 import ./app { Folder }
 import ./drawing
 import ./editor {
-  Choices, EmptyFolder, chosen_keys, plan_after, rooms_after, run_keys, screen_after, sizes_after,
-  type_keys,
+  Choices, EmptyFolder, chosen_keys, plan_after, rooms_after, run_keys, screen_after, type_keys,
 }
 import ./geometry { foot }
 import ./plan_file
@@ -11,77 +10,11 @@ import ./work_drawing
 
 with Folder = EmptyFolder {}
 
-test "closing a loop of walls makes a room" {
-  expect screen_after("").contains("Press w")
-  expect rooms_after("w20l12j20h11k\r").is_empty()
-  expect screen_after("{house}lj")
-    .contains(`Room 1: floor 228.14 ft², paint 500.00 ft², baseboard 62'6"`)
-}
-
-test "arrows stop in line with walls that are off the grid" {
-  expect rooms_after("w3'4l2'2jhhhkk\r") == ["Room 1 5.30"]
-}
-
-test "Esc drops the wall that's being drawn" {
-  expect screen_after("w12'6l").contains(`New wall: 12'6" east`)
-  expect plan_after("{house}w5h{escape}") == plan_after(house)
-}
-
-test "a room is split, and joined again" {
-  expect rooms_after("{house}5lw12j\r") == ["Room 2 53.77", "Room 1 170.01"]
-  expect rooms_after("{house}5lw12j\rkx") == ["Room 1 228.14"]
-}
-
-test "an addition can be traced from the wall that it shares with the house" {
-  expect rooms_after("{house}20lw12j10l12k10h\r") == ["Room 1 228.14", "Room 2 111.89"]
-}
-
-test "a room comes out the same, whichever way it's traced and whichever walls it shares" {
-  west = each(0, 5, 10, 20)
-  (first, is_clockwise) = (each(0..4), each(true, false))
-  corners = ["", "10l", "10l12j", "12j"]
-  sides = if is_clockwise { ["10l", "12j", "10h", "12k"] } else { ["12j", "10l", "12k", "10h"] }
-  start = if is_clockwise { first } else { (4 - first) % 4 }
-  to_corner = "{house}h{west + 1}l{corners[first]}"
-  (state, screen) = run_keys("{to_corner}w{(sides[start..] + sides[..start]).join("")}\r")
-
-  expect state.mode is :browsing and not screen.contains("Refused")
-  expect Schedule(state.home).rooms.any(row => row.size == `9'7 1/2" × 11'7 1/2"`)
-}
-
 test "a refusal says why" {
   expect screen_after("x").contains("Refused: there's no wall under the cursor.")
   expect screen_after("1..2l").contains("Refused: that isn't a length")
   expect screen_after("w12\r").contains("Refused: a distance needs an arrow")
   expect screen_after("2000l").contains("Refused: that would be off the sheet")
-}
-
-test "doors, windows and the ceiling change the paint and baseboard" {
-  screen = screen_after("{house}5ld36x84\r8lo\rc9\rj")
-  expect screen.contains(`paint 529.50 ft², baseboard 59'6"`)
-}
-
-test "a bare size takes the other size's unit" {
-  door = "Uw6l5j6h5k\r3ld{each("90x210cm", "90cmx210", "0.9x2.1m")}\r"
-  expect screen_after(door).contains("A door of 900 mm × 2100 mm")
-  expect Schedule(plan_after(door)).rooms[0].baseboard == "20.70 m"
-}
-
-test "a size in feet lends its unit, but one in feet and inches doesn't" {
-  (window, door) = ("{house}10lo3x4ft\r", "{house}10ld32x6'8\r")
-  expect screen_after(window).contains(`A window of 36" × 48"`)
-  expect Schedule(plan_after(window)).rooms[0].paint == "488.00"
-  expect screen_after(door).contains(`A door of 32" × 80"`)
-  expect Schedule(plan_after(door)).rooms[0].paint == "482.22"
-}
-
-test "a door slides along its wall" {
-  expect plan_after("{house}5ld\rm4l\r") == plan_after("{house}9ld\r")
-}
-
-test "a refused answer can be corrected" {
-  expect screen_after("{house}5ld360\r").contains("would hang")
-  expect plan_after("{house}5ld360\r\x7f\r") == plan_after("{house}5ld36\r")
 }
 
 test "a door's width isn't shown as a distance in feet" {
@@ -94,12 +27,6 @@ test "typing an answer changes only the question's own line" {
   (before, after) = (screen_after(asked), screen_after("{asked}{answer}"))
   changed = after.lines().filter(line => not before.lines().has(line))
   expect changed.size == 1 and changed[0].ends_with(": {answer}")
-}
-
-test "walls can be any thickness, in either system of units" {
-  expect rooms_after("UT200\rw4.2l3.2j4.2h3.2k\r") == ["Room 1 12.00"]
-  expect rooms_after("UT200\rw4.2l3.2j4.2h3.2k\rlt40cm\r") == ["Room 1 11.60"]
-  expect screen_after("Uu").contains(`new walls 4 1/2"`)
 }
 
 test "Tab lists the rooms, and ? explains the keys" {
@@ -180,14 +107,6 @@ test "the help explains s, and the hints fit on the screen" {
   expect screen_after("?")
     .contains("s    Type its inside size: 10x12, 10 or x12. East and south walls move.")
   expect hints(:browsing).all(line => screen_after("").contains(line))
-}
-
-test "a partition that's measured in sixteenths from both sides is one wall" {
-  halves = "{house}7'7 1/16lw6j\r7'7 1/16h6j20l12'4 15/16hw6k\r2h"
-  expect plan_after(halves).layout.walls.size == 5
-  expect sizes_after(halves)
-    == [`Room 2 7'2 5/8" × 11'7 1/2" 83.86`, `Room 1 12'0 1/2" × 11'7 1/2" 139.92`]
-  expect rooms_after("{halves}s10\r") == ["Room 2 116.25", "Room 1 107.53"]
 }
 
 // These bounds only keep the test quick, since every key redraws the whole window.

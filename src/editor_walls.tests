@@ -1,0 +1,56 @@
+// Drawing walls with w, knocking them out, and setting their thickness.
+import ./editor { plan_after, rooms_after, run_keys, screen_after, sizes_after }
+import ./sample_keys { escape, house }
+import ./schedule { Schedule }
+
+test "closing a loop of walls makes a room" {
+  expect screen_after("").contains("Press w")
+  expect rooms_after("w20l12j20h11k\r").is_empty()
+  expect screen_after("{house}lj")
+    .contains(`Room 1: floor 228.14 ft², paint 500.00 ft², baseboard 62'6"`)
+}
+
+test "arrows stop in line with walls that are off the grid" {
+  expect rooms_after("w3'4l2'2jhhhkk\r") == ["Room 1 5.30"]
+}
+
+test "Esc drops the wall that's being drawn" {
+  expect screen_after("w12'6l").contains(`New wall: 12'6" east`)
+  expect plan_after("{house}w5h{escape}") == plan_after(house)
+}
+
+test "a room is split, and joined again" {
+  expect rooms_after("{house}5lw12j\r") == ["Room 2 53.77", "Room 1 170.01"]
+  expect rooms_after("{house}5lw12j\rkx") == ["Room 1 228.14"]
+}
+
+test "an addition can be traced from the wall that it shares with the house" {
+  expect rooms_after("{house}20lw12j10l12k10h\r") == ["Room 1 228.14", "Room 2 111.89"]
+}
+
+test "a room comes out the same, whichever way it's traced and whichever walls it shares" {
+  west = each(0, 5, 10, 20)
+  (first, is_clockwise) = (each(0..4), each(true, false))
+  corners = ["", "10l", "10l12j", "12j"]
+  sides = if is_clockwise { ["10l", "12j", "10h", "12k"] } else { ["12j", "10l", "12k", "10h"] }
+  start = if is_clockwise { first } else { (4 - first) % 4 }
+  to_corner = "{house}h{west + 1}l{corners[first]}"
+  (state, screen) = run_keys("{to_corner}w{(sides[start..] + sides[..start]).join("")}\r")
+
+  expect state.mode is :browsing and not screen.contains("Refused")
+  expect Schedule(state.home).rooms.any(row => row.size == `9'7 1/2" × 11'7 1/2"`)
+}
+
+test "walls can be any thickness, in either system of units" {
+  expect rooms_after("UT200\rw4.2l3.2j4.2h3.2k\r") == ["Room 1 12.00"]
+  expect rooms_after("UT200\rw4.2l3.2j4.2h3.2k\rlt40cm\r") == ["Room 1 11.60"]
+  expect screen_after("Uu").contains(`new walls 4 1/2"`)
+}
+
+test "a partition that's measured in sixteenths from both sides is one wall" {
+  halves = "{house}7'7 1/16lw6j\r7'7 1/16h6j20l12'4 15/16hw6k\r2h"
+  expect plan_after(halves).layout.walls.size == 5
+  expect sizes_after(halves)
+    == [`Room 2 7'2 5/8" × 11'7 1/2" 83.86`, `Room 1 12'0 1/2" × 11'7 1/2" 139.92`]
+  expect rooms_after("{halves}s10\r") == ["Room 2 116.25", "Room 1 107.53"]
+}

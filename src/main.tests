@@ -20,6 +20,12 @@ fn press(editor: HostProcess, keys: Str, expected: Str) {
   expect becomes_true(2s, () => screen(editor).contains(expected))
 }
 
+// Types the keys, and waits for the save.
+fn type_and_wait(editor: HostProcess, keys: Str) {
+  editor.type_text(keys)
+  wait(2s)
+}
+
 fn start_editor() -> HostProcess { start_command("home", has_terminal: true) }
 
 fn quit(editor: HostProcess) {
@@ -33,6 +39,24 @@ fn file_has(name: Str, text: Str) -> Bool {
   read_file("home/{name}") is some(contents) and contents.contains(text)
 }
 
+fn saved_text(name: Str) -> Text { read_file("home/{name}") else panic("{name} isn't there") }
+fn saved_plan() -> Plan { plan_file.decode(saved_text("plan.json")) }
+
+fn home_files() -> List<Text?> {
+  ["plan.json", "plan.svg", "rooms.txt", "work.txt", "work.svg"].map(
+    name => read_file("home/{name}")
+  )
+}
+
+fn work_files() -> (Text?, Text?) { (read_file("home/work.txt"), read_file("home/work.svg")) }
+
+fn work_files_after(editor: HostProcess, keys: Str) -> (Text?, Text?) {
+  type_and_wait(editor, keys)
+  work_files()
+}
+
+// Starting, saving and stopping
+
 test "a plan is saved with its picture and its list, and opens again" with scenarios {
   scenarios.run(main, autostart: false, () => {
     first = start_editor()
@@ -43,6 +67,18 @@ test "a plan is saved with its picture and its list, and opens again" with scena
     second = start_editor()
     press(second, "", "Studio: floor 228.14")
     quit(second)
+  })
+}
+
+test "sixteenths of an inch add up across restarts" with scenarios {
+  scenarios.run(main, autostart: false, () => {
+    // After a restart, the cursor goes west to the partition, and then clear of its door.
+    for keys in ["{measured}bm2 1/16inl", "hh3km3 1/16inl", "hh3km5 1/8inh"] {
+      editor = start_editor()
+      editor.type_text("{keys}\r")
+      quit(editor)
+      expect file_has("work.txt", if keys.contains("1/8") { "No work" } else { "4  Frame" })
+    }
   })
 }
 
@@ -60,6 +96,28 @@ test "Ctrl-C and a hangup save the last edit" with scenarios {
     expect has_left_screen(second)
   })
 }
+
+test "a second editor is kept out while the first is open" with scenarios {
+  scenarios.run(main, autostart: false, () => {
+    first = start_editor()
+    press(first, house, "228.14")
+    expect run_command("home") == scenarios.CommandResult {
+      exit_code: 1,
+      stderr: "rooms: that plan is already being edited\n",
+    }
+
+    quit(first)
+  })
+}
+
+test "it says so if there's no terminal" with scenarios {
+  scenarios.run(main, autostart: false, () => {
+    ended = run_command("home")
+    expect ended.exit_code == 1 and ended.stderr.contains("can't use the terminal")
+  })
+}
+
+// Failing disks and power cuts
 
 test "an edit survives a power cut a second later" with scenarios {
   scenarios.run(main, autostart: false, () => {
@@ -90,19 +148,6 @@ test "whatever fails during a save, the old plan or the new one is there" with s
   })
 }
 
-test "a second editor is kept out while the first is open" with scenarios {
-  scenarios.run(main, autostart: false, () => {
-    first = start_editor()
-    press(first, house, "228.14")
-    expect run_command("home") == scenarios.CommandResult {
-      exit_code: 1,
-      stderr: "rooms: that plan is already being edited\n",
-    }
-
-    quit(first)
-  })
-}
-
 test "a full disk is reported, and the save is tried again" with scenarios {
   scenarios.run(main, autostart: false, () => {
     editor = start_editor()
@@ -120,12 +165,79 @@ test "a full disk is reported, and the save is tried again" with scenarios {
   })
 }
 
+test "whatever fails during the first save, the folder opens again" with scenarios {
+  scenarios.run(main, autostart: false, () => {
+    simulate(() => {
+      first = start_editor()
+      type_and_wait(first, "{house}q")
+      first.signal(:kill)
+    })
+
+    wait(1s)
+    second = start_editor()
+    press(second, "", "Walls Into Rooms")
+    quit(second)
+  })
+}
+
+test "whatever fails, no work file is left behind without its mark" with scenarios {
+  set_time_limit(120s)
+  (before, key) = each(("", "b"), ("b", "Byes\r"))
+  scenarios.run(main, autostart: false, () => {
+    first = start_editor()
+    press(first, "{house}{before}", "228.14")
+    quit(first)
+
+    simulate(() => {
+      second = start_editor()
+      type_and_wait(second, "{key}q")
+      second.signal(:kill)
+    })
+
+    wait(1s)
+    third = start_editor()
+    press(third, "", "228.14")
+    quit(third)
+    (list, picture) = work_files()
+    has_mark = file_has("plan.json", `"mark"`)
+    expect (list is not none) == has_mark and (picture is not none) == has_mark
+  })
+}
+
+test "a save that fails partway isn't taken for someone else's" with scenarios {
+  calls = each(0..10)  // Each of the five files takes two.
+  scenarios.run(main, autostart: false, () => {
+    editor = start_editor()
+    type_and_wait(editor, house)
+    set_disk_fault(:error_after(calls))
+    press(editor, "c9\rb", "Not saved")
+    type_and_wait(editor, "c10\r")
+    set_disk_fault(:ok)
+    quit(editor)
+    expect saved_plan().layout.ceiling == 10 * foot
+  })
+}
+
+// What the folder held before the editor started
+
 test "a file that isn't a plan is left alone" with scenarios {
   scenarios.run(main, autostart: false, () => {
     write_file("home/plan.json", "shopping list")
     ended = run_command("home")
     expect ended.exit_code == 1 and ended.stderr.contains("can't read plan.json")
     expect read_file("home/plan.json") == "shopping list"
+  })
+}
+
+test "a plan that's cut short, or breaks a rule, is left alone" with scenarios {
+  whole = plan_file.encode(Plan(samples.with_door(samples.house(), 100, 0), :metric))
+  damaged = each("", whole.first_bytes(whole.size / 2), whole.replace(`"start":85`, `"start":185`))
+  scenarios.run(main, autostart: false, () => {
+    write_file("home/plan.json", damaged)
+    editor = start_editor()
+    expect editor.wait_for_exit(1s) == 1
+      and editor.terminal_output().contains("can't read plan.json")
+    expect read_file("home/plan.json") == damaged and read_file("home/plan.svg") is none
   })
 }
 
@@ -155,74 +267,6 @@ test "no file that the editor saves takes the place of one that it didn't" with 
       expect screen(editor).contains(path.trim_prefix("home/"))
       expect saved.count(other => read_file(other) is not none) == 1
     }
-  })
-}
-
-test "whatever fails during the first save, the folder opens again" with scenarios {
-  scenarios.run(main, autostart: false, () => {
-    simulate(() => {
-      first = start_editor()
-      type_and_wait(first, "{house}q")
-      first.signal(:kill)
-    })
-
-    wait(1s)
-    second = start_editor()
-    press(second, "", "Walls Into Rooms")
-    quit(second)
-  })
-}
-
-test "a plan that's cut short, or breaks a rule, is left alone" with scenarios {
-  whole = plan_file.encode(Plan(samples.with_door(samples.house(), 100, 0), :metric))
-  damaged = each("", whole.first_bytes(whole.size / 2), whole.replace(`"start":85`, `"start":185`))
-  scenarios.run(main, autostart: false, () => {
-    write_file("home/plan.json", damaged)
-    editor = start_editor()
-    expect editor.wait_for_exit(1s) == 1
-      and editor.terminal_output().contains("can't read plan.json")
-    expect read_file("home/plan.json") == damaged and read_file("home/plan.svg") is none
-  })
-}
-
-fn work_files() -> (Text?, Text?) { (read_file("home/work.txt"), read_file("home/work.svg")) }
-
-// Types the keys, and waits for the save.
-fn type_and_wait(editor: HostProcess, keys: Str) {
-  editor.type_text(keys)
-  wait(2s)
-}
-
-fn work_files_after(editor: HostProcess, keys: Str) -> (Text?, Text?) {
-  type_and_wait(editor, keys)
-  work_files()
-}
-
-test "the work files come and go with the mark" with scenarios {
-  scenarios.run(main, autostart: false, () => {
-    first = start_editor()
-    press(first, "{measured}bm2l\r", "111.89")
-    quit(first)
-    saved = work_files()
-    expect file_has("work.txt", "4  Frame") and file_has("work.svg", ">Kitchen<")
-
-    second = start_editor()
-    press(second, "\t", "4  Frame")
-    expect work_files_after(second, "\t") == saved
-    expect work_files_after(second, "byes\r") != saved and file_has("work.txt", "No work")
-    expect work_files_after(second, "u") == saved
-    expect work_files_after(second, "BYES\r") is (none, none) and file_has("rooms.txt", "111.89")
-    expect work_files_after(second, "u") == saved
-
-    // The program's own files aren't in the way, though there's been no time to remove them.
-    expect work_files_after(second, "Byes\ru") == saved
-    expect work_files_after(second, "Byes\rb") != saved and file_has("work.txt", "No work")
-    quit(second)
-
-    third = start_editor()
-    third.type_text("Byes\r")
-    quit(third)
-    expect work_files() is (none, none)
   })
 }
 
@@ -265,67 +309,7 @@ test "an old plan is the same as one that's drawn now" with scenarios {
   })
 }
 
-test "undo and redo don't bring a mark back over my own file" with scenarios {
-  (away, back) = each(("Byes\r", "u"), ("u", "r"), ("Byes\r", "b"))
-  scenarios.run(main, autostart: false, () => {
-    editor = start_editor()
-    saved = work_files_after(editor, "{house}b")
-    expect work_files_after(editor, away) is (none, none)
-    write_file("home/work.txt", "my notes")
-    mine = work_files()
-    expect work_files_after(editor, back) == mine and screen(editor).contains("folder's work.txt")
-
-    scenarios.remove_file("home/work.txt")
-    expect work_files_after(editor, back) == saved
-    quit(editor)
-  })
-}
-
-test "a file that appears before the mark is saved is left alone" with scenarios {
-  scenarios.run(main, autostart: false, () => {
-    editor = start_editor()
-    type_and_wait(editor, house)
-    press(editor, "b", "work view")
-    write_file("home/work.txt", "my notes")
-    press(editor, "", "Not saved: a mark would overwrite the folder's work.txt")
-    press(editor, "Byes\r", "Walls Into Rooms")
-    quit(editor)
-    expect read_file("home/work.txt") == "my notes"
-  })
-}
-
-test "whatever fails, no work file is left behind without its mark" with scenarios {
-  set_time_limit(120s)
-  (before, key) = each(("", "b"), ("b", "Byes\r"))
-  scenarios.run(main, autostart: false, () => {
-    first = start_editor()
-    press(first, "{house}{before}", "228.14")
-    quit(first)
-
-    simulate(() => {
-      second = start_editor()
-      type_and_wait(second, "{key}q")
-      second.signal(:kill)
-    })
-
-    wait(1s)
-    third = start_editor()
-    press(third, "", "228.14")
-    quit(third)
-    (list, picture) = work_files()
-    has_mark = file_has("plan.json", `"mark"`)
-    expect (list is not none) == has_mark and (picture is not none) == has_mark
-  })
-}
-
-fn home_files() -> List<Text?> {
-  ["plan.json", "plan.svg", "rooms.txt", "work.txt", "work.svg"].map(
-    name => read_file("home/{name}")
-  )
-}
-
-fn saved_text(name: Str) -> Text { read_file("home/{name}") else panic("{name} isn't there") }
-fn saved_plan() -> Plan { plan_file.decode(saved_text("plan.json")) }
+// A plan.json that changes under an open editor
 
 test "an open editor leaves alone a folder that has taken its own folder's place" with scenarios {
   scenarios.run(main, autostart: false, () => {
@@ -413,17 +397,79 @@ test "a save changes the folder just when plan.json is missing, or is as the edi
   })
 }
 
-test "a save that fails partway isn't taken for someone else's" with scenarios {
-  calls = each(0..10)  // Each of the five files takes two.
+// The work files
+
+test "the work files come and go with the mark" with scenarios {
+  scenarios.run(main, autostart: false, () => {
+    first = start_editor()
+    press(first, "{measured}bm2l\r", "111.89")
+    quit(first)
+    saved = work_files()
+    expect file_has("work.txt", "4  Frame") and file_has("work.svg", ">Kitchen<")
+
+    second = start_editor()
+    press(second, "\t", "4  Frame")
+    expect work_files_after(second, "\t") == saved
+    expect work_files_after(second, "byes\r") != saved and file_has("work.txt", "No work")
+    expect work_files_after(second, "u") == saved
+    expect work_files_after(second, "BYES\r") is (none, none) and file_has("rooms.txt", "111.89")
+    expect work_files_after(second, "u") == saved
+
+    // The program's own files aren't in the way, though there's been no time to remove them.
+    expect work_files_after(second, "Byes\ru") == saved
+    expect work_files_after(second, "Byes\rb") != saved and file_has("work.txt", "No work")
+    quit(second)
+
+    third = start_editor()
+    third.type_text("Byes\r")
+    quit(third)
+    expect work_files() is (none, none)
+  })
+}
+
+test "work files that are out of date are still the program's" with scenarios {
+  scenarios.run(main, autostart: false, () => {
+    first = start_editor()
+    unchanged = work_files_after(first, "{measured}b")
+    backup = saved_text("plan.json")
+    first.type_text("m2l\r")
+    quit(first)
+    expect file_has("work.txt", "4  Frame")
+    write_file("home/plan.json", backup)
+
+    second = start_editor()
+    expect work_files_after(second, "") == unchanged and not screen(second).contains("Not saved")
+    quit(second)
+    expect file_has("work.txt", "No work")
+  })
+}
+
+test "undo and redo don't bring a mark back over my own file" with scenarios {
+  (away, back) = each(("Byes\r", "u"), ("u", "r"), ("Byes\r", "b"))
+  scenarios.run(main, autostart: false, () => {
+    editor = start_editor()
+    saved = work_files_after(editor, "{house}b")
+    expect work_files_after(editor, away) is (none, none)
+    write_file("home/work.txt", "my notes")
+    mine = work_files()
+    expect work_files_after(editor, back) == mine and screen(editor).contains("folder's work.txt")
+
+    scenarios.remove_file("home/work.txt")
+    expect work_files_after(editor, back) == saved
+    quit(editor)
+  })
+}
+
+test "a file that appears before the mark is saved is left alone" with scenarios {
   scenarios.run(main, autostart: false, () => {
     editor = start_editor()
     type_and_wait(editor, house)
-    set_disk_fault(:error_after(calls))
-    press(editor, "c9\rb", "Not saved")
-    type_and_wait(editor, "c10\r")
-    set_disk_fault(:ok)
+    press(editor, "b", "work view")
+    write_file("home/work.txt", "my notes")
+    press(editor, "", "Not saved: a mark would overwrite the folder's work.txt")
+    press(editor, "Byes\r", "Walls Into Rooms")
     quit(editor)
-    expect saved_plan().layout.ceiling == 10 * foot
+    expect read_file("home/work.txt") == "my notes"
   })
 }
 
@@ -446,23 +492,6 @@ test "a marked plan that's restored from a backup leaves my own work file alone"
     second.type_text("Byes\r")
     quit(second)
     expect saved_plan().mark is none and read_file("home/{name}") == "Call the plumber"
-  })
-}
-
-test "work files that are out of date are still the program's" with scenarios {
-  scenarios.run(main, autostart: false, () => {
-    first = start_editor()
-    unchanged = work_files_after(first, "{measured}b")
-    backup = saved_text("plan.json")
-    first.type_text("m2l\r")
-    quit(first)
-    expect file_has("work.txt", "4  Frame")
-    write_file("home/plan.json", backup)
-
-    second = start_editor()
-    expect work_files_after(second, "") == unchanged and not screen(second).contains("Not saved")
-    quit(second)
-    expect file_has("work.txt", "No work")
   })
 }
 
@@ -521,23 +550,4 @@ fn act(edit editor: HostProcess, action: Action, backup: Str) {
   }
 
   wait(2s)
-}
-
-test "sixteenths of an inch add up across restarts" with scenarios {
-  scenarios.run(main, autostart: false, () => {
-    // After a restart, the cursor goes west to the partition, and then clear of its door.
-    for keys in ["{measured}bm2 1/16inl", "hh3km3 1/16inl", "hh3km5 1/8inh"] {
-      editor = start_editor()
-      editor.type_text("{keys}\r")
-      quit(editor)
-      expect file_has("work.txt", if keys.contains("1/8") { "No work" } else { "4  Frame" })
-    }
-  })
-}
-
-test "it says so if there's no terminal" with scenarios {
-  scenarios.run(main, autostart: false, () => {
-    ended = run_command("home")
-    expect ended.exit_code == 1 and ended.stderr.contains("can't use the terminal")
-  })
 }

@@ -10,6 +10,34 @@ import ./work_drawing
 
 with Folder = EmptyFolder {}
 
+// These bounds only keep the test quick, since every key redraws the whole window.
+type Columns = u8 where it <= 100
+type Rows = u8 where it <= 40
+
+test "any keys, in any window, leave a plan that can be saved and undone" (
+  choices: Choices,
+  columns: Columns,
+  rows: Rows,
+) {
+  set_time_limit(120s)
+  groups = "h|j|k|l|3h|4j|2k|7l|w|\r|{escape}|m|x|d\r|o\r|nA\r|s|s4x7\r|t|T|c|9|u|r|U|b|B|byes\r|Byes\r|v|+|-|f|\t|?"
+  var state = App(plan_after(divided))
+  first = copy state.home
+  _ = type_keys(edit state, chosen_keys(groups, choices).join(""), (columns, rows))
+
+  expect Frozen.of(plan_file.decode(plan_file.encode(state.home))) == state.home
+  expect drawing.svg(state.home).ends_with("</svg>\n")
+  if state.home.mark is some(mark) {
+    expect work_drawing.svg(state.home, mark).ends_with("</svg>\n")
+    expect work_list.text(state.home, mark).contains("Footprint")
+  }
+
+  while not state.past.is_empty() { state.undo() }
+  expect state.home == first
+}
+
+// Messages and questions
+
 test "a refusal says why" {
   expect screen_after("x").contains("Refused: there's no wall under the cursor.")
   expect screen_after("1..2l").contains("Refused: that isn't a length")
@@ -29,6 +57,8 @@ test "typing an answer changes only the question's own line" {
   expect changed.size == 1 and changed[0].ends_with(": {answer}")
 }
 
+// The lists and the help
+
 test "Tab lists the rooms, and ? explains the keys" {
   expect screen_after("{house}\t")
     .contains(`19'7 1/2" × 11'7 1/2"     228.14     500.00      62'6"`)
@@ -41,6 +71,14 @@ test "Tab shows the work list under the room list" {
   below = screen_after("{marked}x\t").cut_text("Footprint").1 else panic("there's no room list")
   expect below.contains("1  Take out") and below.contains("was wall")
 }
+
+test "the help explains s, and the hints fit on the screen" {
+  expect screen_after("?")
+    .contains("s    Type its inside size: 10x12, 10 or x12. East and south walls move.")
+  expect hints(:browsing).all(line => screen_after("").contains(line))
+}
+
+// The work view
 
 // What the screen shows along a straight line between two points, which are in feet.
 fn glyphs_after(typed: Str, from: (Int, Int), to: (Int, Int)) -> Text {
@@ -101,36 +139,4 @@ test "f fits the walls that are going too, if they're shown" {
   expect screen_after("{measured}{shed}bxvf") == screen_after("{measured}{shed}xf")
   expect run_keys("{measured}{shed}bxf").0.cursor == run_keys("{measured}{shed}xf").0.cursor
   expect glyphs_after("w4l\rbx90lf", (0, 0), (4, 0)).chars.all(char => char == 'x')
-}
-
-test "the help explains s, and the hints fit on the screen" {
-  expect screen_after("?")
-    .contains("s    Type its inside size: 10x12, 10 or x12. East and south walls move.")
-  expect hints(:browsing).all(line => screen_after("").contains(line))
-}
-
-// These bounds only keep the test quick, since every key redraws the whole window.
-type Columns = u8 where it <= 100
-type Rows = u8 where it <= 40
-
-test "any keys, in any window, leave a plan that can be saved and undone" (
-  choices: Choices,
-  columns: Columns,
-  rows: Rows,
-) {
-  set_time_limit(120s)
-  groups = "h|j|k|l|3h|4j|2k|7l|w|\r|{escape}|m|x|d\r|o\r|nA\r|s|s4x7\r|t|T|c|9|u|r|U|b|B|byes\r|Byes\r|v|+|-|f|\t|?"
-  var state = App(plan_after(divided))
-  first = copy state.home
-  _ = type_keys(edit state, chosen_keys(groups, choices).join(""), (columns, rows))
-
-  expect Frozen.of(plan_file.decode(plan_file.encode(state.home))) == state.home
-  expect drawing.svg(state.home).ends_with("</svg>\n")
-  if state.home.mark is some(mark) {
-    expect work_drawing.svg(state.home, mark).ends_with("</svg>\n")
-    expect work_list.text(state.home, mark).contains("Footprint")
-  }
-
-  while not state.past.is_empty() { state.undo() }
-  expect state.home == first
 }

@@ -24,6 +24,11 @@ test "Shift nudges by an inch" {
   expect plan_after("{divided}mLL\x1b[1;2C\r") == plan_after("{divided}m3inl\r")
 }
 
+test "in a metric plan, Shift nudges by a centimeter" {
+  expect rooms_after("Uw6l5j6h5k\r3lw5j\r1km{"\x1b[1;2C".repeat(3)}\r")
+    == ["Room 1 14.36", "Room 2 14.06"]
+}
+
 test "a whole drag is one step to undo or redo" {
   expect plan_after("{divided}mlll\ru") == plan_after(divided)
   expect plan_after("{divided}mlll\rur") == plan_after("{divided}m3l\r")

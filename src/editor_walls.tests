@@ -1,6 +1,7 @@
 // Drawing walls with w, knocking them out, and setting their thickness.
 import ./editor { plan_after, rooms_after, run_keys, screen_after, sizes_after }
-import ./sample_keys { escape, house }
+import ./geometry { foot }
+import ./sample_keys { escape, house, measured }
 import ./schedule { Schedule }
 
 test "closing a loop of walls makes a room" {
@@ -10,8 +11,24 @@ test "closing a loop of walls makes a room" {
     .contains(`Room 1: floor 228.14 ft², paint 500.00 ft², baseboard 62'6"`)
 }
 
+test "keys with typed distances draw the same house in any window" {
+  typed = "{house}f1l1jnKitchen\r1k4lw12j\r6kd\r3km2l\r"
+  (state, _) = run_keys(typed, each((80, 24), (140, 40)))
+  expect Schedule(state.home).rooms.map(row => "{row.name} {row.floor}")
+    == ["Room 1 77.02", "Kitchen 146.76"]
+}
+
 test "arrows stop in line with walls that are off the grid" {
   expect rooms_after("w3'4l2'2jhhhkk\r") == ["Room 1 5.30"]
+}
+
+test "Backspace corrects a distance" {
+  expect plan_after("w25\x7f0l\r").layout.walls.map(wall => wall.span.length()) == [20 * foot]
+}
+
+test "a comma in a distance is refused, and the digits on both sides of it stay" {
+  expect screen_after("Uw3,").contains("Refused")
+  expect plan_after("Uw3,6l\r") == plan_after("Uw36l\r")
 }
 
 test "Esc drops the wall that's being drawn" {
@@ -22,6 +39,10 @@ test "Esc drops the wall that's being drawn" {
 test "a room is split, and joined again" {
   expect rooms_after("{house}5lw12j\r") == ["Room 2 53.77", "Room 1 170.01"]
   expect rooms_after("{house}5lw12j\rkx") == ["Room 1 228.14"]
+}
+
+test "Delete knocks out a partition" {
+  expect rooms_after("{measured}\x1b[3~") == ["Dining 228.14"]
 }
 
 test "an addition can be traced from the wall that it shares with the house" {
@@ -45,6 +66,13 @@ test "walls can be any thickness, in either system of units" {
   expect rooms_after("UT200\rw4.2l3.2j4.2h3.2k\r") == ["Room 1 12.00"]
   expect rooms_after("UT200\rw4.2l3.2j4.2h3.2k\rlt40cm\r") == ["Room 1 11.60"]
   expect screen_after("Uu").contains(`new walls 4 1/2"`)
+}
+
+test "a thinner wall can open a gap that merges two rooms, until it's thickened again" {
+  before = "T12\r{house}T4.5\r8l6injw11j\r1h1knKitchen\r2lnDining\r1'6j"
+  expect rooms_after(before) == ["Kitchen 80.44", "Dining 124.44"]
+  expect rooms_after("{before}t8\r") == ["Dining 208.04"]
+  expect rooms_after("{before}t8\rt12\r") == rooms_after(before)
 }
 
 test "a partition that's measured in sixteenths from both sides is one wall" {

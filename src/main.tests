@@ -473,6 +473,26 @@ test "a file that appears before the mark is saved is left alone" with scenarios
   })
 }
 
+test "notes at the end of both work files stop the save, and the plan is printed" with scenarios {
+  scenarios.run(main, autostart: false, () => {
+    first = start_editor()
+    type_and_wait(first, "{measured}b")
+    quit(first)
+    for name in ["work.txt", "work.svg"] {
+      write_file("home/{name}", "{saved_text(name)}Call the plumber\n")
+    }
+
+    before = home_files()
+    second = start_editor()
+    second.type_text("c9\rq")
+    expect second.wait_for_exit(1s) == 1 and home_files() == before
+    output = second.terminal_output()
+    expect output.contains("\"ceiling\":{9 * foot}")
+    expect output.lines().last()
+      == "rooms: can't save, so plan.json is printed above: a mark would overwrite the folder's work.txt and work.svg"
+  })
+}
+
 test "a marked plan that's restored from a backup leaves my own work file alone" with scenarios {
   name = each("work.txt", "work.svg")
   scenarios.run(main, autostart: false, () => {

@@ -1,4 +1,5 @@
-import ./app { Folder }
+import extra/tui { Frame }
+import ./app { Folder, blank_plan }
 import ./drawing
 import ./editor {
   Choices, EmptyFolder, chosen_keys, plan_after, rooms_after, run_keys, screen_after, type_keys,
@@ -36,6 +37,34 @@ test "any keys, in any window, leave a plan that can be saved and undone" (
   expect state.home == first
 }
 
+test "a window that's too small says so" {
+  expect run_keys("", (24, 10)).1.replace("\n", " ").words().list().join(" ")
+    == "This window is too small."
+}
+
+// Where the screen is red, as columns and rows of the canvas.
+fn red_cells(frame: Frame) -> List<Point> {
+  var cells = List<Point>()
+  for row, runs in frame.runs() {
+    var column = 0
+    for run in runs {
+      for _ in run.text.chars {
+        if run.style.color is :red { cells.push(Point { x: column, y: row - 1 }) }
+        column += 1
+      }
+    }
+  }
+
+  cells
+}
+
+test "an end that touches no other wall is red, and nothing else is" {
+  var state = App(blank_plan(:imperial))
+  frame = type_keys(edit state, "{measured}f3k5hw5j\r")
+  expect red_cells(frame) == [state.port.cell(Point { x: 3 * foot, y: 5 * foot }, :imperial)]
+  expect red_cells(type_keys(edit state, "w7j\r")).is_empty()
+}
+
 // Messages and questions
 
 test "a refusal says why" {
@@ -65,6 +94,14 @@ test "Tab lists the rooms, and ? explains the keys" {
   expect screen_after("{house}\t\t") == screen_after(house)
   expect screen_after("?").contains("if a room doesn't appear")
   expect plan_after("{house}?x{escape}") == plan_after(house)
+}
+
+test "if the list at the side has no space for every room, the totals still show" {
+  (_, screen) = run_keys("{measured}3k9lw12j\r", (80, 12))
+  listed = screen.lines()
+    .filter_map(line => line.split_text("│").get(1).map(row => row.words().list().join(" ")))
+  expect listed.filter(row => not row.contains("─"))
+    == ["Kitchen 88.64", "and 2 more", "All rooms 219.42", "Walls 32.72", "Footprint 252.14"]
 }
 
 test "Tab shows the work list under the room list" {

@@ -77,6 +77,19 @@ test "the work of thickening a partition" {
     == ["Kitchen 87.92", "from Kitchen 87.92", "Dining 134.41", "from Dining 134.41"]
 }
 
+test "the work of thickening an addition's wall, which is one wall with the house's" {
+  expect work_after("{marked}3k12lw10l12j10h\r12k5lt6.5\r").jobs == [
+    `1 Take out 20'0" of 4 1/2" wall from (0", 0") to (20'0", 0")`,
+    `2 Build 30'0" of 6 1/2" wall from (0", 0") to (30'0", 0")`,
+    `3 Build 12'0" of 4 1/2" wall from (30'0", 0") to (30'0", 12'0")`,
+    `4 Build 10'0" of 4 1/2" wall from (20'0", 12'0") to (30'0", 12'0")`,
+    `5 Remove window of 36" × 48" from (12'6", 0") to (15'6", 0")`,
+    `6 Frame window of 36" × 48" from (12'6", 0") to (15'6", 0")`,
+    `Total to take out 20'0"`,
+    `Total to build 52'0"`,
+  ]
+}
+
 test "the work of giving a room a size" {
   expect work_after("{in_kitchen}bs10\r").jobs == [
     partition_out,

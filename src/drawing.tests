@@ -3,6 +3,7 @@ import ./layout { Layout }
 import ./paper { Paper, Square }
 import ./remodels { enlarged, remodeled }
 import ./samples { east_west, north_south, spot }
+import ./svg_reader { SeenLabel, labels_in, tags_in }
 
 fn cabin() -> Plan {
   thickness = 200 * millimeter
@@ -36,54 +37,20 @@ test "an empty plan can be drawn" {
   expect svg(Plan(Layout.empty(meter), :metric)).ends_with("</svg>\n")
 }
 
-// The picture, read back from its text.
-data Box { x: Int, y: Int, width: Int, height: Int, color: Text }
-data SeenLabel { at: Point, is_turned: Bool, scale: F64, text: Text }
-data Seen { size: Point, boxes: List<Box> = [], labels: List<SeenLabel> = [] }
-
-fn between(text: Str, start: Str, end: Str) -> Str {
-  (text.cut_text(start).1 else panic("there's no {start} in {text}")).cut_text(end).0
-}
-
-fn number(tag: Str, name: Str) -> Int {
-  if not tag.contains(" {name}=") { return 0 }
-  between(tag, " {name}=\"", `"`).to_int() else panic("{name} isn't a number in {tag}")
-}
-
-fn scale_of(tag: Str) -> F64 {
-  if not tag.contains("scale(") { return 1.0 }
-  between(tag, "scale(", ")").to_float() else panic("the scale isn't a number in {tag}")
-}
+// The picture, read back from its text. Each box comes with its color.
+data Seen { size: Point, boxes: List<(Rect, Text)>, labels: List<SeenLabel> }
 
 fn look_at(picture: Str) -> Seen {
-  root = between(picture, "<svg", ">")
-  var seen = Seen { size: Point { x: number(root, "width"), y: number(root, "height") } }
-  expect root.contains("viewBox=\"0 0 {seen.size.x} {seen.size.y}\"")
-  for tag in picture.split('<') {
-    if tag.starts_with("rect") {
-      [x, y, width, height] =
-        ["x", "y", "width", "height"].map(name => number(tag, name)) else panic("there are four")
-      seen.boxes.push(Box { x, y, width, height, color: between(tag, `fill="`, `"`) })
-    } else if tag.starts_with("text") {
-      [x, y] = between(tag, "translate(", ")").words().filter_map(word => word.to_int())
-        else panic("it has no place")
-      seen.labels.push(SeenLabel {
-        at: Point { x, y },
-        is_turned: tag.contains("rotate(-90)"),
-        scale: scale_of(tag),
-        text: between(tag, ">", "<"),
-      })
-    }
-  }
-
-  seen
+  tags = tags_in(picture)
+  size = tags[0].point("width", "height")
+  expect tags[0].name == "svg" and tags[0].attribute("viewBox") == "0 0 {size.x} {size.y}"
+  boxes = tags.filter(tag => tag.name == "rect").map(tag => (tag.box(), tag.attribute("fill")))
+  expect boxes.all(((_, color)) => not color.is_empty())
+  Seen { size, boxes, labels: labels_in(tags) }
 }
 
 fn Seen.color_at(self, at: Point) -> Text {
-  top = @boxes.last_where(
-    box => box.x <= at.x < box.x + box.width and box.y <= at.y < box.y + box.height
-  )
-  (top else panic("that's off the picture")).color
+  (@boxes.last_where(((box, _)) => box.holds(at)) else panic("that's off the picture")).1
 }
 
 // The cells of each line of the tables, which are below `top`.
@@ -95,13 +62,7 @@ fn Seen.table_rows(self, top: Int) -> List<Text> {
     }
   }
 
-  rows.values().map(
-    row => row
-      .sorted_by(label => label.at.x)
-      .map(label => label.text)
-      .join("|")
-      .replace("&#39;", "'")
-  )
+  rows.values().map(row => row.sorted_by(label => label.at.x).map(label => label.text).join("|"))
 }
 
 // A remodel with squares of a meter, and its picture. `first` and `last` are its corner squares.
@@ -160,7 +121,10 @@ test "each square of the picture shows the wall, door, window or floor that's th
 
   size = drawn.seen.size
   expect drawn.seen.boxes.all(
-    box => 0 <= box.x <= size.x - box.width and 0 <= box.y <= size.y - box.height
+    ((box, _)) => 0 <= box.x.low
+      and box.x.high <= size.x
+      and 0 <= box.y.low
+      and box.y.high <= size.y
   )
   expect drawn.seen.labels.all(label => 0 < label.at.x < size.x and 0 < label.at.y < size.y)
 }
@@ -219,10 +183,8 @@ test "each door and window has a tag beside it, which leads to its size and plac
 
 // The dimension line is `across` pixels from the picture's edge.
 fn Drawn.expect_dimensions(self, axis: Axis, places: [Int], across: Int) {
-  labels = @seen.labels.filter(
-    label => label.is_turned == (axis is :north_south)
-      and (label.at.across(axis) - across).abs() < 15
-  )
+  labels =
+    @seen.labels.filter(label => label.axis == axis and (label.at.across(axis) - across).abs() < 15)
   expect labels.size == places.size - 1
   for index, label in labels {
     (from, to) = (places[index], places[index + 1])
@@ -253,12 +215,7 @@ test "the dimensions are between ticks that line up with the walls" (seed: u64, 
   )
 }
 
-// At full size, a character is taken to be 8 pixels wide and 13 high.
-fn SeenLabel.half_size(self, axis: Axis) -> F64 {
-  is_along = @is_turned == (axis is :north_south)
-  characters = @text.replace("&#39;", "'").replace("&quot;", `"`).char_count()
-  @scale * if is_along { 4.0 * F64(characters) } else { 6.5 }
-}
+fn SeenLabel.half_size(self, axis: Axis) -> F64 { @scale * F64(@full_size().along(axis)) / 2.0 }
 
 fn SeenLabel.overlaps(self, other: SeenLabel) -> Bool {
   Axis.all.all(axis => {

@@ -3,6 +3,7 @@ import ./drawing
 import ./editor { plan_after, screen_after }
 import ./sample_keys { house, measured }
 import ./schedule { Schedule }
+import ./svg_reader { tags_in }
 
 test "doors, windows and the ceiling change the paint and baseboard" {
   screen = screen_after("{house}5ld36x84\r8lo\rc9\rj")
@@ -15,10 +16,7 @@ test "the screen and plan.svg give the same distance to a door or window" {
     ("3k6l", `A window of 36" × 48"`, `12'6" from its wall's west end`),
   )
   expect screen_after("{measured}{to_opening}").contains("{size}, {place}")
-  expect drawing.svg(plan_after(measured))
-    .replace("&#39;", "'")
-    .replace("&quot;", `"`)
-    .contains(">{place}<")
+  expect tags_in(drawing.svg(plan_after(measured))).any(tag => tag.text == place)
 }
 
 test "a bare size takes the other size's unit" {

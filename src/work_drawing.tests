@@ -2,9 +2,10 @@ import ./geometry { meter, millimeter }
 import ./layout { Layout }
 import ./remodels { before_and_after, enlarged, hut }
 import ./samples { east_west, north_south }
+import ./svg_reader { Tag, labels_in, tags_in }
 
 // A marked plan, and the tags of its picture.
-data Drawn { home: Plan, text: Text, tags: List<Text> }
+data Drawn { home: Plan, text: Text, tags: List<Tag> }
 
 fn draw(before: Layout, after: Layout) -> Drawn {
   var home = Plan(after, :metric).with_mark(Plan(before, :metric))
@@ -13,7 +14,7 @@ fn draw(before: Layout, after: Layout) -> Drawn {
   }
 
   text = svg(home, home.mark else panic("it's marked"))
-  Drawn { home, text, tags: text.split('<').map(tag => "{tag}") }
+  Drawn { home, text, tags: tags_in(text) }
 }
 
 fn draw_remodel(seed: u64) -> (Drawn, Layout, Layout) {
@@ -22,41 +23,22 @@ fn draw_remodel(seed: u64) -> (Drawn, Layout, Layout) {
   (draw(before, after), before, after)
 }
 
-fn attribute(tag: Str, name: Str) -> Text { (tag.cut_text(" {name}=\"").1 else "").cut('"').0 }
-fn number(tag: Str, name: Str) -> Int { attribute(tag, name).to_int() else 0 }
-fn point(tag: Str, x: Str, y: Str) -> Point { Point { x: number(tag, x), y: number(tag, y) } }
+fn Drawn.all(self, name: Str) -> List<Tag> { @tags.filter(tag => tag.name == name) }
 
-fn box_of(tag: Str) -> Rect {
-  (at, size) = (point(tag, "x", "y"), point(tag, "width", "height"))
-  Rect { x: Span.between(at.x, at.x + size.x), y: Span.between(at.y, at.y + size.y) }
-}
-
-fn Drawn.all(self, name: Str) -> List<Text> { @tags.filter(tag => tag.starts_with("{name} ")) }
-
-// The labels above the legend. A character is taken to be 8 pixels wide and 13 high.
+// The labels above the legend.
 fn Drawn.labels(self) -> List<(Text, Rect)> {
-  texts = @all("text")
-  legend = texts.find_where(tag => tag.ends_with(">Kept wall")) else panic("there's no legend")
-  texts[..legend].map(tag => {
-    [x, y] = attribute(tag, "transform")
-        .trim_prefix("translate(")
-        .cut(')').0
-        .words()
-        .filter_map(word => word.to_int())
-      else panic("it has no place")
-    text: Text = tag.cut('>').1 else ""
-    axis: Axis = if tag.contains("rotate(-90)") { :north_south } else { :east_west }
-    (text, Rect.around(Point { x, y }, Point.on(axis, 8 * text.size, 13)))
-  })
+  all = labels_in(@tags)
+  legend = all.find_where(label => label.text == "Kept wall") else panic("there's no legend")
+  all[..legend].map(label => (label.text, Rect.around(label.at, label.full_size())))
 }
 
 // Where a label's line leads, or else where the label is.
 fn Drawn.target_of(self, text: Str) -> Point {
   [(_, box)] = @labels().filter(label => label.0 == text) else panic("{text} isn't there once")
-  card = @all("rect").last_where(tag => box_of(tag).has(box.middle())) else panic("it has no card")
-  line = @all("line").first_where(tag => box_of(card).has(point(tag, "x1", "y1")))
-    else return box.middle()
-  point(line, "x2", "y2")
+  card = @all("rect").last_where(tag => tag.box().has(box.middle())) else panic("it has no card")
+  line =
+    @all("line").first_where(tag => card.box().has(tag.point("x1", "y1"))) else return box.middle()
+  line.point("x2", "y2")
 }
 
 fn Drawn.pixels(self, rect: Rect) -> Rect {
@@ -65,10 +47,10 @@ fn Drawn.pixels(self, rect: Rect) -> Rect {
 
 // How each outline around a point looks in black and white.
 fn Drawn.looks_at(self, at: Point) -> List<Look> {
-  outlines = @all("rect").filter(tag => attribute(tag, "stroke") == "black" and box_of(tag).has(at))
-  outlines.map(tag => if attribute(tag, "stroke-dasharray") != "none" {
+  outlines = @all("rect").filter(tag => tag.attribute("stroke") == "black" and tag.box().has(at))
+  outlines.map(tag => if tag.attribute("stroke-dasharray") != "none" {
     Look.going
-  } else if number(tag, "stroke-width") == 1 {
+  } else if tag.number("stroke-width") == 1 {
     Look.kept
   } else {
     Look.new
@@ -76,14 +58,14 @@ fn Drawn.looks_at(self, at: Point) -> List<Look> {
 }
 
 fn Drawn.expect_legible(self) {
-  expect @all("text").all(tag => tag.contains("scale(1.00)"))
-  (page, boxes) = (box_of(@all("svg")[0]), @labels().map(label => label.1))
+  expect labels_in(@tags).all(label => label.scale == 1.0)
+  (page, boxes) = (@all("svg")[0].box(), @labels().map(label => label.1))
   for index, box in boxes {
     expect page.hull(box) == page and not boxes[..index].any(other => other.overlaps(box))
   }
 
   expect @tags.all(
-    tag => ["fill", "stroke"].all(ink => attribute(tag, ink) is "" | "none" | "black" | "white")
+    tag => ["fill", "stroke"].all(ink => tag.attribute(ink) is "" | "none" | "black" | "white")
   )
 }
 
@@ -113,7 +95,7 @@ test "what's in no job is drawn as kept, whatever order the walls are in" (seed:
   }
 
   // Each kept or new opening has one solid line, as do four in the legend, and each dot.
-  solid_lines = drawn.all("line").count(tag => attribute(tag, "stroke-dasharray") == "none")
+  solid_lines = drawn.all("line").count(tag => tag.attribute("stroke-dasharray") == "none")
   expect solid_lines - drawn.all("circle").size == after.walls.sum(wall => wall.openings.size) + 4
 
   reversed = [before, after].map(built => Layout(built.walls.reversed(), built.ceiling))

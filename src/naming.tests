@@ -5,7 +5,7 @@ import ./layout { Layout }
 import ./paper { Paper, Square }
 import ./plan { Plan }
 import ./plan_file
-import ./remodels { Edit, any_edit, apply, hut }
+import ./remodels { Edit, any_edit, apply, apply_to_plan, hut }
 
 data Room { name: Name, squares: Set<Square> }
 
@@ -76,11 +76,6 @@ fn swept_squares(built: Layout, change: Edit) -> Set<Square> {
   paper.swept(line_through(built.walls, grabbed), distance)
 }
 
-fn edited(home: Plan, change: Edit) -> Plan {
-  if change is :drag(grabbed, distance) { return home.with_wall_dragged(grabbed, distance) }
-  home.with_layout(apply(home.layout, change))
-}
-
 test "names go where they do on graph paper, and are saved, through any remodel" (seed: u64) {
   var rng = random.new(seed), home = Plan(hut(), :metric)
   var model = Model { rooms: [Room { name: :numbered(1), squares: floors_of(hut())[0] }] }
@@ -98,7 +93,7 @@ test "names go where they do on graph paper, and are saved, through any remodel"
     if not paper.blocked_openings(built.walls).is_empty() { continue }
     floors = floors_of(built)
     swept = swept_squares(home.layout, change)
-    after: Plan? = edited(home, change) catch :room_lost | :room_opened { none }
+    after: Plan? = apply_to_plan(home, change) catch :room_lost | :room_opened { none }
     if change is :drag(grabbed, distance) {
       // The rules don't say whose a part is that two rooms gave floor to, so that drag is left out.
       parts = model.rooms.flat_map(room => model.parts(room, floors, swept))

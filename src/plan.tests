@@ -1,8 +1,10 @@
 import random
-import ./geometry { Axis, Point, Span }
+import ./geometry { Axis, Span }
 import ./paper { Paper }
 import ./plan_file
-import ./remodels { any_edit, apply, drags_to_stations, hut, jogged_hut, remodeled }
+import ./remodels {
+  Edit, any_edit, apply, apply_to_plan, drags_to_stations, hut, jogged_hut, remodeled,
+}
 import ./samples { east_west, house, north_south, spot }
 import ./wall { Wall }
 
@@ -178,36 +180,6 @@ test "a drag can't squeeze a room away" {
   expect before.with_wall_dragged(spot(before.layout, 20, 50).wall, -16) fails :room_lost
 }
 
-type Mark = Int where 0 <= it <= 10
-type Thickness = Int where 1 <= it <= 25
-
-type Step =
-  | build(Axis, Mark, Mark, Mark, Thickness)
-  | divide(Axis, Mark)
-  | knock_out(u8, Mark)
-  | add_door(u8, Mark)
-  | drag(u8, i8)
-
-fn Plan.after(self, step: Step) -> Plan {
-  match step {
-    :build(axis, at, from, to, thickness) =>
-      @plus(Wall(axis, at * 20, Span.between(from * 20, to * 20), thickness))
-    :divide(axis, at) =>
-      @plus(Wall(axis, at * 20, Span.between(0, if axis is :east_west { 200 } else { 100 }), 4))
-    :knock_out(choice, tenths) => @with_layout(@layout.without(@choose(choice, tenths)))
-    :add_door(choice, tenths) =>
-      @with_layout(@layout.with_opening(@choose(choice, tenths), :door, 10, 80))
-    :drag(choice, distance) => @with_wall_dragged(@choose(choice, 5).wall, distance)
-  }
-}
-
-fn Plan.choose(self, choice: u8, tenths: Mark) -> layout.Spot {
-  if @layout.walls.is_empty() { fail Refusal.no_wall }
-  chosen = @layout.walls[choice % @layout.walls.size]
-  point = Point.on(chosen.axis, chosen.span.low + chosen.span.length() * tenths / 10, chosen.center)
-  spot(@layout, point.x, point.y)
-}
-
 fn expect_names_with_larger_parts(before: Plan, after: Plan) {
   for room, floor in before.survey.floors {
     parts = after.survey.floors.filter(part => part.tiles.any(tile => floor.area_in(tile) > 0))
@@ -236,20 +208,23 @@ fn expect_no_larger_offshoots(before: Plan, after: Plan) {
   }
 }
 
-test "the rules hold through any remodel" (steps: List<Step>) {
-  var before = kitchen()
-  for step in steps {
-    after = before.after(step) catch _ { continue }
+test "the rules hold through any remodel" (seed: u64) {
+  var rng = random.new(seed), before = Plan(hut(), :metric).with_name(0, "Kitchen")
+  longest_drag = each(6, 24)
+  for _ in 0..80 {
+    change = any_edit(edit rng, before.layout, longest_drag)
+    after = apply_to_plan(before, change) catch _ { continue }
     areas = after.survey.areas
     expect after.survey.floors.sum(floor => floor.area()) + areas.walls == areas.footprint
     expect Set.of(after.texts()).size == areas.rooms.size
-    match step {
-      :build(..) | :divide(..) => expect_names_with_larger_parts(before, after)
-      :drag(..) | :add_door(..) => {
+    match change {
+      :build(_) => expect_names_with_larger_parts(before, after)
+      :drag(..) | :set_opening(..) | :slide(..) => {
         expect_names_in_place(before, after)
         expect_no_larger_offshoots(before, after)
       }
-      :knock_out(..) => expect after.texts().has("Kitchen") or not after.names.former.is_empty()
+      :knock_out(_) | :thicken(..) =>
+        expect after.texts().has("Kitchen") or not after.names.former.is_empty()
     }
 
     before = after
@@ -258,22 +233,23 @@ test "the rules hold through any remodel" (steps: List<Step>) {
 
 // The new room once took the lost one's number, which hid the loss.
 test "a drag can't lose one room while it closes off another" {
-  steps: List<Step> = [
-    :drag(114, 32),
-    :build(:east_west, 1, 3, 2, 1),
-    :build(:east_west, 0, 1, 0, 2),
-    :build(:north_south, 2, 0, 1, 1),
-    :build(:east_west, 1, 0, 1, 1),
+  changes: List<Edit> = [
+    :drag(2, 32),
+    :build(east_west(20, 40, 60, 1)),
+    :build(east_west(0, 0, 20, 2)),
+    :build(north_south(40, 0, 20, 1)),
+    :build(east_west(20, 0, 20, 1)),
     :drag(0, -3),
-    :build(:north_south, 0, 1, 0, 1),
-    :build(:east_west, 2, 3, 2, 1),
-    :build(:north_south, 1, 0, 1, 1),
-    :build(:east_west, 0, 0, 2, 1),
-    :build(:north_south, 3, 2, 0, 1),
+    :build(north_south(0, 0, 20, 1)),
+    :build(east_west(40, 40, 60, 1)),
+    :build(north_south(20, 0, 20, 1)),
+    :build(east_west(0, 0, 40, 1)),
+    :build(north_south(60, 0, 40, 1)),
   ]
   var before = kitchen()
-  for step in steps { before = before.after(step) }
-  expect before.after(:drag(236, 6)) fails :room_lost
+  for change in changes { before = apply_to_plan(before, change) }
+  expect before.texts() == ["Room 2", "Kitchen", "Room 1"]
+  expect before.with_wall_dragged(2, 6) fails :room_lost
 }
 
 // The northwest corner is filled out to x = -2, which is beyond the north wall's own end.

@@ -3,6 +3,7 @@ import random
 import ./drag { drag_wall, slide_opening }
 import ./geometry { Axis, Length, Span }
 import ./layout { Layout, Spot }
+import ./plan { Plan }
 import ./samples { east_west, north_south }
 import ./survey { Survey }
 import ./wall { Opening, OpeningKind, Wall }
@@ -70,6 +71,12 @@ pub fn apply(built: Layout, change: Edit) -> Layout {
   }
 }
 
+// The same, but the names follow, and the edit has to pass a plan's checks too.
+pub fn apply_to_plan(home: Plan, change: Edit) -> Plan {
+  if change is :drag(grabbed, distance) { return home.with_wall_dragged(grabbed, distance) }
+  home.with_layout(apply(home.layout, change))
+}
+
 // Tries some edits on the hut, and returns it with those that were allowed.
 pub fn remodeled(seed: u64, edits: Int = 40) -> Layout {
   var rng = random.new(seed)
@@ -117,7 +124,7 @@ pub fn enlarged(built: Layout, scale: Int) -> Layout {
 }
 
 // A seed gives edits that more often fit the walls than generated values would.
-pub fn any_edit(edit rng: random.Rng, built: Layout) -> Edit {
+pub fn any_edit(edit rng: random.Rng, built: Layout, longest_drag: Int = 6) -> Edit {
   if built.walls.is_empty() { return :build(any_wall(edit rng, built)) }
   index = rng.below(built.walls.size)
   chosen = built.walls[index]
@@ -134,7 +141,7 @@ pub fn any_edit(edit rng: random.Rng, built: Layout) -> Edit {
     2..=5 => :set_opening(spot, OpeningKind.all[rng.below(2)], 1 + rng.below(3), 6 + rng.below(5))
     6 if not chosen.openings.is_empty() =>
       :slide(index, rng.below(chosen.openings.size), rng.below(9) - 4)
-    6 | 7 => :drag(index, rng.below(13) - 6)
+    6 | 7 => :drag(index, rng.below(2 * longest_drag + 1) - longest_drag)
     else => :build(any_wall(edit rng, built))
   }
 }

@@ -43,10 +43,10 @@ fn expect_as_on_paper(found: Survey, model: Paper) {
   }
 }
 
-type Mark = Int where 0 <= it <= 15
+type GridLine = Int where 0 <= it <= 15
 
 test "the rooms are those found by counting squares" (
-  strokes: List<(Axis, Mark, Mark, Mark)>,
+  strokes: List<(Axis, GridLine, GridLine, GridLine)>,
   has_shell: Bool,
 ) {
   var solids = strokes.map(((axis, at, a, b)) => {

@@ -1,7 +1,7 @@
 // Draws the plan in a terminal's cells.
 import extra/tui { Frame, Style }
 import ./geometry { Axis, Point, Rect, Span }
-import ./jobs { Change, Job }
+import ./jobs { Job }
 import ./layout { Layout }
 import ./plan { Plan }
 import ./schedule { Row }

@@ -1,39 +1,10 @@
 // The terms of the claims about jobs.
-import ./geometry { Axis }
 import ./jobs { Change, Job, Task }
 import ./wall { Opening, Wall }
-
-// The shortest piece of wall, from `at` onward along its center line.
-pub data Sliver { axis: Axis, center: Int, thickness: Int, at: Int }
-
-pub spec fn is_in(sliver: Sliver, wall: Wall) -> Bool {
-  wall.axis == sliver.axis
-    and wall.center == sliver.center
-    and wall.thickness == sliver.thickness
-    and wall.span.low <= sliver.at < wall.span.high
-}
-
-pub spec fn stands(sliver: Sliver, walls: [Wall]) -> Bool {
-  any wall in walls { is_in(sliver, wall) }
-}
+import ./wall_rules { Sliver, are_alike, is_in }
 
 pub spec fn is_listed(sliver: Sliver, task: Task, listed: [Job]) -> Bool {
   any job in listed { job.task == task and is_in(sliver, job.wall) }
-}
-
-pub spec fn are_alike(wall: Wall, other: Wall) -> Bool {
-  wall.axis == other.axis and wall.center == other.center and wall.thickness == other.thickness
-}
-
-// Whether the walls overlap, or are parts of one unbroken stretch.
-pub spec fn run_together(wall: Wall, other: Wall) -> Bool {
-  are_alike(wall, other) and wall.span.low <= other.span.high and other.span.low <= wall.span.high
-}
-
-pub spec fn are_apart(walls: [Wall]) -> Bool {
-  every index, wall in walls {
-    every other_index, other in walls { index == other_index or not run_together(wall, other) }
-  }
 }
 
 // An opening is wholly in its wall, so one that's in a like wall in each plan is wholly in kept

@@ -1,10 +1,9 @@
 // The jobs that turn the marked house's walls, doors and windows into the remodel's.
-import ./geometry { Axis, Point, Rect, Span }
-import ./job_rules {
-  Sliver, are_apart, is_in, is_listed, is_needed, misses_no_opening, run_together, stands,
-}
+import ./geometry { Point }
+import ./job_rules { is_listed, is_needed, misses_no_opening }
 import ./layout { merge_into }
 import ./wall { Opening, Wall }
+import ./wall_rules { Sliver, are_apart, is_in, stands }
 
 // What only the marked house has is going, and what only the remodel has is new.
 pub type Change = going | new

@@ -1,3 +1,4 @@
+import ./geometry { Axis, Span }
 import ./remodels { before_and_after }
 import ./samples { east_west, house, north_south, spot, with_door }
 

@@ -1,9 +1,9 @@
 // All of a home's walls, and the edits that build and remove them. An edit returns a new Layout, so
 // one that's refused changes nothing.
 import ./geometry { Axis, Coordinate, Length, Point, Rect, Span }
-import ./job_rules { Sliver, are_apart, is_in, stands }
 import ./refusal { Refusal }
 import ./wall { Opening, OpeningKind, Wall }
+import ./wall_rules { Sliver, are_apart, is_in, stands }
 
 pub type Layout { pub readonly walls: List<Wall>, pub readonly ceiling: Length }
   claim is_sound(@walls, @ceiling)

@@ -2,12 +2,12 @@
 import unicode
 import ./app { App }
 import ./geometry { Length }
-import ./job_rules { Sliver, stands }
 import ./jobs { jobs_between }
 import ./layout { Layout, Spot }
 import ./refusal { Refusal }
 import ./units { parse_length, unit_of }
 import ./wall { OpeningKind }
+import ./wall_rules { Sliver, stands }
 
 pub type Question =
   | room_name(Size)

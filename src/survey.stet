@@ -1,6 +1,6 @@
 // Measures the rooms, the walls and the whole building.
 import ./geometry { Area, Point, Rect, common_area }
-import ./grid { Grid, Ground }
+import ./grid { Grid }
 
 // The shape of one room's floor, as rectangles that don't overlap. A rectangular room has just one.
 pub data Floor { tiles: List<Rect> = [], perimeter: Int = 0 }

@@ -1,7 +1,7 @@
 // One straight wall, with its doors and windows.
 import ./geometry { Axis, Coordinate, Length, Rect, Span }
-import ./job_rules { Sliver, is_in, stands }
 import ./refusal { Refusal }
+import ./wall_rules { Sliver, is_in, stands }
 
 pub type OpeningKind = door | window
 

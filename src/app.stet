@@ -101,16 +101,20 @@ pub fn App.highlights(self) -> List<Highlight> {
     :drawing(start) => [stroke(start, @cursor)]
     :moving(grab) => {
       // A dragged wall may have merged with another in the preview, so it's found in `home`.
-      held = @home.layout.walls[grab.spot.wall]
+      grabbed = @home.layout.walls[grab.spot.wall]
       spans = if grab.spot.opening is none {
         line_through(@home.layout.walls, grab.spot.wall).map(part => part.span)
       } else {
         grab.preview.layout.walls[grab.spot.wall].openings
           .map(opening => opening.span())
-          .filter(span => span.has(@cursor.along(held.axis)))
+          .filter(span => span.has(@cursor.along(grabbed.axis)))
       }
 
-      spans.map(span => Highlight { axis: held.axis, center: @cursor.across(held.axis), span })
+      spans.map(span => Highlight {
+        axis: grabbed.axis,
+        center: @cursor.across(grabbed.axis),
+        span,
+      })
     }
     :browsing | :asking(_) => {
       spot = @spot() else return []
@@ -200,8 +204,8 @@ pub fn App.start_wall(edit self) { @mode = :drawing(@cursor) }
 // The cursor goes to the center line, so that its stops line this wall up with others.
 pub fn App.grab(edit self) {
   spot = @chosen_spot()
-  held = @home.layout.walls[spot.wall]
-  @cursor = Point.on(held.axis, spot.along, held.center)
+  grabbed = @home.layout.walls[spot.wall]
+  @cursor = Point.on(grabbed.axis, spot.along, grabbed.center)
   @mode = :moving(Grab { spot, start: @cursor, preview: @home })
 }
 

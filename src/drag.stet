@@ -1,11 +1,15 @@
 // Drags a wall sideways, or slides an opening along its wall.
+//
+// The *line* is the walls that are dragged: the grabbed one, and any in an unbroken line with it.
+// Another wall's end that's *on the line* is *pulled* along, unless it's at a short jog and is
+// *anchored* to a parallel wall that stays. A pulled end may then *stop* at a corner on its way.
 import ./drag_rules {
-  are_bridged, are_end_to_end, ends_on, ends_up, follows, is_allowed, is_held, keeps_jog_end,
-  is_built, is_dragged, is_first_stop, is_held_back, is_in_line, is_one_line, is_path_clear,
-  is_sketch, is_sketched, is_stop, keeps_joint, keeps_joints, leaves_no_gap, lines_meet, moves_with,
-  pulled_ends,
+  are_bridged, are_end_to_end, ends_on, ends_up, follows, is_allowed, is_built, is_dragged,
+  is_first_stop, is_in_line, is_one_line, is_path_clear, is_pulled_by, is_sketch, is_sketched,
+  is_stop, is_whole_line, keeps_jog_end, keeps_joint, keeps_joints, leaves_no_gap, lines_meet,
+  moves_with, pulled_ends, stops_at_corner,
 }
-import ./geometry { Coordinate, Rect, Span }
+import ./geometry { Coordinate, End, Rect, Span }
 import ./layout { Layout, is_sound, keeps_other_openings }
 import ./refusal { Refusal }
 import ./wall { Wall }
@@ -14,13 +18,13 @@ import ./wall { Wall }
 // them. One that's shortened to nothing goes. A positive distance is southward or eastward.
 pub fn drag_wall(before: Layout, grabbed: Size, distance: Int) -> Layout {
   require grabbed < before.walls.size
-  spec held = line_through(before.walls, grabbed)
+  spec line = line_through(before.walls, grabbed)
 
   // No door or window is lost, resized or slid along its wall.
   claim if succeeds {
     every wall in before.walls {
       wall.openings.is_empty() or any after in result.walls {
-        after.openings == wall.openings and moves_with(wall, after, held, distance)
+        after.openings == wall.openings and moves_with(wall, after, line, distance)
       }
     }
   }
@@ -28,7 +32,7 @@ pub fn drag_wall(before: Layout, grabbed: Size, distance: Int) -> Layout {
   // A drag that breaks no rule is allowed. A Wall isn't inside out, is on the sheet and holds its
   // openings, so there's no such `after` if the drag would break one of those rules.
   claim every after: List<Wall> {
-    if is_allowed(before.walls, after, held, distance)
+    if is_allowed(before.walls, after, line, distance)
         and is_sound(after.filter(wall => wall.has_length()), before.ceiling) {
       succeeds and result.walls == after.filter(wall => wall.has_length())
     }
@@ -37,12 +41,12 @@ pub fn drag_wall(before: Layout, grabbed: Size, distance: Int) -> Layout {
   // Any other is refused.
   claim if succeeds {
     any after: List<Wall> {
-      is_allowed(before.walls, after, held, distance)
+      is_allowed(before.walls, after, line, distance)
         and result.walls == after.filter(wall => wall.has_length())
     }
   }
 
-  walls = move_walls(before.walls, grabbed, distance)
+  walls = move_walls(before.walls, line_through(before.walls, grabbed), distance)
   prove every wall in walls { wall.openings.is_empty() or wall.has_length() } by {
     prove if wall.openings.first() is some(opening) { wall.span.covers(opening.span()) }
   }
@@ -51,33 +55,30 @@ pub fn drag_wall(before: Layout, grabbed: Size, distance: Int) -> Layout {
 }
 
 // Each wall keeps its position in the list, even if it has no length left.
-fn move_walls(before: [Wall], grabbed: Size, distance: Int) -> List<Wall> {
-  require grabbed < before.size
-  spec held = line_through(before, grabbed)
+fn move_walls(before: [Wall], line: [Wall], distance: Int) -> List<Wall> {
+  proved require is_one_line(line) and is_whole_line(before, line)
+
+  // Each wall keeps its doors and windows.
   claim if succeeds {
     result.size == before.size
-      and result[grabbed].center == before[grabbed].center + distance
-      and result[grabbed].span == before[grabbed].span
-  }
-
-  claim if succeeds {
-    every index, wall in before { result[index].openings == wall.openings }
+      and every index, wall in before { result[index].openings == wall.openings }
   }
 
   // The whole line moves, and no other wall moves sideways. One that isn't attached doesn't change.
   claim if succeeds {
-    every index, wall in before { moves_with(wall, result[index], held, distance) }
+    every index, wall in before { moves_with(wall, result[index], line, distance) }
   }
 
   // A wall that ended on any wall in the line still does, or else on one that it would have left.
-  // That leaves out an end at a short jog that belongs to a wall that stays.
+  // That leaves out an end that's anchored.
   claim if succeeds {
     every moved_index, moved in before {
       every index, wall in before {
-        if held.has(moved)
-            and (is_held(wall, -1, moved, before, held) or is_held(wall, 1, moved, before, held)) {
+        if line.has(moved)
+            and (is_pulled_by(wall, :low, moved, before, line)
+              or is_pulled_by(wall, :high, moved, before, line)) {
           ends_on(result[index], result[moved_index])
-            or is_held_back(wall, result[index], before, held, distance)
+            or stops_at_corner(wall, result[index], before, line, distance)
         }
       }
     }
@@ -86,7 +87,7 @@ fn move_walls(before: [Wall], grabbed: Size, distance: Int) -> List<Wall> {
   // However short a jog is, its end at the wall that stays isn't carried along.
   claim if succeeds {
     every index, wall in before {
-      every moved in held {
+      every moved in line {
         every other in before { keeps_jog_end(wall, result[index], other, moved, distance) }
       }
     }
@@ -112,13 +113,13 @@ fn move_walls(before: [Wall], grabbed: Size, distance: Int) -> List<Wall> {
     }
   }
 
+  // A drag is made just when the rules allow it, and just as they say.
   claim every after: List<Wall> {
-    if is_allowed(before, after, held, distance) { succeeds and result == after }
+    if is_allowed(before, after, line, distance) { succeeds and result == after }
   }
 
-  claim if succeeds { is_allowed(before, result, held, distance) }
+  claim if succeeds { is_allowed(before, result, line, distance) }
 
-  line = line_through(before, grabbed)
   sketch = sketch_drag(before, line, distance)
   var walls = List<Wall>()
   for done in 0..before.size {
@@ -130,7 +131,7 @@ fn move_walls(before: [Wall], grabbed: Size, distance: Int) -> List<Wall> {
             keeps_jog_end(before[index], walls[index], other, moved, distance)
           }
         })
-        and (is_held_back(before[index], walls[index], before, line, distance)
+        and (stops_at_corner(before[index], walls[index], before, line, distance)
           or every moved in line {
             follows(before[index], walls[index], moved, before, line, distance)
           })
@@ -227,7 +228,7 @@ fn after_drag(walls: [Wall], index: Size, sketch: [Wall], line: [Wall], distance
   }
 
   claim if succeeds {
-    is_held_back(walls[index], result, walls, line, distance)
+    stops_at_corner(walls[index], result, walls, line, distance)
       or every moved in line { follows(walls[index], result, moved, walls, line, distance) }
   }
 
@@ -277,42 +278,44 @@ fn pulled_span(wall: Wall, walls: [Wall], line: [Wall], distance: Int) -> Span {
   claim (result.low, result.high) == pulled_ends(wall, walls, line, distance)
 
   moved = line.first_where(other => wall.meets(other)) else return wall.span
-  span_with_ends_moved(wall, walls, line, distance)
-    else span_reaching(wall, walls, moved.center + distance)
-}
-
-// Returns none if neither end of the wall goes with the line.
-fn span_with_ends_moved(wall: Wall, walls: [Wall], line: [Wall], distance: Int) -> Span? {
-  has_low = line.any(moved => wall.meets(moved) and moved.faces().has(wall.span.low))
-  has_high = line.any(moved => wall.meets(moved) and moved.faces().has(wall.span.high))
-
-  // A jog that's wholly within the line keeps the end on the side of the wall that stays.
-  center = line[0].center
-  moves_low = has_low
-    and not is_left_behind(wall, wall.span.low, walls, center)
-    and not (has_high and walls.any(other => wall.meets(other) and other.center < center))
-  moves_high = has_high
-    and not is_left_behind(wall, wall.span.high, walls, center)
-    and not (has_low and walls.any(other => wall.meets(other) and other.center > center))
-  if not moves_low and not moves_high { return none }
+  pulls_low = is_pulled(wall, :low, walls, line)
+  pulls_high = is_pulled(wall, :high, walls, line)
+  if not pulls_low and not pulls_high { return span_reaching(wall, walls, moved.center + distance) }
   Span {
-    low: wall.span.low + if moves_low { distance } else { 0 },
-    high: wall.span.high + if moves_high { distance } else { 0 },
+    low: wall.span.low + if pulls_low { distance } else { 0 },
+    high: wall.span.high + if pulls_high { distance } else { 0 },
   }
 }
 
-// At a short jog, an end can be within the line at `center` and yet belong to a parallel wall that
-// stays. It does if it reaches that wall's center line, or is in that wall and the jog runs on from
-// it toward the line.
-fn is_left_behind(wall: Wall, end: Int, walls: [Wall], center: Int) -> Bool {
-  gap = Span.between(end, center)
-  runs_on = walls.any(jog => jog.continues(wall) and jog.span.shared(gap).length() > 0)
-  walls.any(other => {
-    wall.meets(other)
-      and other.center != center
-      and (gap.has(other.center)
-        or (runs_on and other.faces().has(end) and (other.center < center) == (end < center)))
+fn is_pulled(wall: Wall, end: End, walls: [Wall], line: [Wall]) -> Bool {
+  is_on_line(wall, end, line) and not is_anchored(wall, end, walls, line)
+}
+
+fn is_on_line(wall: Wall, end: End, line: [Wall]) -> Bool {
+  line.any(moved => wall.meets(moved) and moved.faces().has(wall.span.at(end)))
+}
+
+// The rule of the short jog, where an end is on the line and yet belongs to a parallel wall that
+// stays. drag_rules words it separately, and the claims prove that the two agree.
+fn is_anchored(wall: Wall, end: End, walls: [Wall], line: [Wall]) -> Bool {
+  (tip, center) = (wall.span.at(end), line[0].center)
+  gap = Span.between(tip, center)
+  has_jog = walls.any(jog => jog.continues(wall) and jog.span.shared(gap).length() > 0)
+  walls.any(staying => {
+    if not wall.meets(staying) or staying.center == center { return false }
+    side = side_of(staying.center, center)
+
+    // The end reaches the center line of the wall that stays.
+    gap.has(staying.center)
+      // Or it's within that wall, and the jog runs on from it toward the line.
+      or (has_jog and staying.faces().has(tip) and side == side_of(tip, center))
+      // Or both ends are on the line, and this is the one on that wall's side.
+      or (side == end and is_on_line(wall, end.other(), line))
   })
+}
+
+fn side_of(at: Int, center: Int) -> End {
+  if at < center { :low } else { :high }
 }
 
 // The dragged wall slides along this one. If it goes past the end, this one grows to follow it,

@@ -169,7 +169,7 @@ type Offset = Int where -15 <= it <= 15
 // Two parallel walls, and the jog between them. Other walls may carry on from the jog's ends, as a
 // partition or a fence does.
 data Step {
-  held: Thickness,
+  moved: Thickness,
   staying: Thickness,
   jog: Thickness,
   north: Thickness?,
@@ -180,7 +180,7 @@ fn Step.staying_wall(self) -> Wall { east_west(0, 80, 200, @staying) }
 
 // The jog runs from `start`, in the wall that stays, to the other's center line at `y`.
 fn Step.at(self, start: Int, y: Int) -> Layout {
-  var walls: List<Wall> = [east_west(y, 0, 80, @held), @staying_wall()]
+  var walls: List<Wall> = [east_west(y, 0, 80, @moved), @staying_wall()]
   if y != start { walls.push(north_south(80, start, y, @jog)) }
   if @north is some(thickness) { walls.push(north_south(80, -100, min(y, start), thickness)) }
   if @south is some(thickness) { walls.push(north_south(80, max(y, start), 100, thickness)) }
@@ -203,7 +203,7 @@ test "a jog of any length stretches from the wall that stays, and goes at exactl
     // With no jog left, the two walls may only be corner to corner.
     if wanted == 0
         and is_whole_wall
-        and not east_west(start, 0, 80, step.held).butts(step.staying_wall()) {
+        and not east_west(start, 0, 80, step.moved).butts(step.staying_wall()) {
       expect dragged(before, 10, y, -length) fails :pulled_apart
     } else if wanted * length >= 0 {
       after = dragged(before, 10, y, wanted - length).merged()

@@ -1,4 +1,6 @@
-// The terms that a drag's claims are written in. None of this runs.
+// The terms that a drag's claims are written in. None of this runs. drag.stet's first lines say
+// what its words mean.
+import ./geometry { End }
 import ./wall { Wall }
 
 pub spec fn ends_on(wall: Wall, other: Wall) -> Bool {
@@ -45,6 +47,15 @@ pub spec fn is_one_line(line: [Wall]) -> Bool {
   }
 }
 
+// No wall that carries on from the line is left out of it.
+pub spec fn is_whole_line(walls: [Wall], line: [Wall]) -> Bool {
+  every wall in walls {
+    every next in walls {
+      if wall.continues(next) { line.has(wall) == line.has(next) }
+    }
+  }
+}
+
 pub spec fn is_dragged(before: [Wall], after: [Wall], line: [Wall], distance: Int) -> Bool {
   after.size == before.size and any sketch: List<Wall> {
     is_sketch(before, sketch, line, distance)
@@ -77,70 +88,69 @@ pub spec fn ends_up(
   }
 }
 
-// Where a wall's ends go if nothing stops them. An end that's on the line goes with it, unless it's
-// at a jog and belongs to a wall that stays. Otherwise a wall that the line slides off grows to
+// Where a wall's ends go if nothing stops them. An end that's on the line is pulled, unless it's
+// anchored. Otherwise a wall that the line slides off grows to
 // follow it, unless another carries on from that end.
 pub spec fn pulled_ends(wall: Wall, walls: [Wall], line: [Wall], distance: Int) -> (Int, Int) {
   (low, high) = (wall.span.low, wall.span.high)
   if not line.any(moved => wall.meets(moved)) { return (low, high) }
 
-  is_low_held = is_on_line(wall, low, line) and not is_anchored(wall, -1, walls, line)
-  is_high_held = is_on_line(wall, high, line) and not is_anchored(wall, 1, walls, line)
+  is_low_pulled = is_on_line(wall, :low, line) and not is_anchored(wall, :low, walls, line)
+  is_high_pulled = is_on_line(wall, :high, line) and not is_anchored(wall, :high, walls, line)
   target = line[0].center + distance
   grows_low = target < low
     and not any other in walls { other.continues(wall) and other.span.low < low }
   grows_high = target > high
     and not any other in walls { other.continues(wall) and other.span.high > high }
-  if is_low_held or is_high_held {
+  if is_low_pulled or is_high_pulled {
     (
-      low + (if is_low_held { distance } else { 0 }),
-      high + (if is_high_held { distance } else { 0 }),
+      low + (if is_low_pulled { distance } else { 0 }),
+      high + (if is_high_pulled { distance } else { 0 }),
     )
   } else {
     (if grows_low { target } else { low }, if grows_high { target } else { high })
   }
 }
 
-pub spec fn is_on_line(wall: Wall, end: Int, line: [Wall]) -> Bool {
-  any moved in line { wall.meets(moved) and moved.faces().has(end) }
+spec fn tip_of(wall: Wall, end: End) -> Int {
+  if end is :low { wall.span.low } else { wall.span.high }
 }
 
-// Whether the wall's low end (-1) or high end (1) belongs to a parallel wall that stays, if it's on
-// the line. It's at or past that wall's center line, or it's in that wall with a jog from there
-// toward the line, or else the whole wall is on the line and this is the end on that side.
-pub spec fn is_anchored(wall: Wall, side: Int, walls: [Wall], line: [Wall]) -> Bool {
-  first = line.first() else return false
-  (end, far_end) = if side < 0 {
-    (wall.span.low, wall.span.high)
-  } else {
-    (wall.span.high, wall.span.low)
-  }
+pub spec fn is_on_line(wall: Wall, end: End, line: [Wall]) -> Bool {
+  any moved in line { wall.meets(moved) and moved.faces().has(tip_of(wall, end)) }
+}
 
+// Whether this end belongs to a parallel wall that stays, if it's on the line. It's at or past that
+// wall's center line, or it's in that wall with a jog from there toward the line, or else the whole
+// wall is on the line and this is the end on that side.
+pub spec fn is_anchored(wall: Wall, end: End, walls: [Wall], line: [Wall]) -> Bool {
+  first = line.first() else return false
+  tip = tip_of(wall, end)
   has_jog = any jog in walls {
     jog.continues(wall)
-      and max(jog.span.low, min(end, first.center)) < min(jog.span.high, max(end, first.center))
+      and max(jog.span.low, min(tip, first.center)) < min(jog.span.high, max(tip, first.center))
   }
 
   any other in walls {
     wall.meets(other)
       and if other.center < first.center {
-        end <= other.center
-          or (has_jog and end < first.center and other.faces().has(end))
-          or (side < 0 and is_on_line(wall, far_end, line))
+        tip <= other.center
+          or (has_jog and tip < first.center and other.faces().has(tip))
+          or (end is :low and is_on_line(wall, :high, line))
       } else {
         other.center > first.center
-          and (end >= other.center
-            or (has_jog and end > first.center and other.faces().has(end))
-            or (side > 0 and is_on_line(wall, far_end, line)))
+          and (tip >= other.center
+            or (has_jog and tip > first.center and other.faces().has(tip))
+            or (end is :high and is_on_line(wall, :low, line)))
       }
   }
 }
 
-// Whether an end of the wall is in `moved`, and doesn't belong to a wall that stays.
-pub spec fn is_held(wall: Wall, side: Int, moved: Wall, walls: [Wall], line: [Wall]) -> Bool {
+// Whether this end of the wall is in `moved`, and isn't anchored.
+pub spec fn is_pulled_by(wall: Wall, end: End, moved: Wall, walls: [Wall], line: [Wall]) -> Bool {
   wall.meets(moved)
-    and moved.faces().has(if side < 0 { wall.span.low } else { wall.span.high })
-    and not is_anchored(wall, side, walls, line)
+    and moved.faces().has(tip_of(wall, end))
+    and not is_anchored(wall, end, walls, line)
 }
 
 // If `before` is a jog from `other` to `moved`, its end at `other` is where it was, unless `moved`
@@ -209,7 +219,7 @@ pub spec fn is_first_stop(
 }
 
 // The wall now ends on one that it would have left behind, if it had followed the line.
-pub spec fn is_held_back(
+pub spec fn stops_at_corner(
   before: Wall,
   after: Wall,
   walls: [Wall],
@@ -311,8 +321,8 @@ pub spec fn follows(
 
   if not before.meets(moved) { return true }
   after.center == before.center
-    and (not is_held(before, -1, moved, walls, line)
+    and (not is_pulled_by(before, :low, moved, walls, line)
       or after.span.low == before.span.low + distance)
-    and (not is_held(before, 1, moved, walls, line)
+    and (not is_pulled_by(before, :high, moved, walls, line)
       or after.span.high == before.span.high + distance)
 }

@@ -47,6 +47,17 @@ pub fn Span.around(middle: Int, length: Int) -> Span {
   Span { low, high: low + length }
 }
 
+// The west or north end of a span, or its east or south one.
+pub type End = low | high
+
+pub fn End.other(self) -> End {
+  if self is :low { :high } else { :low }
+}
+
+pub fn Span.at(self, end: End) -> Int {
+  if end is :low { @low } else { @high }
+}
+
 pub fn Span.length(self) -> Int { @high - @low }
 pub fn Span.middle(self) -> Int { @low + @length() / 2 }
 pub fn Span.has(self, at: Int) -> Bool { @low <= at <= @high }

@@ -1,19 +1,20 @@
 // The editor's state, and what the user can do to it. An action that's refused fails with a
 // Refusal, and leaves the plan as it was.
 import ./canvas { Highlight }
+import ./conflicts { MarkBlocked }
 import ./drag { line_through, slide_opening }
 import ./geometry { Axis, Coordinate, Length, Point, Rect, Span, inch, millimeter }
 import ./layout { Layout, Spot }
 import ./plan { Plan, is_resized }
 import ./questions { Question }
-import ./refusal { InTheWay, Refusal }
+import ./refusal { Refusal }
 import ./units { Units, parse_length }
 import ./viewport { Viewport }
 import ./wall { Wall }
 
 // Where the plan is saved.
 pub port Folder {
-  check_room_for_work() fails InTheWay
+  check_room_for_work() fails MarkBlocked
 }
 
 pub table Direction | axis: Axis   | sign: Int {

@@ -1,8 +1,9 @@
 // What each key does to the plan.
 import extra/tui { Key }
 import ./app { App, Direction }
+import ./conflicts { MarkBlocked }
 import ./questions
-import ./refusal { InTheWay, Refusal }
+import ./refusal { Refusal }
 
 table direction_of(key: Key) -> Direction? {
   :left or :char('h') or :char('H')  => :west
@@ -17,7 +18,7 @@ pub fn press(edit state: App, key: Key, has_shift: Bool = false) {
   act(edit state, key, has_shift) catch e {
     state.warning = match e {
       Refusal(reason) => "Refused: {reason.message}."
-      InTheWay(file) => "Refused: {file.of_mark()}."
+      MarkBlocked(problem) => "Refused: {problem}."
     }
   }
 }

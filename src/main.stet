@@ -5,13 +5,13 @@ import cli
 import io
 import json
 import screen_io { ScreenIo }
-import system
 import terminal
 import extra/term_ui as ui
 import ./app { App, Folder, blank_plan }
+import ./conflicts { NewPlanBlocked }
 import ./plan { Plan }
 import ./plan_file
-import ./refusal { InTheWay, Refusal, Replaced }
+import ./refusal { Refusal }
 import ./storage
 import ./view
 
@@ -52,13 +52,7 @@ fn save_changes(folder: Path, edit state: State) {
 fn autosave(folder: Path, edit state: State) {
   if state.saved != state.editor.home and ui.every("save", save_delay) {
     state.editor.save_problem = none
-    save_changes(folder, edit state) catch e {
-      state.editor.save_problem = match e {
-        io.Error(problem) => "{problem}"
-        InTheWay(file) => file.of_mark()
-        Replaced(problem) => "{problem}"
-      }
-    }
+    save_changes(folder, edit state) catch e { state.editor.save_problem = "{e}" }
   }
 }
 
@@ -68,9 +62,7 @@ fn open(folder: Path, edit known: storage.Known) -> Plan {
       io.Error(problem) => "{problem}"
       json.Error(problem) => "{problem}"
       Refusal(problem) => problem.message
-      InTheWay(file) => fail Failure {
-        message: "rooms: a new plan would overwrite the folder's {file.name}",
-      }
+      NewPlanBlocked(problem) => fail Failure { message: "rooms: {problem}" }
     }
 
     fail Failure { message: "rooms: can't read plan.json: {reason}" }
@@ -110,13 +102,7 @@ fn run(folder: Path) -> ui.Ending {
 
   save_changes(folder, edit state) catch e {
     Console.print(plan_file.encode(state.editor.home))
-    reason: LogLine = match e {
-      io.Error(problem) => "{problem}"
-      InTheWay(file) => "{system.unquoted_line(file.of_mark())}"
-      Replaced(problem) => "{problem}"
-    }
-
-    fail Failure { message: "rooms: can't save, so plan.json is printed above: {reason}" }
+    fail Failure { message: "rooms: can't save, so plan.json is printed above: {e}" }
   }
 
   ending

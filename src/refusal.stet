@@ -24,15 +24,3 @@ pub table Refusal  | message: LogLine {
   nothing_to_mark  | "there are no walls to mark"
   no_mark          | "there's no mark. Press b to mark the house as it stands"
 }
-
-// The folder has a file of the user's, which saving a new plan or a new mark would replace.
-pub data InTheWay { name: Text }
-
-pub fn InTheWay.of_mark(self) -> Text { "a mark would overwrite the folder's {@name}" }
-
-// plan.json isn't what this editor last read or wrote.
-pub data Replaced {}
-
-pub Replaced is Shown {
-  fn text(self) -> LogLine { "plan.json was changed or replaced outside this editor" }
-}

@@ -1,9 +1,9 @@
 // A home's folder. plan.json is the plan, and the other files are made from it.
 import io
+import ./conflicts { MarkBlocked, NewPlanBlocked, PlanReplaced }
 import ./drawing
 import ./plan { MarkedHouse, Plan }
 import ./plan_file
-import ./refusal { InTheWay, Replaced }
 import ./schedule { Schedule }
 import ./work_drawing
 import ./work_list
@@ -28,7 +28,7 @@ pub fn load(folder: Path, edit known: Known) -> Plan? {
 
   contents = io.read("{folder}/plan.json") catch io.Error { reason: :missing, .. } {
     for name in ["plan.svg", "rooms.txt"] {
-      if io.exists("{folder}/{name}") { fail InTheWay { name } }
+      if io.exists("{folder}/{name}") { fail NewPlanBlocked { file_name: name } }
     }
 
     return none
@@ -48,7 +48,7 @@ fn check_plan(folder: Path, edit known: Known) {
   }
 
   found = io.read("{folder}/plan.json") catch io.Error { reason: :missing, .. } { return }
-  if known.contents != found and known.attempted != found { fail Replaced {} }
+  if known.contents != found and known.attempted != found { fail PlanReplaced {} }
   known.contents = found
 }
 
@@ -93,7 +93,7 @@ pub fn check_room_for_work(folder: Path) {
     if owner_of("{folder}/{file.file_name}", file) is :user { found.push(file.file_name) }
   }
 
-  if not found.is_empty() { fail InTheWay { name: found.join(" and ") } }
+  if not found.is_empty() { fail MarkBlocked { file_names: found } }
 }
 
 // The work files are removed before plan.json loses its mark, and every other file is written after

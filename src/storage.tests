@@ -66,7 +66,7 @@ test "a file that's only a little like the program's is the user's" {
     ("work.svg", drawing.svg(marked_house())),
   )
   Fs.files["home/{name}"] = copy contents.bytes
-  expect save_all([marked_house()]) fails InTheWay { name }
+  expect save_all([marked_house()]) fails MarkBlocked { file_names: [name] }
 }
 
 test "what can't be read as text is in a mark's way, and stays when the mark goes" {
@@ -78,7 +78,7 @@ test "what can't be read as text is in a mark's way, and stays when the mark goe
     else => file_details.make_symlink("elsewhere", "home/work.txt")
   }
 
-  expect save_all([marked_house()]) fails InTheWay { name: "work.txt" }
+  expect save_all([marked_house()]) fails MarkBlocked { file_names: ["work.txt"] }
   save_all([marked_house().without_mark()])
   expect io.exists("home/work.txt") and not io.exists("home/work.svg")
 }

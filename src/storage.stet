@@ -52,9 +52,29 @@ fn check_plan(folder: Path, edit known: Known) {
   known.contents = found
 }
 
-table WorkFile | file_name: Str {
-  list         | "work.txt"
-  picture      | "work.svg"
+type WorkFile = list | picture
+
+// A save follows a link to another file in the folder only if the name is written in the path, and
+// not if it's interpolated. So this is where the names are kept.
+fn WorkFile.path_to_save(self, folder: Path) -> Path {
+  match self {
+    :list => "{folder}/work.txt"
+    :picture => "{folder}/work.svg"
+  }
+}
+
+fn WorkFile.name_in(self, folder: Path) -> Text {
+  "{@path_to_save(folder).name() else panic("the path ends in a name")}"
+}
+
+// Looking at this path never follows a link out of the folder.
+fn WorkFile.path_in(self, folder: Path) -> Path { "{folder}/{@name_in(folder)}" }
+
+fn WorkFile.contents(self, home: Plan, mark: MarkedHouse) -> Text {
+  match self {
+    :list => work_list.text(home, mark)
+    :picture => work_drawing.svg(home, mark)
+  }
 }
 
 type Owner = nobody | program | user
@@ -90,7 +110,7 @@ pub fn check_room_for_work(folder: Path) {
 
   var found = List<Text>()
   for file in WorkFile.all {
-    if owner_of("{folder}/{file.file_name}", file) is :user { found.push(file.file_name) }
+    if owner_of(file.path_in(folder), file) is :user { found.push(file.name_in(folder)) }
   }
 
   if not found.is_empty() { fail MarkBlocked { file_names: found } }
@@ -118,7 +138,7 @@ pub fn save(folder: Path, home: Plan, edit known: Known) {
     check_room_for_work(folder)
   } else if known.has_mark {
     for file in WorkFile.all {
-      path: Path = "{folder}/{file.file_name}"
+      path = file.path_in(folder)
       if owner_of(path, file) is :program { io.remove(path) }
     }
   }
@@ -133,6 +153,7 @@ pub fn save(folder: Path, home: Plan, edit known: Known) {
 }
 
 fn save_work(folder: Path, home: Plan, mark: MarkedHouse) {
-  io.save("{folder}/work.txt", work_list.text(home, mark))
-  io.save("{folder}/work.svg", work_drawing.svg(home, mark))
+  for file in WorkFile.all {
+    io.save(file.path_to_save(folder), file.contents(home, mark))
+  }
 }

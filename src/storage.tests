@@ -23,7 +23,7 @@ test "the work files of any remodel are known as the program's" (seed: u64, show
   (before, after) = before_and_after(seed)
   home = Plan(enlarged(after, meter), shown_in).with_mark(Plan(enlarged(before, meter), shown_in))
   save_all([home])
-  expect WorkFile.all.all(file => owner_of("home/{file.file_name}", file) is :program)
+  expect WorkFile.all.all(file => owner_of(file.path_in("home"), file) is :program)
 }
 
 // These are the first and last lines of files from before there was a rule to tell them by.
@@ -67,6 +67,14 @@ test "a file that's only a little like the program's is the user's" {
   )
   Fs.files["home/{name}"] = copy contents.bytes
   expect save_all([marked_house()]) fails MarkBlocked { file_names: [name] }
+}
+
+test "a work file that's a link to one of the program's in the folder is saved through it" {
+  save_all([marked_house()])
+  io.rename("home/work.txt", "home/jobs.txt")
+  file_details.make_symlink("jobs.txt", "home/work.txt")
+  save_all([marked_house().with_name(0, "Den")])
+  expect io.read_text("home/jobs.txt").contains("Den")
 }
 
 test "what can't be read as text is in a mark's way, and stays when the mark goes" {

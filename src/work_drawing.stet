@@ -50,13 +50,15 @@ pub fn svg(home: Plan, mark: MarkedHouse) -> Text {
   sheet.picture.svg()
 }
 
-// Whether a file begins and ends as this drawing does. That has to hold for the drawings that
-// earlier versions wrote too.
+// How a drawing's last caption ends, as it's written in the file. That's "No work", or else the end
+// of `work_list.corner_note` with its apostrophe escaped. They're spelled out because they have to
+// match the drawings that earlier versions wrote too, so if a caption changes, add its new ending.
+const last_words: List<Text> = [`font-weight="normal">No work`, "lines&#39; northwest corner."]
+
+// Whether a file begins and ends as this drawing does.
 pub fn is_own(contents: Str) -> Bool {
   contents.starts_with(`<svg xmlns="http://www.w3.org/2000/svg" width="`)
-    and [`font-weight="normal">No work`, "lines&#39; northwest corner."].any(
-      words => contents.ends_with("{words}</text>\n</svg>\n")
-    )
+    and last_words.any(words => contents.ends_with("{words}</text>\n</svg>\n"))
 }
 
 fn Sheet.draw_walls(edit self, planned: Work) {

@@ -7,6 +7,7 @@ import ./origins { origins_of }
 import ./plan { MarkedHouse, Plan }
 import ./units { Units, hundredths_text }
 
+// This is also the last caption of work.svg, which `work_drawing.is_own` knows that file by.
 pub const corner_note = "Ends are (east, south) from the marked center lines' northwest corner."
 
 pub fn text(home: Plan, mark: MarkedHouse) -> Text {

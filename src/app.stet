@@ -1,9 +1,12 @@
 // The editor's state, and what the user can do to it. An action that's refused fails with a
 // Refusal, and leaves the plan as it was.
+part marking
+
 import ./canvas { Highlight }
 import ./conflicts { MarkBlocked }
 import ./drag { line_through, slide_opening }
 import ./geometry { Axis, Coordinate, Length, Point, Rect, Span, inch, millimeter }
+import ./jobs { jobs_between }
 import ./layout { Layout, Spot }
 import ./plan { Plan, is_resized }
 import ./questions { Question }
@@ -11,11 +14,7 @@ import ./refusal { Refusal }
 import ./units { Units, parse_length }
 import ./viewport { Viewport }
 import ./wall { Wall }
-
-// Where the plan is saved.
-pub port Folder {
-  check_room_for_work() fails MarkBlocked
-}
+import ./wall_rules { Sliver, stands }
 
 pub table Direction | axis: Axis   | sign: Int {
   west              | :east_west   | -1
@@ -84,8 +83,6 @@ pub fn App.settle_view(edit self, size: Point) {
 fn App.shown_bounds(self) -> Rect? {
   if @shows_work() { @shown().bounds_with_mark() } else { @home.layout.bounds() }
 }
-
-pub fn App.shows_work(self) -> Bool { @home.mark is not none and not @wants_plain_view }
 
 pub fn App.shown(self) -> Frozen<Plan> {
   if @mode is :moving(grab) { grab.preview } else { @home }
@@ -254,23 +251,6 @@ pub fn App.switch_units(edit self) {
   @commit(changed)
 }
 
-// The plan as marking would leave it.
-pub fn App.marked(self) -> Plan {
-  marked = @home.with_mark(@home)
-  @check_folder(marked)
-  marked
-}
-
-pub fn App.mark(edit self) {
-  @commit(@marked())
-  @wants_plain_view = false
-}
-
-pub fn App.switch_view(edit self) {
-  if @home.mark is none { fail Refusal.no_mark }
-  @wants_plain_view = not @wants_plain_view
-}
-
 pub fn App.rebuild(edit self, built: Layout) { @commit(@home.with_layout(built)) }
 
 pub fn App.commit(edit self, take changed: Plan) {
@@ -290,11 +270,6 @@ pub fn App.redo(edit self) {
   if @future.last() is some(next) { @check_folder(next) }
   later = @future.pop() else fail Refusal.nothing_to_redo
   @past.push(@swap_plan(later))
-}
-
-// A mark mustn't appear, even by undo or redo, while the user has files where its own would go.
-fn App.check_folder(self, next: Plan) {
-  if @home.mark is none and next.mark is not none { Folder.check_room_for_work() }
 }
 
 // Returns the plan that was there.

@@ -57,8 +57,8 @@ fn act(edit state: App, key: Key, has_shift: Bool) {
     :char('T') => state.mode = :asking(:new_thickness)
     :char('c') => state.mode = :asking(:ceiling_height)
     :char('U') => state.switch_units()
-    :char('b') => questions.mark_or_ask(edit state)
-    :char('B') => state.mode = :asking(questions.forget_mark(state))
+    :char('b') => state.request_mark()
+    :char('B') => state.request_forget()
     :char('v') => state.switch_view()
     :tab => state.page = :room_list
     :char('?') => state.page = :help

@@ -154,12 +154,16 @@ pub fn Plan.with_name(self, room: Size, text: Str) -> Plan {
   Plan { ..self, names }
 }
 
+pub fn Plan.check_markable(self) {
+  if @layout.walls.is_empty() { fail Refusal.nothing_to_mark }
+}
+
 // Takes `house` as the house as it stands, in place of any earlier mark.
 pub fn Plan.with_mark(self, house: Plan) -> Plan {
   claim fails == house.layout.walls.is_empty()
   claim if succeeds { result.without_mark() == @without_mark() }
 
-  if house.layout.walls.is_empty() { fail Refusal.nothing_to_mark }
+  house.check_markable()
   mark = MarkedHouse { layout: house.layout, survey: house.survey, names: house.names.current }
   Plan { ..self, mark: Frozen.of(mark) }
 }

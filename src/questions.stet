@@ -1,13 +1,11 @@
 // The edits that need a typed answer: a name, a size or a yes.
 import unicode
-import ./app { App }
+import ./app { App, MarkChange }
 import ./geometry { Length }
-import ./jobs { jobs_between }
 import ./layout { Layout, Spot }
 import ./refusal { Refusal }
 import ./units { parse_length, unit_of }
 import ./wall { OpeningKind }
-import ./wall_rules { Sliver, stands }
 
 pub type Question =
   | room_name(Size)
@@ -16,41 +14,13 @@ pub type Question =
   | wall_thickness(Spot)
   | new_thickness
   | ceiling_height
-  | replace_mark(job_count: Size)
-  | forget_mark(job_count: Size)
+  | mark_change(MarkChange, job_count: Size)
 
 // Asks for the size of the room that the cursor is in.
 pub fn room_size(state: App) -> Question {
   room = state.chosen_room()
   inside = state.home.inside(room)
   :room_size(room, (inside.x.length(), inside.y.length()))
-}
-
-// Marks the house, but asks first if that would lose any of the walls, doors or windows that are
-// marked now.
-pub fn mark_or_ask(edit state: App) {
-  // Until there's an answer, the same walls stay marked.
-  claim if (old state).home.mark is some(before) {
-    state.home.mark is some(after) and every sliver: Sliver {
-      stands(sliver, after.layout.walls) == stands(sliver, before.layout.walls)
-    }
-  }
-
-  if state.home.mark is some(mark) {
-    found = jobs_between(mark.layout.walls, state.home.layout.walls)
-    if not found.is_empty() {
-      _ = state.marked()  // A refusal comes before the question.
-      state.mode = :asking(:replace_mark(found.size))
-      return
-    }
-  }
-
-  state.mark()
-}
-
-pub fn forget_mark(state: App) -> Question {
-  mark = state.home.mark else fail Refusal.no_mark
-  :forget_mark(jobs_between(mark.layout.walls, state.home.layout.walls).size)
 }
 
 pub fn prompt(state: App, question: Question) -> Text {
@@ -62,14 +32,8 @@ pub fn prompt(state: App, question: Question) -> Text {
     :wall_thickness(_) => "This wall's thickness ({shown_in.small_name}):"
     :new_thickness => "New walls' thickness ({shown_in.small_name}):"
     :ceiling_height => "The ceiling's height ({shown_in.large_name}):"
-    :replace_mark(job_count) => "Mark again, and lose {marked_house(job_count)}? Type yes:"
-    :forget_mark(job_count) => "Forget the mark, and lose {marked_house(job_count)}? Type yes:"
+    :mark_change(change, job_count) => change.prompt(job_count)
   }
-}
-
-fn marked_house(job_count: Int) -> Text {
-  if job_count == 0 { return "the marked house" }
-  "the marked house and its {job_count.with_noun("job", "jobs")}"
 }
 
 // What an empty answer stands for.
@@ -85,28 +49,29 @@ pub fn suggestion(state: App, question: Question) -> Text {
     :wall_thickness(spot) => shown_in.size_text(state.home.layout.walls[spot.wall].thickness)
     :new_thickness => shown_in.size_text(state.sizes.thickness)
     :ceiling_height => shown_in.length_text(state.home.layout.ceiling)
-    :replace_mark(_) | :forget_mark(_) => "no"
+    :mark_change(..) => "no"
   }
 }
 
 pub fn answer(edit state: App, question: Question, typed: Str) {
   text = unicode.trim(typed)
+
+  // An empty answer changes nothing, except that it sets a door or window of the suggested size.
+  if text.is_empty() and question is not :opening_size(..) { return }
+
   home = state.home
   match question {
-    :opening_size(spot, kind) => add_opening(edit state, spot, kind, text)
-    _ if text.is_empty() => {}
     :room_name(room) => state.commit(home.with_name(room, text))
     :room_size(room, present) => {
       (width, depth) = two_lengths(text, present, home.units.large)
       state.resize_room(room, width, depth)
     }
+    :opening_size(spot, kind) => add_opening(edit state, spot, kind, text)
     :wall_thickness(spot) =>
       state.rebuild(home.layout.with_thickness(spot, length(text, home.units.small)))
     :new_thickness => state.sizes.thickness = length(text, home.units.small)
     :ceiling_height => state.rebuild(Layout(home.layout.walls, length(text, home.units.large)))
-    :replace_mark(_) | :forget_mark(_) if text.lower_ascii() != "yes" => {}
-    :replace_mark(_) => state.mark()
-    :forget_mark(_) => state.commit(home.without_mark())
+    :mark_change(change, _) => state.answer_mark_change(change, text)
   }
 }
 

@@ -52,7 +52,7 @@ pub data App {
   cursor: Point,
   mode: Mode = :browsing,
   page: Page = :floor_plan,
-  port: Viewport = Viewport {},
+  viewport: Viewport = Viewport {},
   wants_fit: Bool = true,
   wants_plain_view: Bool = false,
   // What's been typed for the next arrow key, and in reply to a question.
@@ -69,15 +69,15 @@ pub fn App.new(take home: Plan) -> App {
 
 // Keeps the cursor in view on a canvas of this size. Calling it again changes nothing.
 pub fn App.settle_view(edit self, size: Point) {
-  @port.size = size
+  @viewport.size = size
   if @wants_fit and @shown_bounds() is some(shown) {
-    @port.fit(shown, @home.units)
+    @viewport.fit(shown, @home.units)
     bounds = @home.layout.bounds() else shown
     if not bounds.has(@cursor) and @mode is :browsing { @cursor = bounds.middle() }
   }
 
   @wants_fit = false
-  @port.follow(@cursor, @home.units)
+  @viewport.follow(@cursor, @home.units)
 }
 
 fn App.shown_bounds(self) -> Rect? {
@@ -188,7 +188,7 @@ fn App.moved(self, grab: Grab, target: Point) -> Plan {
 // The cursor stops at each grid line, and in line with each wall. It skips a grid line that's too
 // near a wall's line to be told from it on the screen.
 fn App.next_stop(self, direction: Direction) -> Int {
-  step = @port.step(@home.units)
+  step = @viewport.step(@home.units)
 
   // Westward and northward moves are mirrored, so that ahead always means greater.
   from = direction.sign * @cursor.along(direction.axis)

@@ -75,7 +75,7 @@ data Cell {
 
 // `going_walls` is the cells of each wall that's going, which labels keep clear of.
 type Canvas {
-  port: Viewport,
+  viewport: Viewport,
   units: Units,
   cells: Map<Point, Cell> = Map(),
   going_walls: List<Rect> = [],
@@ -85,11 +85,11 @@ pub fn draw(
   edit frame: Frame,
   home: Plan,
   rooms: [Row],
-  port: Viewport,
+  viewport: Viewport,
   highlights: [Highlight],
   shows_work: Bool = false,
 ) {
-  var canvas = Canvas { port, units: home.units }
+  var canvas = Canvas { viewport, units: home.units }
   canvas.draw_dots(edit frame, home)
   for wall in home.layout.walls { canvas.add_wall(wall, home.layout) }
   if shows_work and home.mark is some(mark) { canvas.add_work(Work(mark.layout, home.layout)) }
@@ -121,15 +121,15 @@ fn Cell.style(self) -> Style {
 
 // Changes each cell of `area` that's on the screen.
 fn Canvas.change(edit self, area: Rect, change: fn(Point, edit Cell)) {
-  for y in max(area.y.low, 0)..min(area.y.high + 1, @port.size.y) {
-    for x in max(area.x.low, 0)..min(area.x.high + 1, @port.size.x) {
+  for y in max(area.y.low, 0)..min(area.y.high + 1, @viewport.size.y) {
+    for x in max(area.x.low, 0)..min(area.x.high + 1, @viewport.size.x) {
       change(Point { x, y }, edit @cells.get_or_insert(Point { x, y }, Cell {}))
     }
   }
 }
 
 fn Canvas.line_cells(self, axis: Axis, center: Int, span: Span) -> Rect {
-  @port.cells(Rect.on(axis, span, Span.between(center, center)), @units)
+  @viewport.cells(Rect.on(axis, span, Span.between(center, center)), @units)
 }
 
 fn Canvas.add_line(edit self, line: Highlight, is_highlighted: Bool) {
@@ -145,7 +145,7 @@ fn Canvas.add_line(edit self, line: Highlight, is_highlighted: Bool) {
 }
 
 // A wall is a line until the zoom is close enough to show its thickness.
-fn Canvas.is_thick(self, wall: Wall) -> Bool { wall.thickness > 2 * @port.step(@units) }
+fn Canvas.is_thick(self, wall: Wall) -> Bool { wall.thickness > 2 * @viewport.step(@units) }
 
 fn Canvas.add_wall(edit self, wall: Wall, built: Layout) {
   @add_line(
@@ -156,11 +156,11 @@ fn Canvas.add_wall(edit self, wall: Wall, built: Layout) {
   is_thick = @is_thick(wall)
   across = if is_thick { wall.faces() } else { Span.between(wall.center, wall.center) }
   if is_thick {
-    @change(@port.cells(built.solid(wall), @units), (_, edit cell) => cell.is_solid = true)
+    @change(@viewport.cells(built.solid(wall), @units), (_, edit cell) => cell.is_solid = true)
   }
 
   for opening in wall.openings {
-    area = @port.cells(Rect.on(wall.axis, opening.span(), across), @units)
+    area = @viewport.cells(Rect.on(wall.axis, opening.span(), across), @units)
     @change(area, (_, edit cell) => if cell.is_solid or not cell.is_junction() {
       cell.opening = (opening.kind, wall.axis)
     })
@@ -192,7 +192,7 @@ fn Canvas.add_work(edit self, planned: Work) {
 
 fn Canvas.wall_cells(self, wall: Wall, ground: fn() -> Rect) -> Rect {
   if @is_thick(wall) {
-    @port.cells(ground(), @units)
+    @viewport.cells(ground(), @units)
   } else {
     @line_cells(wall.axis, wall.center, wall.span)
   }
@@ -227,10 +227,10 @@ fn Cell.is_junction(self) -> Bool {
 
 // Outside the rooms, there's a dot at every other step.
 fn Canvas.draw_dots(self, edit frame: Frame, home: Plan) {
-  origin = @port.cell(Point { x: 0, y: 0 }, @units)
-  step = @port.step(@units)
-  for y in origin.y.floor_mod(2)..@port.size.y by 2 {
-    for x in origin.x.floor_mod(4)..@port.size.x by 4 {
+  origin = @viewport.cell(Point { x: 0, y: 0 }, @units)
+  step = @viewport.step(@units)
+  for y in origin.y.floor_mod(2)..@viewport.size.y by 2 {
+    for x in origin.x.floor_mod(4)..@viewport.size.x by 4 {
       point = Point { x: (x - origin.x) / 2 * step, y: (y - origin.y) * step }
       if home.survey.room_at(point) is none { frame.put(x, y, "·", Style { dim: true }) }
     }
@@ -239,8 +239,12 @@ fn Canvas.draw_dots(self, edit frame: Frame, home: Plan) {
 
 // Centers as much of the label as fits in the visible part of the tile.
 fn Canvas.draw_label(self, edit frame: Frame, tile: Rect, row: Row) {
-  screen = Rect { x: Span { low: -1, high: @port.size.x }, y: Span { low: -1, high: @port.size.y } }
-  box = @port.cells(tile, @units).shared(screen).clear_of(@going_walls)
+  screen = Rect {
+    x: Span { low: -1, high: @viewport.size.x },
+    y: Span { low: -1, high: @viewport.size.y },
+  }
+
+  box = @viewport.cells(tile, @units).shared(screen).clear_of(@going_walls)
   (width, height) = (box.x.length() - 1, box.y.length() - 1)
   if width < 1 or height < 1 { return }
 

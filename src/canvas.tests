@@ -12,8 +12,8 @@ test "walls join up, around their openings and their rooms' labels" {
   home = Plan(built, :imperial)
 
   var frame = Frame.new((25, 7))
-  port = Viewport { middle: Point { x: 6 * foot, y: 3 * foot }, size: Point { x: 25, y: 7 } }
-  draw(edit frame, home, Schedule(home).rooms, port, [])
+  viewport = Viewport { middle: Point { x: 6 * foot, y: 3 * foot }, size: Point { x: 25, y: 7 } }
+  draw(edit frame, home, Schedule(home).rooms, viewport, [])
   expect frame.text().lines() == [
     "┏━━━━━━━┳━━━━═══════━━━━┓",
     "┃       ┃               ┃",

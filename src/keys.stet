@@ -43,8 +43,8 @@ fn act(edit state: App, key: Key, has_shift: Bool) {
   match key {
     :enter => state.finish()
     :escape => state.cancel()
-    :char('+' | '=') => state.port.zoom_by(-1)
-    :char('-') => state.port.zoom_by(1)
+    :char('+' | '=') => state.viewport.zoom_by(-1)
+    :char('-') => state.viewport.zoom_by(1)
     :char('f') => state.wants_fit = true
     _ if state.mode is not :browsing => {}
     :char('w') => state.start_wall()

@@ -109,15 +109,15 @@ fn show_plan(edit state: App) {
         edit frame,
         home,
         listed.rooms,
-        state.port,
+        state.viewport,
         state.highlights(),
         state.shows_work(),
       )
-      cursor = state.port.cell(state.cursor, home.units)
+      cursor = state.viewport.cell(state.cursor, home.units)
       frame.cursor = (cursor.x, cursor.y)
     })
 
-    sidebar(listed, home.survey.room_at(state.cursor), state.port.size.y, state.shows_work())
+    sidebar(listed, home.survey.room_at(state.cursor), state.viewport.size.y, state.shows_work())
   })
 
   if state.warning.is_empty() {
@@ -142,7 +142,7 @@ fn ask(edit state: App, question: Question) {
 
 fn title(state: App) -> Text {
   shown_in = state.home.units
-  step = shown_in.length_text(state.port.step(shown_in))
+  step = shown_in.length_text(state.viewport.step(shown_in))
   thickness = shown_in.size_text(state.sizes.thickness)
   ceiling = shown_in.length_text(state.home.layout.ceiling)
   view = if state.shows_work() { "   work view" } else { "" }

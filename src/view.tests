@@ -61,7 +61,7 @@ fn red_cells(frame: Frame) -> List<Point> {
 test "an end that touches no other wall is red, and nothing else is" {
   var state = App(blank_plan(:imperial))
   frame = type_keys(edit state, "{measured}f3k5hw5j\r")
-  expect red_cells(frame) == [state.port.cell(Point { x: 3 * foot, y: 5 * foot }, :imperial)]
+  expect red_cells(frame) == [state.viewport.cell(Point { x: 3 * foot, y: 5 * foot }, :imperial)]
   expect red_cells(type_keys(edit state, "w7j\r")).is_empty()
 }
 
@@ -120,9 +120,12 @@ test "the help explains s, and the hints fit on the screen" {
 // What the screen shows along a straight line between two points, which are in feet.
 fn glyphs_after(typed: Str, from: (Int, Int), to: (Int, Int)) -> Text {
   (state, screen) = run_keys(typed)
-  first = state.port.cell(Point { x: from.0 * foot, y: from.1 * foot }, :imperial)
-  last = state.port.cell(Point { x: to.0 * foot, y: to.1 * foot }, :imperial)
-  expect first.x >= 0 and first.y >= 0 and last.x < state.port.size.x and last.y < state.port.size.y
+  first = state.viewport.cell(Point { x: from.0 * foot, y: from.1 * foot }, :imperial)
+  last = state.viewport.cell(Point { x: to.0 * foot, y: to.1 * foot }, :imperial)
+  expect first.x >= 0
+    and first.y >= 0
+    and last.x < state.viewport.size.x
+    and last.y < state.viewport.size.y
 
   var seen = ""
   for line in screen.lines()[first.y + 1..last.y + 2] {

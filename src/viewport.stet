@@ -72,8 +72,8 @@ test "a followed point is on the screen" (
   rows: u8,
   shown_in: Units,
 ) {
-  var port = Viewport { zoom, size: Point { x: Int(columns) + 1, y: Int(rows) + 1 } }
-  port.follow(Point { x, y }, shown_in)
-  cell = port.cell(Point { x, y }, shown_in)
+  var viewport = Viewport { zoom, size: Point { x: Int(columns) + 1, y: Int(rows) + 1 } }
+  viewport.follow(Point { x, y }, shown_in)
+  cell = viewport.cell(Point { x, y }, shown_in)
   expect 0 <= cell.x <= columns and 0 <= cell.y <= rows
 }

@@ -1,5 +1,5 @@
-// The words on the dimensioned plan, in pixels. Labels that would cover each other are made
-// smaller, so that each stays by the thing that it names.
+// The words on a picture, in pixels. Labels that would cover each other are made smaller, so
+// that each stays by the thing that it names.
 import markup
 import unicode
 import ./geometry { Axis, Point }

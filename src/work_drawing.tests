@@ -42,7 +42,7 @@ fn Drawn.target_of(self, text: Str) -> Point {
 }
 
 fn Drawn.pixels(self, rect: Rect) -> Rect {
-  Picture { ground: @home.bounds_with_mark() else panic("it's marked"), units: :metric }.place(rect)
+  Picture(@home.bounds_with_mark() else panic("it's marked")).place(rect)
 }
 
 // How each outline around a point looks in black and white.

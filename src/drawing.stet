@@ -1,4 +1,5 @@
 // The dimensioned plan, as an SVG picture with the lists of rooms and openings below it.
+import ./descriptions { opening_place }
 import ./geometry { Axis, Point, Rect, Span }
 import ./labels { Label, text_width }
 import ./picture { Picture, line_height, margin }
@@ -80,12 +81,11 @@ fn PlanDrawing.draw_openings(edit self, walls: [Wall]) -> List<List<Text>> {
         count += 1
         tag = "{if kind is :door { "D" } else { "W" }}{count}"
         @draw_opening(wall, opening, tag)
-        end = if wall.axis is :east_west { "west" } else { "north" }
         rows.push([
           "{tag} {kind.name}",
           @units.size_text(opening.width),
           @units.size_text(opening.height),
-          "{@units.length_text(opening.start - wall.span.low)} from its wall's {end} end",
+          opening_place(wall, opening, @units),
         ])
       }
     }

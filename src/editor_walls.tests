@@ -22,6 +22,12 @@ test "arrows stop in line with walls that are off the grid" {
   expect rooms_after("w3'4l2'2jhhhkk\r") == ["Room 1 5.30"]
 }
 
+test "the screen describes the wall under the cursor" {
+  expect screen_after(measured)
+    .contains(`A wall 12'0" long and 4 1/2" thick, 3'0" from its north end`)
+  expect screen_after("{measured}3k2h").contains(`6'0" from its west end`)
+}
+
 test "Backspace corrects a distance" {
   expect plan_after("w25\x7f0l\r").layout.walls.map(wall => wall.span.length()) == [20 * foot]
 }

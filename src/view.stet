@@ -3,6 +3,7 @@ import extra/term_ui as ui
 import extra/tui { Style }
 import ./app { App, Mode }
 import ./canvas
+import ./descriptions { opening_place, opening_text, place_on_wall }
 import ./geometry { Point }
 import ./keys
 import ./questions { Question }
@@ -187,16 +188,13 @@ fn status(state: App, listed: Schedule) -> Text {
   if state.mode is :moving(grab) { return "Moved {offset_text(state, grab.start)}" }
   if state.spot() is some(spot) {
     wall = state.home.layout.walls[spot.wall]
-    end = if wall.axis is :east_west { "west" } else { "north" }
     if spot.opening.map(index => wall.openings[index]) is some(opening) {
-      size = "{shown_in.size_text(opening.width)} × {shown_in.size_text(opening.height)}"
-      offset = shown_in.length_text(opening.start - wall.span.low)
-      return "A {opening.kind.name} of {size}, {offset} from its wall's {end} end"
+      return "A {opening_text(opening, shown_in)}, {opening_place(wall, opening, shown_in)}"
     }
 
     length = shown_in.length_text(wall.span.length())
-    offset = shown_in.length_text(spot.along - wall.span.low)
-    return "A wall {length} long and {shown_in.size_text(wall.thickness)} thick, {offset} from its {end} end"
+    place = place_on_wall(wall, spot.along, shown_in)
+    return "A wall {length} long and {shown_in.size_text(wall.thickness)} thick, {place}"
   }
 
   if state.home.survey.room_at(state.cursor).map(room => listed.rooms[room]) is some(row) {

@@ -1,5 +1,6 @@
 // The work list: the jobs, what each room's floor was, and the areas before and after.
 import unicode
+import ./descriptions { opening_text }
 import ./geometry { Point }
 import ./grid { Ground }
 import ./jobs { Job, Task, jobs_between }
@@ -55,7 +56,7 @@ pub fn job_rows(found: [Job], mark: MarkedHouse, shown_in: Units) -> List<List<T
 
 fn size_text(job: Job, shown_in: Units) -> Text {
   if job.opening is some(opening) {
-    "{opening.kind.name} of {shown_in.size_text(opening.width)} × {shown_in.size_text(opening.height)}"
+    opening_text(opening, shown_in)
   } else {
     "{shown_in.length_text(job.wall.span.length())} of {shown_in.size_text(job.wall.thickness)} wall"
   }

@@ -42,7 +42,6 @@ None.
 - A wall that would be shortened away from walls at right angles stops at the center line of the first, or stays put if it's already short of that line. A joint that only passes to the next wall in the same line stops nothing. A drag past the stopped wall's other end is refused, unless another wall carries on from there.
 - At a short jog, a wall's end may be within both the dragged wall and a parallel one that stays. That end stays if it reaches the center line of the one that stays, or if the jog runs on from it toward the dragged wall's. So a partition or a fence in line with the jog isn't pulled along either.
 - `s` takes no room with a stub or a freestanding wall in it, and can't move a side that's two flush walls off center. A size is refused if it would split the room and leave the name with the other part, or if it only works with the south wall moved first.
-- A typed size is compared with the room's exact size, and not the rounded one that's shown. So typing what's shown may move a wall by up to 1/16 inch or 0.5 mm.
 
 ### The mark and the work
 - A mark holds the walls, doors, windows, ceiling and room names. `b` is refused with no walls, and `B` and `v` with no mark. Marking a plan that hasn't been edited since its mark adds no step to undo.

@@ -74,6 +74,13 @@ test "walls that butt end to end off center can't be dragged apart, and don't mo
   expect plan_after("{before}m1inl\r") == plan_after("{first}2inlw3j\r")
 }
 
+// The north wall is half 6 1/2" and half 4 1/2", flush outside.
+test "a partition can't be dragged past a joint that's off center" {
+  before = "T6.5\rw10l\rT4.5\r1inkw10l12j20h\r12k1injw11'11j\r12k1inj5lw11'11j\r3k"
+  expect plan_after("{before}m3l\r") != plan_after(before)
+  expect_refused(before, "7l", "one wall would run into another alongside it")
+}
+
 test "partitions on opposite sides of a wall can be dragged apart" {
   rooms = Schedule(plan_after("{house}6jw20l\r10h6kw6j\r1inlw6j\r3km3l\r")).rooms
   expect rooms[2..].map(row => row.floor) == ["71.48", "36.80"]

@@ -2,6 +2,7 @@
 import ./app { App, Folder }
 import ./editor {
   EmptyFolder, plan_after, rooms_after, run_keys, screen_after, sizes_after, totals_after,
+  work_after,
 }
 import ./geometry { Point, foot, inch, millimeter }
 import ./keys
@@ -68,6 +69,10 @@ test "a size that's refused says why, changes nothing and leaves the question op
   expect after == App { ..before, warning: after.warning }
   expect plan_after("{in_kitchen}s{size}\r{"\x7f".repeat(size.size)}10\r")
     == plan_after("{in_kitchen}s10\r")
+}
+
+test "typing the rounded size that's shown can add jobs" {
+  expect work_after("{in_kitchen}Ubs2.324x3.543\r").jobs.last() == "Total to build 9.753 m"
 }
 
 // What moves

@@ -1,5 +1,5 @@
 // Drawing walls with w, knocking them out, and setting their thickness.
-import ./editor { plan_after, rooms_after, run_keys, screen_after, sizes_after }
+import ./editor { plan_after, rooms_after, run_keys, screen_after, sizes_after, work_after }
 import ./geometry { foot }
 import ./sample_keys { escape, house, measured }
 import ./schedule { Schedule }
@@ -11,11 +11,20 @@ test "closing a loop of walls makes a room" {
     .contains(`Room 1: floor 228.14 ft², paint 500.00 ft², baseboard 62'6"`)
 }
 
-test "keys with typed distances draw the same house in any window" {
-  typed = "{house}f1l1jnKitchen\r1k4lw12j\r6kd\r3km2l\r"
-  (state, _) = run_keys(typed, each((80, 24), (140, 40)))
-  expect Schedule(state.home).rooms.map(row => "{row.name} {row.floor}")
+test "the example in README.md gives the same house, and the same jobs, in any window" {
+  (typed, window) =
+    ("{house}f1l1jnKitchen\r1k4lw12j\r6kd\r3km2l\r", each((80, 24), (140, 40), (25, 5)))
+  expect Schedule(run_keys(typed, window).0.home).rooms.map(row => "{row.name} {row.floor}")
     == ["Room 1 77.02", "Kitchen 146.76"]
+
+  changed = "{typed}1lb1hm2l\r"
+  expect run_keys(changed, window).0.home.value == plan_after(changed)
+  expect work_after(changed).jobs[..4] == [
+    `1 Take out 12'0" of 4 1/2" wall from (7'0", 0") to (7'0", 12'0")`,
+    `2 Build 12'0" of 4 1/2" wall from (9'0", 0") to (9'0", 12'0")`,
+    `3 Remove door of 32" × 80" from (7'0", 4'8") to (7'0", 7'4")`,
+    `4 Frame door of 32" × 80" from (9'0", 4'8") to (9'0", 7'4")`,
+  ]
 }
 
 test "arrows stop in line with walls that are off the grid" {
